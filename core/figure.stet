@@ -1,0 +1,58 @@
+// One mechanical player. It has two arms, which take the notes of its part in turn. A stroke is
+// released a wind-up time before its note is due, and from then on only time moves it.
+
+import ./plan { Plan }
+import ./samples { Span, max_span }
+import ./score { Note, Part, max_wind_up }
+
+pub const arm_count = 2
+
+// The time until a stroke lands.
+type Countdown = Int where 0 <= it < max_wind_up + max_span
+
+// A note that sounded `offset` samples after a reading. `index` is its position in its part.
+pub data Strike { index: Size, note: Note, offset: Int }
+
+// The notes before `played` have sounded, and those from there to `released` are under way. Note n
+// belongs to arm n % arm_count.
+pub type Figure {
+  pub readonly part: Part,
+  pub readonly released: Size = 0,
+  pub readonly played: Size = 0,
+  countdowns: [Countdown; arm_count] = [0; arm_count],
+  // The notes that sounded in the latest span, in order.
+  pub readonly strikes: [Strike?; arm_count] = [none; arm_count],
+} where played <= released <= part.notes.size and released <= played + arm_count
+
+pub fn Figure.new(take part: Part) -> Figure { Figure { part } }
+
+// Moves on by one span. With no plan, the figure only finishes the strokes that are under way.
+pub fn Figure.step(edit self, plan: Plan?, span: Span) {
+  if plan is some(current) {
+    for _ in 0..arm_count { @release_if_due(current, span) }
+  }
+
+  for i in 0..arm_count { @strikes[i] = @strike_if_due(span) }
+  for index in @played..@released { @countdowns[index % arm_count] -= span }
+}
+
+// A note that's overdue is released as soon as an arm is free, and lands late.
+fn Figure.release_if_due(edit self, plan: Plan, span: Span) {
+  note = @part.notes.get(@released) else return
+  if @released == @played + arm_count { return }
+
+  delay = max(plan.time_until(note.tick) - @part.wind_up(), 0)
+  if delay >= span { return }
+
+  @countdowns[@released % arm_count] = delay + @part.wind_up()
+  @released += 1
+}
+
+fn Figure.strike_if_due(edit self, span: Span) -> Strike? {
+  index = @played
+  offset = @countdowns[index % arm_count]
+  if index == @released or offset >= span { return none }
+
+  @played += 1
+  Strike { index, note: @part.notes[index], offset }
+}

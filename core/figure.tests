@@ -1,0 +1,42 @@
+import ./score { WindUpMs }
+
+fn figure_with(wind_up_ms: WindUpMs, ticks: [u32]) -> Figure {
+  Figure.new(Part { wind_up_ms, notes: ticks.map(tick => Note { tick, pitch: 60 }) })
+}
+
+// Plays for two seconds at 120 beats a minute, with the score's first beat at 24,000 samples, and
+// returns when each note sounded. The plan is taken away at `stop`.
+fn landings(edit figure: Figure, span: Span, stop: Int = 96_000) -> List<Int> {
+  var times = List<Int>(), now = 0
+  while now < 96_000 {
+    figure.step(if now < stop { Plan { beat: -1, age: now, period: 24_000 } } else { none }, span)
+    for slot in figure.strikes {
+      if slot is some(strike) { times.push(now + strike.offset) }
+    }
+
+    now += span
+  }
+
+  times
+}
+
+test "a note lands on its exact sample, whatever the wind-up and the span" {
+  var figure = figure_with(each(1, 60, 333, 450), [0, 240, 481])
+  expect landings(edit figure, each(7, 240, 960)) == [24_000, 36_000, 48_050]
+}
+
+test "two arms play a chord, and a third note has to wait for one of them" {
+  var figure = figure_with(100, [0, 0, 0])
+  expect landings(edit figure, 240) == [24_000, 24_000, 29_040]
+}
+
+test "a note that's asked for too late still takes the whole wind-up" {
+  var figure = figure_with(700, [0])
+  expect landings(edit figure, 240) == [33_600]
+}
+
+test "with no plan, released strokes land and no others start" {
+  var figure = figure_with(400, [0, 240, 480])
+  expect landings(edit figure, 240, stop: 20_000) == [24_000, 36_000]
+  expect figure.released == 2 and figure.played == 2
+}

@@ -1,0 +1,19 @@
+// Ties the score to the baton, so that each note has a time at which it should sound.
+
+import ./samples { Period, max_period }
+import ./score { ticks_per_beat }
+
+// A beat of the score. The range has room for a count-in before the first tick and a beat after the
+// last.
+pub type ScoreBeat = Int where -1000 <= it <= 10_000_000
+
+// How long ago a beat was. The tracker's estimate of it can be a little in the future.
+pub type BeatAge = Int where -max_period <= it <= 2 * max_period
+
+// Says that `beat` was `age` ago, and that another comes every `period`.
+pub data Plan { beat: ScoreBeat, age: BeatAge, period: Period }
+
+// Returns the time until a tick should sound, which is negative if that has passed.
+pub fn Plan.time_until(self, tick: u32) -> Int {
+  ((Int(tick) - @beat * ticks_per_beat) * @period).floor_div(ticks_per_beat) - @age
+}
