@@ -1,0 +1,84 @@
+import random
+import ./samples { per_ms }
+
+fn Tracker.wait(edit self, ms: Int) {
+  for _ in 0..ms { @advance(per_ms) }
+}
+
+fn Tracker.beat_after(edit self, ms: Int) -> Verdict {
+  @wait(ms)
+  @hear(0)
+}
+
+fn following(period_ms: Int) -> Tracker {
+  var tracker = Tracker.new()
+  _ = tracker.hear(0)
+  _ = tracker.beat_after(period_ms)
+  tracker
+}
+
+test "two beats give the tempo, however late each was noticed" {
+  var tracker = Tracker.new()
+  expect tracker.hear(100 * per_ms) == :first
+  tracker.wait(430)
+  expect tracker.hear(30 * per_ms) == :locked
+  expect tracker.time_to_next_beat() == 470 * per_ms
+}
+
+test "a small change of tempo is learned in a few beats" {
+  var tracker = following(500)
+  period_ms = each(420, 600)
+  for _ in 0..6 { expect tracker.beat_after(period_ms) == :followed }
+  expect (tracker.time_to_next_beat() - period_ms * per_ms).abs() < 3 * per_ms
+}
+
+test "a large change of tempo is taken at once" {
+  var tracker = following(500)
+  period_ms = each(320, 800)
+  expect tracker.beat_after(period_ms) == :followed
+  expect tracker.time_to_next_beat() == period_ms * per_ms
+}
+
+test "a wobble between beats is ignored, and so is another much later" {
+  var tracker = following(600)
+  for _ in 0..2 {
+    expect tracker.beat_after(250) == :ignored
+    expect tracker.beat_after(350) == :followed
+    expect tracker.time_to_next_beat() == 600 * per_ms
+    expect tracker.beat_after(600) == :followed
+  }
+}
+
+test "a doubled tempo isn't mistaken for wobbles for long" {
+  var tracker = following(600)
+  for _ in 0..3 { _ = tracker.beat_after(300) }
+  expect tracker.time_to_next_beat() == 300 * per_ms
+}
+
+test "beats that are too close or too far apart give no tempo" {
+  var tracker = Tracker.new()
+  expect tracker.hear(0) == :first
+  expect tracker.beat_after(199) == :ignored
+  expect tracker.beat_after(2202) == :first
+  expect tracker.beat_after(2400) == :locked
+}
+
+test "the tempo is forgotten when a beat goes missing" {
+  var tracker = following(500)
+  expect tracker.beat_after(1001) == :first
+}
+
+test "an unsteady hand is predicted better than by repeating its last gap" {
+  var tracker = following(500), rng = random.new(1)
+  var jitter = 0, last_gap = 500, filter_error = 0, repeat_error = 0
+  for _ in 0..200 {
+    next_jitter = rng.between(-30, 30)
+    gap = 500 + next_jitter - jitter
+    filter_error += (tracker.time_to_next_beat() / per_ms - gap).abs()
+    repeat_error += (last_gap - gap).abs()
+    expect tracker.beat_after(gap) == :followed
+    (jitter, last_gap) = (next_jitter, gap)
+  }
+
+  expect filter_error * 4 < repeat_error * 3
+}
