@@ -4,6 +4,7 @@ pub module
 
 must not panic
 
+import ./core/detector
 import ./core/figure
 import ./core/score
 
@@ -15,4 +16,5 @@ pub type Pitch = score.Pitch
 
 pub type Note = score.Note
 pub type Part = score.Part
+pub type Reading = detector.Reading
 pub type Strike = figure.Strike

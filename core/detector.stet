@@ -1,0 +1,113 @@
+// Finds beats in an accelerometer's readings. A beat is the bottom of a swing, which the sensor
+// feels as a dip as the baton starts down, and then a push as it turns back up. The beat's time is
+// the centre of the push, which noise moves far less than it does the push's highest point.
+
+import ./samples { Span, per_ms }
+
+// Acceleration along the sensor's axes in thousandths of g, with gravity left in.
+pub data Reading { x: i16, y: i16, z: i16 }
+
+// Levels are in thousandths of g too.
+const one_g = 1000
+const dip_level = -100
+const weakest_push = 150
+
+// Anything stronger is cut off here, so that a knock can't deafen the detector for long.
+const strongest = 8 * one_g
+
+// A push counts only if it's over this soon after a dip. So lifting a resting baton isn't a beat.
+const patience = 1250 * per_ms
+
+// The filters' time constants.
+const gravity_time = 1500 * per_ms
+const smoothing_time = 12 * per_ms
+const strength_time = 1000 * per_ms
+
+// The filters keep fractions, or they'd stall when readings are close together.
+const unit = 1 << 16
+
+type Level = Int where -strongest <= it <= strongest
+type Filtered = Int where -32_768 * unit <= it <= 32_768 * unit
+
+// A push that's in progress. `moment` is the sum of each reading's weight times its age.
+type Push { peak: Int = 0, weight: Int = 0, moment: Int = 0 }
+
+pub type Detector {
+  gravity: [Filtered; 3] = [0; 3],
+  recent: [Level; 2] = [0; 2],
+  smoothed: [Filtered; 2] = [0; 2],
+  // A fading memory of the latest beat's peak. A push far weaker than that is only its ringing.
+  strength: Filtered = 0,
+  // The time left in which a push would count.
+  armed_for: Int = 0,
+  push: Push = Push {},
+}
+
+pub fn Detector.new() -> Detector { Detector {} }
+
+// Takes a reading, and the time until the next. If a beat has just ended, returns how long ago its
+// centre was.
+pub fn Detector.read(edit self, reading: Reading, span: Span) -> Int? {
+  level = @smooth(@upward(reading, span), span)
+  @strength = approach(@strength, 0, span, strength_time)
+
+  if 4 * level <= @push.peak {
+    push = replace(edit @push, Push {})
+    if push.weight > 0 and push.peak >= max(weakest_push, @strength / unit / 4) {
+      @strength = push.peak * unit
+      @armed_for = 0
+
+      // The median delays the signal by one reading, and each smoothing stage by its time constant.
+      return push.moment / push.weight + span + 2 * smoothing_time
+    }
+  }
+
+  if level < dip_level { @armed_for = patience }
+  if @armed_for < span {
+    @armed_for = 0
+    @push = Push {}
+    return none
+  }
+
+  @armed_for -= span
+  if level > 0 {
+    @push.peak = max(@push.peak, level)
+    @push.weight += level * level / 16 * span
+    @push.moment += @push.weight * span
+  }
+
+  none
+}
+
+// Returns the upward acceleration. Up is the readings' slow average, so the baton can be held at
+// any angle.
+fn Detector.upward(edit self, reading: Reading, span: Span) -> Level {
+  @gravity[0] = approach(@gravity[0], Int(reading.x) * unit, span, gravity_time)
+  @gravity[1] = approach(@gravity[1], Int(reading.y) * unit, span, gravity_time)
+  @gravity[2] = approach(@gravity[2], Int(reading.z) * unit, span, gravity_time)
+
+  (x, y, z) = (@gravity[0] / 256, @gravity[1] / 256, @gravity[2] / 256)
+  length = (x * x + y * y + z * z).isqrt()
+  if length == 0 { return 0 }  // Nothing says which way is up yet.
+
+  along = (x * reading.x + y * reading.y + z * reading.z) / length
+  (along - one_g).clamp(-strongest, strongest)
+}
+
+// A median of three drops a single wild reading, and two low-pass stages calm the rest.
+fn Detector.smooth(edit self, level: Level, span: Span) -> Level {
+  (a, b) = (@recent[0], @recent[1])
+  @recent = [b, level]
+  median = max(min(a, b), min(max(a, b), level))
+
+  @smoothed[0] = approach(@smoothed[0], median * unit, span, smoothing_time)
+  @smoothed[1] = approach(@smoothed[1], @smoothed[0], span, smoothing_time)
+  @smoothed[1] / unit
+}
+
+// One step of a low-pass filter, which lags by `time` whatever the span.
+fn approach(from: Filtered, to: Filtered, span: Span, time: Int) -> Filtered {
+  require 0 <= time <= gravity_time
+
+  from + (to - from) * span / (time + span)
+}

@@ -1,0 +1,81 @@
+import ../waving { Hand, Manner, Style }
+import ./samples { sample_rate }
+
+fn seconds(samples: Int) -> F64 { F64(samples) / F64(sample_rate) }
+
+fn beats_found(length: F64, span: Span, reading_at: fn(F64) -> Reading) -> List<F64> {
+  var detector = Detector.new(), beats = List<F64>(), now = 0
+  while seconds(now) < length {
+    if detector.read(reading_at(seconds(now)), span) is some(delay) {
+      beats.push(seconds(now - delay))
+    }
+
+    now += span
+  }
+
+  beats
+}
+
+fn expect_every_beat(manner: Manner, period: F64, span: Span, tolerance: F64) {
+  var hand = Hand.new(manner)
+  hand.add_phrase(2.0, List.filled(11, period))
+  found = beats_found(4.0 + 12.0 * period, span, time => hand.reading(time))
+  expect found.size == 12
+  for i, beat in hand.beats() { expect (found[i] - beat).abs() < tolerance }
+}
+
+test "each style's beats are found within 15 ms, from 60 to 240 a minute" {
+  expect_every_beat(Manner { style: each(Style.all) }, each(0.25, 0.5, 1.0), 240, 0.015)
+}
+
+test "wide swings are found at 30 a minute" {
+  expect_every_beat(Manner { style: each(Style.all), height: 0.6 }, 2.0, 240, 0.05)
+}
+
+test "the baton may be held at any angle" {
+  expect_every_beat(Manner { tilt: each(0.0, 1.57, 3.14, 4.0) }, 0.5, 240, 0.015)
+}
+
+test "readings may come 50 or 4,000 times a second" {
+  expect_every_beat(Manner { style: each(Style.all) }, 0.51, each(960, 12), 0.015)
+}
+
+test "heavy noise adds and hides no beats" {
+  expect_every_beat(Manner { style: each(Style.all), noise: 150.0 }, 0.5, 240, 0.025)
+}
+
+test "a resting baton gives no beats" {
+  var hand = Hand.new(Manner { noise: each(0.0, 40.0, 100.0) })
+  expect beats_found(60.0, 240, time => hand.reading(time)).is_empty()
+}
+
+fn upright(z: i16) -> Reading { Reading { x: 0, y: 0, z } }
+
+test "a glitch in the sensor isn't a beat" {
+  found = beats_found(3.0, 240, time => {
+    if time == 1.0 {
+      upright(-32_768)
+    } else if time == 1.25 {
+      upright(32_767)
+    } else {
+      upright(1000)
+    }
+  })
+
+  expect found.is_empty()
+}
+
+test "lifting the baton isn't a beat, and nor is turning it over" {
+  lifted = beats_found(3.0, 240, time => {
+    if 1.0 < time < 1.2 {
+      upright(1800)
+    } else if 1.2 < time < 1.4 {
+      upright(200)
+    } else {
+      upright(1000)
+    }
+  })
+
+  expect lifted.is_empty()
+  expect beats_found(9.0, 240, time => upright(if time < 3.0 { 1000 } else { -1000 })).is_empty()
+}
