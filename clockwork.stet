@@ -8,6 +8,8 @@ import ./core/detector
 import ./core/figure
 import ./core/score
 
+pub type Instrument = score.Instrument
+
 pub type WindUpMs = score.WindUpMs
 
 pub type Loudness = score.Loudness

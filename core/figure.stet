@@ -4,6 +4,7 @@
 import ./plan { Plan }
 import ./samples { Span, max_span }
 import ./score { Note, Part, max_wind_up }
+import ./synth { Level, Synth }
 
 pub const arm_count = 2
 
@@ -22,9 +23,10 @@ pub type Figure {
   countdowns: [Countdown; arm_count] = [0; arm_count],
   // The notes that sounded in the latest span, in order.
   pub readonly strikes: [Strike?; arm_count] = [none; arm_count],
+  synth: Synth,
 } where played <= released <= part.notes.size and released <= played + arm_count
 
-pub fn Figure.new(take part: Part) -> Figure { Figure { part } }
+pub fn Figure.new(take part: Part) -> Figure { Figure { synth: Synth.new(part.instrument), part } }
 
 // Moves on by one span. With no plan, the figure only finishes the strokes that are under way.
 pub fn Figure.step(edit self, plan: Plan?, span: Span) {
@@ -34,6 +36,13 @@ pub fn Figure.step(edit self, plan: Plan?, span: Span) {
 
   for i in 0..arm_count { @strikes[i] = @strike_if_due(span) }
   for index in @played..@released { @countdowns[index % arm_count] -= span }
+}
+
+// Adds the sound of the latest span to `mix`.
+pub fn Figure.render(edit self, edit mix: [Level]) {
+  require mix.size <= max_span
+
+  @synth.render(edit mix)
 }
 
 // A note that's overdue is released as soon as an arm is free, and lands late.
@@ -53,6 +62,8 @@ fn Figure.strike_if_due(edit self, span: Span) -> Strike? {
   offset = @countdowns[index % arm_count]
   if index == @released or offset >= span { return none }
 
+  note = @part.notes[index]
+  @synth.start(note, offset)
   @played += 1
-  Strike { index, note: @part.notes[index], offset }
+  Strike { index, note, offset }
 }

@@ -1,7 +1,11 @@
 import ./score { WindUpMs }
 
 fn figure_with(wind_up_ms: WindUpMs, ticks: [u32]) -> Figure {
-  Figure.new(Part { wind_up_ms, notes: ticks.map(tick => Note { tick, pitch: 60 }) })
+  Figure.new(Part {
+    instrument: :bell,
+    wind_up_ms,
+    notes: ticks.map(tick => Note { tick, pitch: 60 }),
+  })
 }
 
 // Plays for two seconds at 120 beats a minute, with the score's first beat at 24,000 samples, and
@@ -39,4 +43,13 @@ test "with no plan, released strokes land and no others start" {
   var figure = figure_with(400, [0, 240, 480])
   expect landings(edit figure, 240, stop: 20_000) == [24_000, 36_000]
   expect figure.released == 2 and figure.played == 2
+}
+
+test "the sound starts where the stroke lands" {
+  var figure = figure_with(10, [0]), mix = [Level(0); 960]
+  figure.step(Plan { beat: 0, age: -700, period: 24_000 }, 960)
+  figure.render(edit mix)
+
+  // The wave starts from zero, so its first sample is silent too.
+  expect mix.find_where(level => level != 0) == 701
 }

@@ -13,11 +13,13 @@ pub type Loudness = Int where 1 <= it <= 127
 
 pub type WindUpMs = Int where 1 <= it <= 65_535
 
+pub type Instrument = bell | xylophone | bass | drum
+
 // Every instrument is struck and then rings by itself, so a note has a start but no length.
 pub data Note { tick: u32, pitch: Pitch, loudness: Loudness = 100 }
 
 // One figure's notes, in order of tick, and the time from the release of its stroke to the sound.
-pub data Part { wind_up_ms: WindUpMs, notes: List<Note> }
+pub data Part { instrument: Instrument, wind_up_ms: WindUpMs, notes: List<Note> }
 
 pub const max_wind_up = 65_535 * per_ms
 

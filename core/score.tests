@@ -1,5 +1,5 @@
 fn part_at(ticks: [u32]) -> Part {
-  Part { wind_up_ms: 100, notes: ticks.map(tick => Note { tick, pitch: 60 }) }
+  Part { instrument: :bell, wind_up_ms: 100, notes: ticks.map(tick => Note { tick, pitch: 60 }) }
 }
 
 test "a part may be empty or have chords, but can't go back in time" {

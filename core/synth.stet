@@ -1,0 +1,125 @@
+// Makes each figure's sound, in integers. A note is a few partials that fade at their own rates.
+// Every sample depends only on the note and its age, so the inner loop runs in vector lanes, and a
+// note can start anywhere in a span.
+
+import arrays
+import ./samples { max_span, per_ms, sample_rate }
+import ./score { Instrument, Note }
+
+// The most notes of one figure that ring at once. Another takes the place of the oldest.
+const voice_count = 8
+
+const longest = 2000 * per_ms
+
+// A sum of samples. It saturates, but only far above what a speaker can play.
+const loudest = 1 << 30
+
+pub type Level = i32 where -loudest <= it <= loudest
+
+// `ratio` is its frequency as a percentage of the note's, or 0 for noise. `peak` is its level at
+// the start of a note of full loudness.
+data Partial { ratio: Int, peak: Int, length: Int }
+  where 0 <= ratio <= 1000 and 0 <= peak <= 8192 and per_ms <= length <= longest
+
+fn partial(ratio: Int, peak: Int, ms: Int) -> Partial {
+  Partial { ratio, peak, length: ms * per_ms }
+}
+
+// Each instrument's peaks add up to at most a quarter of full scale, so four notes can't clip.
+const timbres: [[Partial; 3]; 4] = arrays.filled_by(i => match Instrument.all[i] {
+  :bell => [partial(100, 4600, 2000), partial(276, 2200, 900), partial(540, 1300, 350)]
+  :xylophone => [partial(100, 5600, 700), partial(300, 1700, 220), partial(0, 800, 12)]
+  :bass => [partial(100, 4700, 1300), partial(200, 2300, 800), partial(300, 1100, 400)]
+  :drum => [partial(100, 4300, 300), partial(159, 1600, 160), partial(0, 2200, 130)]
+})
+
+// How far each pitch's phase turns in a sample, where 2^32 is a full turn.
+const phase_steps: [u32; 128] = arrays.filled_by(pitch => {
+  hertz = 440.0 * F64(2).pow(F64(pitch - 69) / 12.0)
+  u32((hertz / F64(sample_rate) * F64(1 << 32)).round().to_int() else panic("a pitch is finite"))
+})
+
+// A voice's age is negative until the sample at which its note starts.
+type Age = Int where -max_span < it <= longest
+type Voice { note: Note = Note { tick: 0, pitch: 0 }, age: Age = longest }
+
+pub type Synth { instrument: Instrument, voices: [Voice; voice_count], next: Int = 0 }
+  where 0 <= next < voice_count
+
+pub fn Synth.new(instrument: Instrument) -> Synth {
+  Synth { instrument, voices: [Voice {}; voice_count] }
+}
+
+// Starts a note `offset` samples into the next span that's rendered.
+pub fn Synth.start(edit self, note: Note, offset: Int) {
+  require 0 <= offset < max_span
+
+  @voices[@next] = Voice { note, age: -offset }
+  @next = (@next + 1) % voice_count
+}
+
+// Adds the next span of sound to `mix`.
+pub fn Synth.render(edit self, edit mix: [Level]) {
+  require mix.size <= max_span
+
+  for edit voice in @voices {
+    if voice.age == longest { continue }
+    for each_partial in timbres[Int(@instrument)] { add_partial(edit mix, voice, each_partial) }
+    voice.age = min(voice.age + mix.size, longest)
+  }
+}
+
+simd fn add_partial(edit mix: [Level], voice: Voice, partial: Partial) {
+  require mix.size <= max_span
+
+  // A partial above half the sample rate would be heard at a false pitch.
+  step = Int(phase_steps[voice.note.pitch]) * partial.ratio / 100
+  if step >= 1 << 31 { return }
+
+  peak = i32(partial.peak * voice.note.loudness / 127)
+  fade = u32((1 << 30) / partial.length)
+  (from, to) = (max(-voice.age, 0), min(partial.length - voice.age, mix.size))
+  if from >= to { return }
+
+  // Phases are meant to wrap. `left` runs from 2^30 down to 0, and never does.
+  edit out = mix[from..to]
+  var age = u32(voice.age + from)
+  var phase = age *% u32(step), left = u32(partial.length - voice.age - from) *% fade
+  if partial.ratio == 0 {
+    for edit level in out {
+      level = mixed(level, noise(age), left, peak)
+      age +%= 1
+      left -%= fade
+    }
+  } else {
+    for edit level in out {
+      level = mixed(level, sine(phase), left, peak)
+      phase +%= u32(step)
+      left -%= fade
+    }
+  }
+}
+
+type Wave = i32 where -32_768 <= it <= 32_768
+
+// Two parabolas. Their faint odd harmonics suit a toy.
+inline fn sine(phase: u32) -> Wave {
+  x = i32.wrap(phase) >> 16
+  (x * (32_768 - i32(x.abs()))) >> 13
+}
+
+inline fn noise(age: u32) -> Wave {
+  hash = age *% 0x9e37_79b1
+  i32.wrap((hash ^ (hash >> 15)) *% 0x85eb_ca6b) >> 16
+}
+
+// The envelope is the fourth power of the part that's left, which falls much as a real decay does,
+// but ends at exactly zero.
+inline fn mixed(level: Level, wave: Wave, left: u32, peak: i32) -> Level {
+  require 0 <= peak <= 8192
+
+  linear = i32(min(left >> 15, 32_768))
+  squared = (linear * linear) >> 15
+  envelope = (squared * squared) >> 15
+  (level + ((((wave * envelope) >> 15) * peak) >> 15)).clamp(-loudest, loudest)
+}
