@@ -1,22 +1,115 @@
 // A toy band of mechanical figures that follows a waved baton.
+//
+// Make a Band from a score, and call `step` with each of the baton's readings. The band finds the
+// beats, predicts the next, and releases each figure's strokes early enough to land on it.
 
 pub module
 
 must not panic
 
+import ./core/conductor { Conductor }
 import ./core/detector
-import ./core/figure
+import ./core/figure { Figure }
+import ./core/samples
 import ./core/score
+import ./core/synth { Level }
 
 pub type Instrument = score.Instrument
-
-pub type WindUpMs = score.WindUpMs
-
 pub type Loudness = score.Loudness
-
-pub type Pitch = score.Pitch
-
 pub type Note = score.Note
 pub type Part = score.Part
+pub type Pitch = score.Pitch
 pub type Reading = detector.Reading
 pub type Strike = figure.Strike
+pub type WindUpMs = score.WindUpMs
+
+pub const ticks_per_beat = score.ticks_per_beat
+
+// Audio is mono, and every time that the band reports is a count of its samples.
+pub const sample_rate = samples.sample_rate
+
+// The most samples from one reading to the next, which is 20 ms.
+pub const max_span = samples.max_span
+
+// A note that's earlier than the one before it in its part. Both positions count from 0.
+pub data OutOfOrder { part: Int, note: Int }
+
+OutOfOrder is Shown {
+  fn text(self) -> Text {
+    "note {@note} of part {@part} is earlier than the note before it"
+  }
+}
+
+// No stroke is released while the band is `waiting`. It's `finished` once every note has sounded,
+// though the last ones go on ringing.
+pub type State = waiting | following | finished
+
+// What the band made of one reading. Times are measured from that reading.
+pub data Frame {
+  state: State,
+  // If this reading revealed a beat, how long ago that was.
+  beat_ago: Int?,
+  // While the band is following, the time until the beat that it expects. A beat is only noticed
+  // after it has happened, so this goes a little below zero.
+  next_beat_in: Int?,
+}
+
+// One figure, at the end of the latest step.
+pub data Pose {
+  // How many of its notes have been released, and how many of those have sounded.
+  released: Size,
+  played: Size,
+  // The notes that sounded in that step, in order.
+  strikes: [Strike?; 2],
+}
+
+pub type Band { conductor: Conductor, figures: List<Figure>, mix: [Level; max_span] }
+
+// Makes a band with one figure for each part. This is the only call that allocates.
+pub fn Band.new(take parts: List<Part>) -> Band fails OutOfOrder {
+  for index, part in parts {
+    if part.misplaced_note() is some(note) { fail OutOfOrder { part: index, note } }
+  }
+
+  var figures = List<Figure>()
+  for part in take parts { figures.push(Figure.new(part)) }
+  Band { conductor: Conductor.new(), figures, mix: [0; max_span] }
+}
+
+pub fn Band.size(self) -> Size { @figures.size }
+
+// Takes one reading, and fills `audio` with the sound from then until the next. Its size is how the
+// band tells time, so pass 240 samples if there are 200 readings a second.
+pub fn Band.step(edit self, reading: Reading, edit audio: [i16]) -> Frame {
+  require 1 <= audio.size <= max_span
+
+  span = audio.size
+  beat_ago = @conductor.watch(reading, span, @figures)
+  plan = @conductor.plan()
+  @conductor.advance(span)
+
+  edit mix = @mix[..span]
+  mix.fill(0)
+  for edit player in @figures {
+    player.step(plan, span)
+    player.render(edit mix)
+  }
+
+  for at, level in mix { audio[at] = i16(level.clamp(-32_768, 32_767)) }
+
+  if @figures.all(player => player.is_finished()) {
+    Frame { state: :finished, beat_ago, next_beat_in: none }
+  } else if plan is some(current) {
+    Frame { state: :following, beat_ago, next_beat_in: current.period - current.age }
+  } else {
+    Frame { state: :waiting, beat_ago, next_beat_in: none }
+  }
+}
+
+// Returns the pose of the figure that plays a part.
+pub fn Band.pose(self, part: Size) -> Pose {
+  require part < @size()
+
+  player = @figures[part]
+  Pose { released: player.released, played: player.played, strikes: player.strikes }
+}

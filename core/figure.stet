@@ -28,6 +28,17 @@ pub type Figure {
 
 pub fn Figure.new(take part: Part) -> Figure { Figure { synth: Synth.new(part.instrument), part } }
 
+pub fn Figure.is_finished(self) -> Bool { @played == @part.notes.size }
+
+// The first note that hasn't been released.
+pub fn Figure.next_note(self) -> Note? { try @part.notes.get(@released) }
+
+// Returns the least time in which that note could sound.
+pub fn Figure.time_needed(self) -> Int {
+  is_busy = @released == @played + arm_count
+  @part.wind_up() + if is_busy { @countdowns[@played % arm_count] } else { 0 }
+}
+
 // Moves on by one span. With no plan, the figure only finishes the strokes that are under way.
 pub fn Figure.step(edit self, plan: Plan?, span: Span) {
   if plan is some(current) {
@@ -47,7 +58,7 @@ pub fn Figure.render(edit self, edit mix: [Level]) {
 
 // A note that's overdue is released as soon as an arm is free, and lands late.
 fn Figure.release_if_due(edit self, plan: Plan, span: Span) {
-  note = @part.notes.get(@released) else return
+  note = @next_note() else return
   if @released == @played + arm_count { return }
 
   delay = max(plan.time_until(note.tick) - @part.wind_up(), 0)

@@ -17,3 +17,8 @@ pub data Plan { beat: ScoreBeat, age: BeatAge, period: Period }
 pub fn Plan.time_until(self, tick: u32) -> Int {
   ((Int(tick) - @beat * ticks_per_beat) * @period).floor_div(ticks_per_beat) - @age
 }
+
+// Returns the furthest that `beat` could be, if a tick has to be at least `time` away.
+pub fn Plan.last_beat_allowing(self, tick: u32, time: Int) -> Int {
+  (Int(tick) * @period - (time + @age) * ticks_per_beat).floor_div(@period * ticks_per_beat)
+}

@@ -25,8 +25,6 @@ pub type Tracker {
 
 pub fn Tracker.new() -> Tracker { Tracker {} }
 
-pub fn Tracker.time_to_next_beat(self) -> Int { @period - @age }
-
 // Lets time pass. The tempo is forgotten once a whole beat has gone missing.
 pub fn Tracker.advance(edit self, span: Span) {
   if @stage is :idle { return }

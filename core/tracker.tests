@@ -1,6 +1,8 @@
 import random
 import ./samples { per_ms }
 
+fn Tracker.time_to_next_beat(self) -> Int { @period - @age }
+
 fn Tracker.wait(edit self, ms: Int) {
   for _ in 0..ms { @advance(per_ms) }
 }

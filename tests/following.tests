@@ -1,0 +1,92 @@
+import random
+import ../clockwork { Band, Note, OutOfOrder, Part, Reading }
+import ../waving { Hand, Manner, Style }
+import ./stage { Stage, even_part, seconds, trio }
+
+test "a part that's out of order is refused" {
+  notes: List<Note> = [Note { tick: 480, pitch: 60 }, Note { tick: 0, pitch: 62 }]
+  backward = Part { instrument: :bell, wind_up_ms: 100, notes }
+  expect Band.new([even_part(100, 480, 2), backward]) fails OutOfOrder { part: 1, note: 1 }
+}
+
+test "a score with no notes is finished from the start" {
+  var stage = Stage.new(if each(false, true) { [] } else { [even_part(100, 480, 0)] })
+  stage.step(Reading { x: 0, y: 0, z: 1000 })
+  expect stage.state == :finished
+}
+
+test "the band plays nothing until it's conducted" {
+  var stage = Stage.new(trio(4)), hand = Hand.new()
+  stage.follow(edit hand, 5.0)
+  expect stage.state == :waiting and stage.releases.all(times => times.is_empty())
+}
+
+test "quick and slow figures land within 25 ms of a steady beat" {
+  // At the faster tempos, the slow figure needs a longer count-in.
+  (period, count_in) = each((1.0, 2), (0.5, 3), (0.35, 4))
+  var stage = Stage.new(trio(12)), hand = Hand.new(Manner { style: each(Style.all) })
+  hand.add_phrase(2.0, List.filled(16, period))
+  stage.follow(edit hand, 2.0 + 17.0 * period)
+  expect stage.state == :finished
+  expect stage.worst_error(hand.beats()[count_in..]) < 0.025
+}
+
+test "the band follows a tempo that changes by 2% a beat to within 90 ms" {
+  var stage = Stage.new(trio(16)), hand = Hand.new(Manner { style: each(Style.all) })
+  change = each(0.98, 1.02)
+  hand.add_phrase(2.0, List.filled_by(20, i => 0.55 * change.powi(i)))
+  stage.follow(edit hand, 17.0)
+  expect stage.worst_error(hand.beats()[3..]) < 0.09
+}
+
+test "the band keeps its place under an unsteady hand" {
+  seed = u64(each(1..4))
+  var rng = random.new(seed), hand = Hand.new(Manner { style: each(Style.all), noise: 80.0 }, seed)
+  var stage = Stage.new(trio(24))
+  jitter = List.filled_by(29, _ => rng.float() * 0.06 - 0.03)
+  hand.add_phrase(2.0, List.filled_by(28, i => 0.5 + jitter[i + 1] - jitter[i]))
+  stage.follow(edit hand, 17.0)
+  expect stage.worst_error(hand.beats()[3..]) < 0.2
+  expect stage.worst_error(hand.beats()[7..], first: 4) < 0.125
+}
+
+test "readings may come at uneven times" {
+  var stage = Stage.new(trio(8)), hand = Hand.new(), rng = random.new(1)
+  hand.add_phrase(2.0, List.filled(12, 0.5))
+  while seconds(stage.now) < 8.5 {
+    stage.step(hand.reading(seconds(stage.now)), rng.between(100, 500))
+  }
+
+  expect stage.worst_error(hand.beats()[3..]) < 0.025
+}
+
+test "frames report each beat, and predict the next" {
+  var band = Band.new(trio(16)), hand = Hand.new(), audio = [i16(0); 240], found = List<F64>()
+  hand.add_phrase(1.0, List.filled(5, 0.5))
+  for now in 0..192_000 by 240 {
+    frame = band.step(hand.reading(seconds(now)), edit audio)
+    ago = frame.beat_ago else continue
+    found.push(seconds(now - ago))
+    expect (frame.next_beat_in is none) == (found.size == 1)
+    if frame.next_beat_in is some(time) { expect (seconds(ago + time) - 0.5).abs() < 0.01 }
+  }
+
+  expect found.size == 6
+  for i, beat in hand.beats() { expect (found[i] - beat).abs() < 0.01 }
+}
+
+test "a band that's too loud clips, and doesn't wrap around" {
+  var soloist = Band.new([even_part(100, 480, 1)])
+  var crowd = Band.new(List.filled(20, even_part(100, 480, 1)))
+  var hand = Hand.new(), one = [i16(0); 240], many = [i16(0); 240], clipped = 0
+  hand.add_phrase(1.0, [0.5, 0.5])
+  for now in 0..120_000 by 240 {
+    reading = hand.reading(seconds(now))
+    _ = soloist.step(reading, edit one)
+    _ = crowd.step(reading, edit many)
+    for i in 0..240 { expect many[i] == (20 * Int(one[i])).clamp(-32_768, 32_767) }
+    clipped += many.count(sample => sample == 32_767)
+  }
+
+  expect clipped > 0
+}

@@ -1,0 +1,86 @@
+// Runs a band as a user would, and records what it did. Times are in seconds.
+
+import ../clockwork { Band, Note, Part, Reading, State, WindUpMs, sample_rate }
+import ../waving { Hand }
+
+// The tests' usual rate of 200 readings a second.
+pub const span = 240
+
+pub fn seconds(samples: Int) -> F64 { F64(samples) / F64(sample_rate) }
+
+// A part with a note every `spacing` ticks.
+pub fn even_part(wind_up_ms: WindUpMs, spacing: Int, beats: Int) -> Part {
+  notes =
+    List.filled_by(beats * 480 / spacing, i => Note { tick: u32(i * spacing), pitch: 60 + i % 12 })
+  Part { instrument: :drum, wind_up_ms, notes }
+}
+
+// A quick, a middling and a slow figure.
+pub fn trio(beats: Int) -> List<Part> {
+  [even_part(60, 120, beats), even_part(220, 240, beats), even_part(650, 480, beats)]
+}
+
+// For each part, `releases` has the start of the step in which each note was released, and
+// `landings` has when each sounded.
+pub data Stage {
+  band: Band,
+  parts: List<Part>,
+  now: Int = 0,
+  state: State = :waiting,
+  releases: List<List<F64>>,
+  landings: List<List<F64>>,
+}
+
+pub fn Stage.new(parts: List<Part>) -> Stage {
+  empty = List.filled(parts.size, List<F64>())
+  Stage { band: Band.new(parts), parts, releases: empty, landings: empty }
+}
+
+// Every step also checks the rules that hold whatever the baton does.
+pub fn Stage.step(edit self, reading: Reading, size: Size = span) {
+  var audio = [i16(0); 960]
+  @state = @band.step(reading, edit audio[..size]).state
+  for index, part in @parts {
+    pose = @band.pose(index)
+    while @releases[index].size < pose.released {
+      expect @state != :waiting
+      @releases[index].push(seconds(@now))
+    }
+
+    for slot in pose.strikes {
+      strike = slot else continue
+      expect strike.index == @landings[index].size and strike.note == part.notes[strike.index]
+      expect 0 <= strike.offset < size
+
+      landing = seconds(@now + strike.offset)
+      extra = landing - @releases[index][strike.index] - F64(part.wind_up_ms) / 1000.0
+      expect -1e-9 < extra < 0.02
+      expect @landings[index].last() is not some(previous) or previous <= landing
+      @landings[index].push(landing)
+    }
+
+    expect pose.played == @landings[index].size
+  }
+
+  @now += size
+}
+
+pub fn Stage.follow(edit self, edit hand: Hand, until: F64) {
+  while seconds(@now) < until { @step(hand.reading(seconds(@now))) }
+}
+
+// Returns how far the worst of some notes was from its place between the baton's beats. `beats[0]`
+// is the score's beat `first`, and notes outside of `beats` are left out.
+pub fn Stage.worst_error(self, beats: [F64], first: Int = 0) -> F64 {
+  var worst = 0.0
+  for index, part in @parts {
+    for i, note in part.notes {
+      beat = Int(note.tick) / 480 - first
+      if beat < 0 or beat + 1 >= beats.size { continue }
+      due = beats[beat] + (beats[beat + 1] - beats[beat]) * F64(note.tick % 480) / 480.0
+      worst = max(worst, (@landings[index][i] - due).abs())
+    }
+  }
+
+  worst
+}
