@@ -1,24 +1,37 @@
 // Turns the baton's readings into a plan for the figures, by deciding which beat of the score each
-// beat of the baton is.
+// beat of the baton is, and when the baton has stopped.
 
 import ./detector { Detector, Reading }
 import ./figure { Figure }
 import ./plan { Plan, ScoreBeat }
 import ./samples { Span }
+import ./stillness { Stillness }
 import ./tracker { Delay, Tracker }
 
 // A beat that's later than any note.
 const past_the_end = 10_000_000
 
-pub type Conductor { detector: Detector, tracker: Tracker, beat: ScoreBeat = 0 }
+pub type Conductor {
+  detector: Detector,
+  tracker: Tracker,
+  stillness: Stillness,
+  // The score's beat that goes with the tracker's latest.
+  beat: ScoreBeat = 0,
+}
 
 pub fn Conductor.new() -> Conductor {
-  Conductor { detector: Detector.new(), tracker: Tracker.new() }
+  Conductor { detector: Detector.new(), tracker: Tracker.new(), stillness: Stillness.new() }
 }
 
 // Returns the plan that the figures should follow now, or none if they should wait.
 pub fn Conductor.plan(self) -> Plan? {
-  if @tracker.stage is :following { @timing() } else { none }
+  if @tracker.stage is :following and not @has_stopped() { @timing() } else { none }
+}
+
+// A baton that has gone still is noticed soonest. One that moves without beating has stopped too,
+// once its beat is half a period overdue. Either way, only a new beat starts the band again.
+fn Conductor.has_stopped(self) -> Bool {
+  @stillness.has_stopped or 2 * @tracker.age > 3 * @tracker.period
 }
 
 fn Conductor.timing(self) -> Plan {
@@ -27,25 +40,34 @@ fn Conductor.timing(self) -> Plan {
 
 // Takes a reading. If that reveals a beat, returns how long ago it was.
 pub fn Conductor.watch(edit self, reading: Reading, span: Span, figures: [Figure]) -> Delay? {
-  delay = try @detector.read(reading, span)
+  found = @detector.read(reading, span)
+  @stillness.observe(@detector.is_still(), span)
+
+  delay = try found
   match @tracker.hear(delay) {
     :ignored => return none
     :first => {}
-    :locked => @beat = last_playable_beat(@timing(), figures)
-    :followed => @beat = min(@beat + 1, past_the_end)
+    :locked => @beat = last_playable_beat(@timing(), figures, lateness: 0)
+    // If a figure would be nearer to the next beat than to its own, the others wait for it. That
+    // happens after a hesitation, or at a tempo that's too fast for its arms.
+    :followed => {
+      @beat = min(@beat + 1, last_playable_beat(@timing(), figures, lateness: @tracker.period / 2))
+    }
   }
 
+  @stillness.start_beat()
   delay
 }
 
 pub fn Conductor.advance(edit self, span: Span) { @tracker.advance(span) }
 
-// Returns the furthest that the score could be while every figure still has time for its next note.
-fn last_playable_beat(plan: Plan, figures: [Figure]) -> ScoreBeat {
+// Returns the furthest that the score could be while every figure can still land its next note,
+// at most `lateness` after it's due.
+fn last_playable_beat(plan: Plan, figures: [Figure], lateness: Int) -> ScoreBeat {
   var beat = past_the_end
   for figure in figures {
     note = figure.next_note() else continue
-    beat = min(beat, plan.last_beat_allowing(note.tick, figure.time_needed()))
+    beat = min(beat, plan.last_beat_allowing(note.tick, figure.time_needed() - lateness))
   }
 
   beat

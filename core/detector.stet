@@ -45,6 +45,9 @@ pub type Detector {
 
 pub fn Detector.new() -> Detector { Detector {} }
 
+// Whether the latest readings show no more than a hand's tremble.
+pub fn Detector.is_still(self) -> Bool { (@smoothed[1] / unit).abs() <= -dip_level }
+
 // Takes a reading, and the time until the next. If a beat has just ended, returns how long ago its
 // centre was.
 pub fn Detector.read(edit self, reading: Reading, span: Span) -> Int? {

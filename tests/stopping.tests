@@ -1,0 +1,134 @@
+import ../clockwork { Part, Reading }
+import ../waving { Hand, Manner, Style }
+import ./stage { Stage, even_part, seconds, trio }
+
+fn last_release(stage: Stage) -> F64 {
+  var last = 0.0
+  for times in stage.releases { last = max(last, times.last() else 0.0) }
+  last
+}
+
+fn is_at_rest(stage: Stage) -> Bool {
+  stage.releases.map(times => times.size) == stage.landings.map(times => times.size)
+}
+
+fn upright(z: i16) -> Reading { Reading { x: 0, y: 0, z } }
+
+test "a baton that freezes in mid-swing releases nothing 0.35 s later" {
+  period = each(0.4, 0.8)
+  stop = 2.0 + period * (5.0 + F64(each(0..8)) / 8.0)
+  var stage = Stage.new(trio(16))
+  var hand = Hand.new(Manner { style: each(:smooth, :bouncing), tilt: 0.0 })
+  hand.add_phrase(2.0, List.filled(8, period))
+  stage.follow(edit hand, stop)
+  expect stage.state == :following
+
+  while seconds(stage.now) < stop + 2.0 { stage.step(upright(1000)) }
+  expect last_release(stage) < stop + 0.35
+  expect stage.state == :waiting and is_at_rest(stage)
+}
+
+test "a baton that's too shaky to look still is stopped once its beat is half a period overdue" {
+  var stage = Stage.new(trio(16)), hand = Hand.new(Manner { tilt: 0.0 })
+  hand.add_phrase(2.0, List.filled(5, 0.5))
+  stage.follow(edit hand, 4.75)
+  while seconds(stage.now) < 7.0 { stage.step(upright(700)) }
+  expect 5.0 < last_release(stage) < 5.26
+  expect stage.state == :waiting and is_at_rest(stage)
+}
+
+test "a hand that rests between its beats isn't taken to have stopped" {
+  var stage = Stage.new(trio(16)), hand = Hand.new(Manner { style: :flicking })
+  hand.add_phrase(2.0, List.filled(6, 1.5))
+  stage.follow(edit hand, 3.8)
+  while seconds(stage.now) < 11.0 {
+    stage.step(hand.reading(seconds(stage.now)))
+    expect stage.state == :following
+  }
+}
+
+test "after a pause, the band goes on from its first unplayed note, on time at the new tempo" {
+  var stage = Stage.new(trio(16)), hand = Hand.new(Manner { style: each(Style.all) })
+  hand.add_phrase(2.0, List.filled(each(4..7), 0.5))
+  stage.follow(edit hand, 9.0)
+  played = stage.landings.map(times => times.size)
+  expect stage.state == :waiting and 0 < played[0] < 64
+
+  hand.add_phrase(10.0, List.filled(20, 0.9))
+  stage.follow(edit hand, 29.0)
+  expect stage.state == :finished
+
+  // The quick figure has four notes to a beat, and is the one that stopped earliest in the score.
+  first = stage.landings[0][played[0]]
+  expect 10.9 < first < 12.8
+  beat = played[0] / 4 + 1
+  beats = hand.beats().filter(time => time > first + 0.1)
+  expect stage.worst_error(beats, first: beat, since: 9.0) < 0.03
+}
+
+test "one beat alone doesn't wake a waiting band" {
+  var stage = Stage.new(trio(16)), hand = Hand.new(Manner { style: :flicking })
+  hand.add_phrase(2.0, List.filled(5, 0.5))
+  hand.add_phrase(10.0, [3.0])
+  stage.follow(edit hand, 16.0)
+  expect last_release(stage) < 5.3
+}
+
+test "the band is back on the beat soon after a hesitation" {
+  var stage = Stage.new(trio(24)), hand = Hand.new(Manner { style: each(Style.all) })
+  hand.add_phrase(2.0, List.filled(5, 0.5))
+  hand.add_phrase(4.5 + each(0.7, 0.85, 1.0, 1.3), List.filled(30, 0.5))
+  stage.follow(edit hand, 22.0)
+
+  expect stage.state == :finished
+  end = stage.landings[2][23]
+  beats = hand.beats().filter(time => time < end + 0.6).last_items(13)
+  expect stage.worst_error(beats, first: 12) < 0.025
+}
+
+test "at a tempo that's too fast for one figure, no note is lost and the band stays together" {
+  // Its arms need 0.8 s for each beat. The band waits by whole beats, so each takes up to three.
+  var stage = Stage.new([even_part(50, 480, 40), even_part(400, 120, 40)]), hand = Hand.new()
+  hand.add_phrase(2.0, List.filled(120, 0.4))
+  stage.follow(edit hand, 50.0)
+
+  expect stage.state == :finished
+  for beat in 0..40 {
+    expect (stage.landings[1][4 * beat] - stage.landings[0][beat]).abs() < 0.8
+  }
+}
+
+type Gap = Int where 0 <= it <= 600
+type WindUp = Int where 1 <= it <= 1500
+type Spell = Int where 1 <= it <= 30
+data Jolt { reading: Reading, readings: Spell }
+
+test "after any shaking, steady beats get every note of any score played once, in order" (
+  shapes: [(WindUp, [Gap; 6]); 2],
+  jolts: List<Jolt>,
+) {
+  var parts = List<Part>()
+  for (wind_up, gaps) in shapes {
+    var part = even_part(wind_up, 480, 6), tick = 0
+    for i, gap in gaps {
+      tick += gap
+      part.notes[i].tick = u32(tick)
+    }
+
+    parts.push(part)
+  }
+
+  var stage = Stage.new(parts), hand = Hand.new(Manner { height: 0.4 })
+  for jolt in jolts {
+    for _ in 0..jolt.readings { stage.step(jolt.reading, 960) }
+  }
+
+  start = seconds(stage.now)
+  hand.add_phrase(start + 0.5, List.filled(60, 0.5))
+  while stage.state != :finished {
+    expect seconds(stage.now) < start + 30.0
+    stage.step(hand.reading(seconds(stage.now)), 960)
+  }
+
+  expect stage.landings.all(times => times.size == 6)
+}
