@@ -15,6 +15,7 @@ import ./core/score
 import ./core/synth { Level }
 
 pub type Instrument = score.Instrument
+pub type Lift = figure.Lift
 pub type Loudness = score.Loudness
 pub type Note = score.Note
 pub type Part = score.Part
@@ -24,6 +25,9 @@ pub type Strike = figure.Strike
 pub type WindUpMs = score.WindUpMs
 
 pub const ticks_per_beat = score.ticks_per_beat
+
+// An arm's greatest height. At 0 it touches its instrument.
+pub const full_lift = figure.full_lift
 
 // Audio is mono, and every time that the band reports is a count of its samples.
 pub const sample_rate = samples.sample_rate
@@ -56,6 +60,8 @@ pub data Frame {
 
 // One figure, at the end of the latest step.
 pub data Pose {
+  // The first arm plays notes 0, 2, 4 and so on, and the second plays the rest.
+  arms: [Lift; 2],
   // How many of its notes have been released, and how many of those have sounded.
   released: Size,
   played: Size,
@@ -111,5 +117,10 @@ pub fn Band.pose(self, part: Size) -> Pose {
   require part < @size()
 
   player = @figures[part]
-  Pose { released: player.released, played: player.played, strikes: player.strikes }
+  Pose {
+    arms: player.arms(),
+    released: player.released,
+    played: player.played,
+    strikes: player.strikes,
+  }
 }

@@ -11,6 +11,11 @@ pub const arm_count = 2
 // The time until a stroke lands.
 type Countdown = Int where 0 <= it < max_wind_up + max_span
 
+// An arm's height, from 0 where it touches its instrument to full_lift.
+pub const full_lift = 1000
+
+pub type Lift = Int where 0 <= it <= full_lift
+
 // A note that sounded `offset` samples after a reading. `index` is its position in its part.
 pub data Strike { index: Size, note: Note, offset: Int }
 
@@ -37,6 +42,31 @@ pub fn Figure.next_note(self) -> Note? { try @part.notes.get(@released) }
 pub fn Figure.time_needed(self) -> Int {
   is_busy = @released == @played + arm_count
   @part.wind_up() + if is_busy { @countdowns[@played % arm_count] } else { 0 }
+}
+
+// Returns each arm's height. An arm with no stroke under way lies on its instrument.
+pub fn Figure.arms(self) -> [Lift; arm_count] {
+  var arms = [Lift(0); arm_count]
+  for index in @played..@released {
+    arm = index % arm_count
+    arms[arm] = lift(@countdowns[arm] * 1000 / @part.wind_up())
+  }
+
+  arms
+}
+
+// Takes the thousandths of a stroke that are left. A cam eases the arm up for three quarters of the
+// stroke, and then lets it fall.
+fn lift(left: Int) -> Lift {
+  require 0 <= left <= 1000
+
+  if left < 250 {
+    fallen = 4 * (250 - left)
+    full_lift - fallen * fallen / 1000
+  } else {
+    risen = (1000 - left) * 4 / 3
+    risen * risen * (3000 - 2 * risen) / 1_000_000
+  }
 }
 
 // Moves on by one span. With no plan, the figure only finishes the strokes that are under way.

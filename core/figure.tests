@@ -53,3 +53,20 @@ test "the sound starts where the stroke lands" {
   // The wave starts from zero, so its first sample is silent too.
   expect mix.find_where(level => level != 0) == 701
 }
+
+test "an arm rises to its full height and falls back, without a jump" {
+  expect lift(1000) == 0 and lift(250) == full_lift and lift(0) == 0
+  for left in 0..250 { expect 0 <= lift(left + 1) - lift(left) <= 8 }
+  for left in 250..1000 { expect 0 <= lift(left) - lift(left + 1) <= 4 }
+}
+
+test "the arms take turns, and each is at the top a quarter of a wind-up before its note" {
+  var figure = figure_with(100, [0, 240]), arms_at = Map<Int, [Lift; 2]>()
+  for now in 0..48_000 by 240 {
+    arms_at[now] = figure.arms()
+    figure.step(Plan { beat: -1, age: now, period: 24_000 }, 240)
+  }
+
+  expect arms_at.get(22_800) == [full_lift, 0] and arms_at.get(34_800) == [0, full_lift]
+  for now in [0, 19_200, 24_000, 36_000, 47_760] { expect arms_at.get(now) == [0, 0] }
+}

@@ -60,6 +60,7 @@ pub fn Stage.step(edit self, reading: Reading, size: Size = span) {
     }
 
     expect pose.played == @landings[index].size
+    if pose.played == pose.released { expect pose.arms == [0, 0] }
   }
 
   @now += size
