@@ -81,21 +81,17 @@ simd fn add_partial(edit mix: [Level], voice: Voice, partial: Partial) {
   (from, to) = (max(-voice.age, 0), min(partial.length - voice.age, mix.size))
   if from >= to { return }
 
-  // Phases are meant to wrap. `left` runs from 2^30 down to 0, and never does.
+  // Each sample is worked out from its index alone, or the loops wouldn't be vectorized.
   edit out = mix[from..to]
-  var age = u32(voice.age + from)
-  var phase = age *% u32(step), left = u32(partial.length - voice.age - from) *% fade
+  age = u32(voice.age + from)
+  left = u32(partial.length - voice.age - from)
   if partial.ratio == 0 {
-    for edit level in out {
-      level = mixed(level, noise(age), left, peak)
-      age +%= 1
-      left -%= fade
+    for i in 0..out.size {
+      out[i] = mixed(out[i], noise(age + u32(i)), (left - u32(i)) * fade, peak)
     }
   } else {
-    for edit level in out {
-      level = mixed(level, sine(phase), left, peak)
-      phase +%= u32(step)
-      left -%= fade
+    for i in 0..out.size {
+      out[i] = mixed(out[i], sine((age + u32(i)) *% u32(step)), (left - u32(i)) * fade, peak)
     }
   }
 }
@@ -113,8 +109,8 @@ inline fn noise(age: u32) -> Wave {
   i32.wrap((hash ^ (hash >> 15)) *% 0x85eb_ca6b) >> 16
 }
 
-// The envelope is the fourth power of the part that's left, which falls much as a real decay does,
-// but ends at exactly zero.
+// `left` runs from 2^30 down to 0 as a partial fades. The envelope is its fourth power, which falls
+// much as a real decay does, but ends at exactly zero.
 inline fn mixed(level: Level, wave: Wave, left: u32, peak: i32) -> Level {
   require 0 <= peak <= 8192
 
