@@ -7,6 +7,7 @@ pub module
 
 must not panic
 
+import cost
 import ./core/conductor { Conductor }
 import ./core/detector
 import ./core/figure { Figure }
@@ -89,6 +90,11 @@ pub fn Band.size(self) -> Size { @figures.size }
 pub fn Band.step(edit self, reading: Reading, edit audio: [i16]) -> Frame {
   require 1 <= audio.size <= max_span
 
+  // The memory is fixed, and the work doesn't depend on the score's length or on the past.
+  claim never allocates
+  claim never frees
+  claim cost.steps() <= 5000 + 30_000 * @size()
+
   span = audio.size
   beat_ago = @conductor.watch(reading, span, @figures)
   plan = @conductor.plan()
@@ -119,8 +125,8 @@ pub fn Band.pose(self, part: Size) -> Pose {
   player = @figures[part]
   Pose {
     arms: player.arms(),
-    released: player.released,
-    played: player.played,
+    released: player.released(),
+    played: player.played(),
     strikes: player.strikes,
   }
 }

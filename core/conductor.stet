@@ -64,8 +64,12 @@ pub fn Conductor.advance(edit self, span: Span) { @tracker.advance(span) }
 // Returns the furthest that the score could be while every figure can still land its next note,
 // at most `lateness` after it's due.
 fn last_playable_beat(plan: Plan, figures: [Figure], lateness: Int) -> ScoreBeat {
+  require 0 <= lateness <= plan.period
+
   var beat = past_the_end
   for figure in figures {
+    invariant -1000 <= beat <= past_the_end
+
     note = figure.next_note() else continue
     beat = min(beat, plan.last_beat_allowing(note.tick, figure.time_needed() - lateness))
   }

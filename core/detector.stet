@@ -27,21 +27,44 @@ const strength_time = 1000 * per_ms
 const unit = 1 << 16
 
 type Level = Int where -strongest <= it <= strongest
+type Smoothed = Int where -strongest * unit <= it <= strongest * unit
 type Filtered = Int where -32_768 * unit <= it <= 32_768 * unit
 
 // A push that's in progress. `moment` is the sum of each reading's weight times its age.
-type Push { peak: Int = 0, weight: Int = 0, moment: Int = 0 }
+type Push { peak: Level = 0, age: Int = 0, weight: Int = 0, moment: Int = 0 }
+  claim @peak >= 0 and 0 <= @age <= patience
+  claim 0 <= @weight <= @age * (strongest * strongest / 16)
+  claim 0 <= @moment <= @weight * @age
+
+// Squaring the level lets the strong middle of a push outweigh its noisy edges.
+fn Push.add(edit self, level: Level, span: Span) {
+  require @age + span <= patience
+
+  @peak = max(@peak, level)
+  @age += span
+  @weight += level * level / 16 * span
+  @moment += @weight * span
+}
+
+// Returns how long ago the centre was.
+fn Push.centre(self) -> Int {
+  require @weight > 0
+  claim 0 <= result <= patience
+
+  @moment / @weight
+}
 
 pub type Detector {
   gravity: [Filtered; 3] = [0; 3],
   recent: [Level; 2] = [0; 2],
-  smoothed: [Filtered; 2] = [0; 2],
+  smoothed: [Smoothed; 2] = [0; 2],
   // A fading memory of the latest beat's peak. A push far weaker than that is only its ringing.
   strength: Filtered = 0,
   // The time left in which a push would count.
   armed_for: Int = 0,
   push: Push = Push {},
 }
+  claim 0 <= @armed_for <= patience - @push.age
 
 pub fn Detector.new() -> Detector { Detector {} }
 
@@ -51,6 +74,8 @@ pub fn Detector.is_still(self) -> Bool { (@smoothed[1] / unit).abs() <= -dip_lev
 // Takes a reading, and the time until the next. If a beat has just ended, returns how long ago its
 // centre was.
 pub fn Detector.read(edit self, reading: Reading, span: Span) -> Int? {
+  claim if result is some(delay) { 0 <= delay <= 1300 * per_ms }
+
   level = @smooth(@upward(reading, span), span)
   @strength = approach(@strength, 0, span, strength_time)
 
@@ -61,7 +86,7 @@ pub fn Detector.read(edit self, reading: Reading, span: Span) -> Int? {
       @armed_for = 0
 
       // The median delays the signal by one reading, and each smoothing stage by its time constant.
-      return push.moment / push.weight + span + 2 * smoothing_time
+      return push.centre() + span + 2 * smoothing_time
     }
   }
 
@@ -73,11 +98,7 @@ pub fn Detector.read(edit self, reading: Reading, span: Span) -> Int? {
   }
 
   @armed_for -= span
-  if level > 0 {
-    @push.peak = max(@push.peak, level)
-    @push.weight += level * level / 16 * span
-    @push.moment += @push.weight * span
-  }
+  if level > 0 { @push.add(level, span) }
 
   none
 }
@@ -90,11 +111,24 @@ fn Detector.upward(edit self, reading: Reading, span: Span) -> Level {
   @gravity[2] = approach(@gravity[2], Int(reading.z) * unit, span, gravity_time)
 
   (x, y, z) = (@gravity[0] / 256, @gravity[1] / 256, @gravity[2] / 256)
-  length = (x * x + y * y + z * z).isqrt()
+  length = square_root(x * x + y * y + z * z)
   if length == 0 { return 0 }  // Nothing says which way is up yet.
 
   along = (x * reading.x + y * reading.y + z * reading.z) / length
   (along - one_g).clamp(-strongest, strongest)
+}
+
+// Rounds down. Unlike isqrt, this needs no floats, and its work has a known limit.
+fn square_root(n: Int) -> u32 {
+  require 0 <= n < 1 << 48
+
+  var root: u32 = 0
+  for bit in reverse 0..24 {
+    guess = root | (u32(1) << bit)
+    if u64(guess) * u64(guess) <= u64(n) { root = guess }
+  }
+
+  root
 }
 
 // A median of three drops a single wild reading, and two low-pass stages calm the rest.
@@ -111,6 +145,7 @@ fn Detector.smooth(edit self, level: Level, span: Span) -> Level {
 // One step of a low-pass filter, which lags by `time` whatever the span.
 fn approach(from: Filtered, to: Filtered, span: Span, time: Int) -> Filtered {
   require 0 <= time <= gravity_time
+  claim min(from, to) <= result <= max(from, to)
 
   from + (to - from) * span / (time + span)
 }

@@ -79,3 +79,7 @@ test "lifting the baton isn't a beat, and nor is turning it over" {
   expect lifted.is_empty()
   expect beats_found(9.0, 240, time => upright(if time < 3.0 { 1000 } else { -1000 })).is_empty()
 }
+
+type Square = Int where 0 <= it < 1 << 48
+
+test "the square root agrees with the library's" (n: Square) { expect square_root(n) == n.isqrt() }

@@ -1,9 +1,10 @@
 // One mechanical player. It has two arms, which take the notes of its part in turn. A stroke is
 // released a wind-up time before its note is due, and from then on only time moves it.
 
+import cost
 import ./plan { Plan }
 import ./samples { Span, max_span }
-import ./score { Note, Part, max_wind_up }
+import ./score { Note, Part, is_in_order, max_wind_up }
 import ./synth { Level, Synth }
 
 pub const arm_count = 2
@@ -21,35 +22,40 @@ pub data Strike { index: Size, note: Note, offset: Int }
 
 // The notes before `played` have sounded, and those from there to `released` are under way. Note n
 // belongs to arm n % arm_count.
+type Strokes { released: Size = 0, played: Size = 0, countdowns: [Countdown; arm_count] = [0, 0] }
+
 pub type Figure {
   pub readonly part: Part,
-  pub readonly released: Size = 0,
-  pub readonly played: Size = 0,
-  countdowns: [Countdown; arm_count] = [0; arm_count],
+  strokes: Strokes = Strokes {},
   // The notes that sounded in the latest span, in order.
   pub readonly strikes: [Strike?; arm_count] = [none; arm_count],
   synth: Synth,
-} where played <= released <= part.notes.size and released <= played + arm_count
+}
+  claim is_in_order(@part.notes) and @strokes.fits(@part)
 
-pub fn Figure.new(take part: Part) -> Figure { Figure { synth: Synth.new(part.instrument), part } }
+pub fn Figure.new(take part: Part) -> Figure {
+  proved require is_in_order(part.notes)
 
-pub fn Figure.is_finished(self) -> Bool { @played == @part.notes.size }
+  Figure { synth: Synth.new(part.instrument), part }
+}
+
+pub fn Figure.released(self) -> Size { @strokes.released }
+pub fn Figure.played(self) -> Size { @strokes.played }
+pub fn Figure.is_finished(self) -> Bool { @played() == @part.notes.size }
 
 // The first note that hasn't been released.
-pub fn Figure.next_note(self) -> Note? { try @part.notes.get(@released) }
+pub fn Figure.next_note(self) -> Note? { try @part.notes.get(@released()) }
 
 // Returns the least time in which that note could sound.
 pub fn Figure.time_needed(self) -> Int {
-  is_busy = @released == @played + arm_count
-  @part.wind_up() + if is_busy { @countdowns[@played % arm_count] } else { 0 }
+  @part.wind_up() + if @strokes.has_free_arm() { 0 } else { @strokes.lands_in(@played()) }
 }
 
 // Returns each arm's height. An arm with no stroke under way lies on its instrument.
 pub fn Figure.arms(self) -> [Lift; arm_count] {
   var arms = [Lift(0); arm_count]
-  for index in @played..@released {
-    arm = index % arm_count
-    arms[arm] = lift(@countdowns[arm] * 1000 / @part.wind_up())
+  for index in @played()..@released() {
+    arms[index % arm_count] = lift(@strokes.lands_in(index) * 1000 / @part.wind_up())
   }
 
   arms
@@ -72,39 +78,61 @@ fn lift(left: Int) -> Lift {
 // Moves on by one span. With no plan, the figure only finishes the strokes that are under way.
 pub fn Figure.step(edit self, plan: Plan?, span: Span) {
   if plan is some(current) {
-    for _ in 0..arm_count { @release_if_due(current, span) }
+    // Each of these steps is taken once for each arm.
+    @strokes.release_if_due(@part, current, span)
+    @strokes.release_if_due(@part, current, span)
   }
 
-  for i in 0..arm_count { @strikes[i] = @strike_if_due(span) }
-  for index in @played..@released { @countdowns[index % arm_count] -= span }
+  @strikes[0] = @strokes.strike_if_due(@part, edit @synth, span)
+  @strikes[1] = @strokes.strike_if_due(@part, edit @synth, span)
+  @strokes.count_down(span)
 }
 
 // Adds the sound of the latest span to `mix`.
 pub fn Figure.render(edit self, edit mix: [Level]) {
   require mix.size <= max_span
+  claim cost.steps() <= 30 * max_span
 
   @synth.render(edit mix)
 }
 
+fn Strokes.has_free_arm(self) -> Bool { @released - @played < arm_count }
+fn Strokes.lands_in(self, index: Size) -> Countdown { @countdowns[index % arm_count] }
+
 // A note that's overdue is released as soon as an arm is free, and lands late.
-fn Figure.release_if_due(edit self, plan: Plan, span: Span) {
-  note = @next_note() else return
-  if @released == @played + arm_count { return }
+fn Strokes.release_if_due(edit self, part: Part, plan: Plan, span: Span) {
+  note = part.notes.get(@released) else return
+  delay = max(plan.time_until(note.tick) - part.wind_up(), 0)
+  if delay >= span or not @has_free_arm() { return }
 
-  delay = max(plan.time_until(note.tick) - @part.wind_up(), 0)
-  if delay >= span { return }
-
-  @countdowns[@released % arm_count] = delay + @part.wind_up()
+  @countdowns[@released % arm_count] = delay + part.wind_up()
   @released += 1
 }
 
-fn Figure.strike_if_due(edit self, span: Span) -> Strike? {
-  index = @played
-  offset = @countdowns[index % arm_count]
-  if index == @released or offset >= span { return none }
+fn Strokes.strike_if_due(edit self, part: Part, edit synth: Synth, span: Span) -> Strike? {
+  require @released <= part.notes.size
 
-  note = @part.notes[index]
-  @synth.start(note, offset)
+  index = @played
+  offset = @lands_in(index)
+  if index >= @released or offset >= span { return none }
+
+  note = part.notes[index]
+  synth.start(note, offset)
   @played += 1
   Strike { index, note, offset }
+}
+
+fn Strokes.count_down(edit self, span: Span) {
+  require @played >= @released or @lands_in(@played) >= span
+  require @played + 1 >= @released or @lands_in(@played + 1) >= span
+
+  if @played < @released { @countdowns[@played % arm_count] -= span }
+  if @played + 1 < @released { @countdowns[(@played + 1) % arm_count] -= span }
+}
+
+// Between spans, the strokes under way have begun to wind up, and will land in order.
+spec fn Strokes.fits(self, part: Part) -> Bool {
+  @played <= @released <= min(@played + arm_count, part.notes.size)
+    and (every index in @played..@released { @lands_in(index) < part.wind_up() })
+    and (@has_free_arm() or @lands_in(@played) <= @lands_in(@played + 1))
 }

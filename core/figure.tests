@@ -42,7 +42,7 @@ test "a note that's asked for too late still takes the whole wind-up" {
 test "with no plan, released strokes land and no others start" {
   var figure = figure_with(400, [0, 240, 480])
   expect landings(edit figure, 240, stop: 20_000) == [24_000, 36_000]
-  expect figure.released == 2 and figure.played == 2
+  expect figure.released() == 2 and figure.played() == 2
 }
 
 test "the sound starts where the stroke lands" {

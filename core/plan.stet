@@ -1,7 +1,7 @@
 // Ties the score to the baton, so that each note has a time at which it should sound.
 
-import ./samples { Period, max_period }
-import ./score { ticks_per_beat }
+import ./samples { Period, max_period, max_span }
+import ./score { max_wind_up, ticks_per_beat }
 
 // A beat of the score. The range has room for a count-in before the first tick and a beat after the
 // last.
@@ -20,5 +20,8 @@ pub fn Plan.time_until(self, tick: u32) -> Int {
 
 // Returns the furthest that `beat` could be, if a tick has to be at least `time` away.
 pub fn Plan.last_beat_allowing(self, tick: u32, time: Int) -> Int {
+  require -max_period <= time <= 2 * max_wind_up + max_span
+  claim result >= -1000
+
   (Int(tick) * @period - (time + @age) * ticks_per_beat).floor_div(@period * ticks_per_beat)
 }

@@ -3,6 +3,7 @@
 // note can start anywhere in a span.
 
 import arrays
+import cost
 import ./samples { max_span, per_ms, sample_rate }
 import ./score { Instrument, Note }
 
@@ -22,6 +23,8 @@ data Partial { ratio: Int, peak: Int, length: Int }
   where 0 <= ratio <= 1000 and 0 <= peak <= 8192 and per_ms <= length <= longest
 
 fn partial(ratio: Int, peak: Int, ms: Int) -> Partial {
+  require 0 <= ratio <= 1000, 0 <= peak <= 8192, 1 <= ms <= longest / per_ms
+
   Partial { ratio, peak, length: ms * per_ms }
 }
 
@@ -61,6 +64,7 @@ pub fn Synth.start(edit self, note: Note, offset: Int) {
 // Adds the next span of sound to `mix`.
 pub fn Synth.render(edit self, edit mix: [Level]) {
   require mix.size <= max_span
+  claim cost.steps() <= 30 * max_span
 
   for edit voice in @voices {
     if voice.age == longest { continue }
@@ -71,6 +75,7 @@ pub fn Synth.render(edit self, edit mix: [Level]) {
 
 simd fn add_partial(edit mix: [Level], voice: Voice, partial: Partial) {
   require mix.size <= max_span
+  claim cost.steps() <= max_span + 10
 
   // A partial above half the sample rate would be heard at a false pitch.
   step = Int(phase_steps[voice.note.pitch]) * partial.ratio / 100
