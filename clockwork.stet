@@ -74,6 +74,13 @@ pub type Band { conductor: Conductor, figures: List<Figure>, mix: [Level; max_sp
 
 // Makes a band with one figure for each part. This is the only call that allocates.
 pub fn Band.new(take parts: List<Part>) -> Band fails OutOfOrder {
+  claim succeeds == every part in old parts { score.is_in_order(part.notes) }
+  claim if succeeds {
+    result.size() == (old parts).size and result.time_left() == 0 and every i, part in old parts {
+      result.figures[i].part == part and result.figures[i].released() == 0
+    }
+  }
+
   for index, part in parts {
     if part.misplaced_note() is some(note) { fail OutOfOrder { part: index, note } }
   }
@@ -89,6 +96,18 @@ pub fn Band.size(self) -> Size { @figures.size }
 // band tells time, so pass 240 samples if there are 200 readings a second.
 pub fn Band.step(edit self, reading: Reading, edit audio: [i16]) -> Frame {
   require 1 <= audio.size <= max_span
+
+  // Each figure goes on through its part in order, and finishes the strokes that it has released.
+  claim @size() == old @size()
+  claim every i in 0..@size() { @figures[i].continues(old @figures[i], audio.size) }
+  claim (result.state is :finished) == every player in @figures { player.is_finished() }
+
+  // A waiting band releases nothing. With no beats, its time runs out, and then it waits.
+  claim if result.state is :waiting { @released_nothing_since(old self) }
+  claim if result.beat_ago is none { @time_left() <= max(old @time_left() - audio.size, 0) }
+  claim if result.beat_ago is none and old @time_left() == 0 {
+    @released_nothing_since(old self) and result.state is not :following
+  }
 
   // The memory is fixed, and the work doesn't depend on the score's length or on the past.
   claim never allocates
@@ -121,6 +140,8 @@ pub fn Band.step(edit self, reading: Reading, edit audio: [i16]) -> Frame {
 // Returns the pose of the figure that plays a part.
 pub fn Band.pose(self, part: Size) -> Pose {
   require part < @size()
+  claim result.released == @figures[part].released() and result.played == @figures[part].played()
+  claim result.strikes == @figures[part].strikes
 
   player = @figures[part]
   Pose {
@@ -129,4 +150,12 @@ pub fn Band.pose(self, part: Size) -> Pose {
     played: player.played(),
     strikes: player.strikes,
   }
+}
+
+// How long the band would go on releasing strokes, at most, if no more beats came.
+pub spec fn Band.time_left(self) -> Int { @conductor.time_left() }
+
+pub spec fn Band.released_nothing_since(self, before: Band) -> Bool {
+  @size() == before.size()
+    and every i in 0..@size() { @figures[i].released() == before.figures[i].released() }
 }

@@ -40,6 +40,14 @@ fn Conductor.timing(self) -> Plan {
 
 // Takes a reading. If that reveals a beat, returns how long ago it was.
 pub fn Conductor.watch(edit self, reading: Reading, span: Span, figures: [Figure]) -> Delay? {
+  // Only a beat starts the band, or lets it go on for longer.
+  claim if result is none { @time_left() <= old @time_left() }
+
+  // When the band starts or resumes, it isn't already too late for any figure's next note.
+  claim if @plan() is some(plan) and not (old self).knows_tempo() {
+    every figure in figures { has_time(figure, plan, 0) }
+  }
+
   found = @detector.read(reading, span)
   @stillness.observe(@detector.is_still(), span)
 
@@ -59,12 +67,17 @@ pub fn Conductor.watch(edit self, reading: Reading, span: Span, figures: [Figure
   delay
 }
 
-pub fn Conductor.advance(edit self, span: Span) { @tracker.advance(span) }
+pub fn Conductor.advance(edit self, span: Span) {
+  claim @time_left() <= max(old @time_left() - span, 0)
+
+  @tracker.advance(span)
+}
 
 // Returns the furthest that the score could be while every figure can still land its next note,
 // at most `lateness` after it's due.
 fn last_playable_beat(plan: Plan, figures: [Figure], lateness: Int) -> ScoreBeat {
   require 0 <= lateness <= plan.period
+  claim every figure in figures { has_time(figure, Plan { ..plan, beat: result }, lateness) }
 
   var beat = past_the_end
   for figure in figures {
@@ -75,4 +88,17 @@ fn last_playable_beat(plan: Plan, figures: [Figure], lateness: Int) -> ScoreBeat
   }
 
   beat
+}
+
+pub spec fn Conductor.knows_tempo(self) -> Bool { @tracker.stage is :following }
+
+// How long the band would go on releasing strokes, at most, if no more beats came.
+pub spec fn Conductor.time_left(self) -> Int {
+  if @plan() is some(plan) { plan.period * 3 / 2 - plan.age + 1 } else { 0 }
+}
+
+spec fn has_time(figure: Figure, plan: Plan, lateness: Int) -> Bool {
+  if figure.next_note() is some(note) {
+    plan.time_until(note.tick) + lateness >= figure.time_needed()
+  }
 }

@@ -33,8 +33,12 @@ pub type Figure {
 }
   claim is_in_order(@part.notes) and @strokes.fits(@part)
 
+  // All that has ever sounded is the start of the part: nothing twice, out of order or left out.
+  claim @synth.started == @part.notes[..@strokes.played]
+
 pub fn Figure.new(take part: Part) -> Figure {
   proved require is_in_order(part.notes)
+  claim result.part == old part and result.released() == 0 and result.played() == 0
 
   Figure { synth: Synth.new(part.instrument), part }
 }
@@ -77,6 +81,9 @@ fn lift(left: Int) -> Lift {
 
 // Moves on by one span. With no plan, the figure only finishes the strokes that are under way.
 pub fn Figure.step(edit self, plan: Plan?, span: Span) {
+  claim @continues(old self, span)
+  claim @obeys(old self, plan, span)
+
   if plan is some(current) {
     // Each of these steps is taken once for each arm.
     @strokes.release_if_due(@part, current, span)
@@ -91,6 +98,7 @@ pub fn Figure.step(edit self, plan: Plan?, span: Span) {
 // Adds the sound of the latest span to `mix`.
 pub fn Figure.render(edit self, edit mix: [Level]) {
   require mix.size <= max_span
+  claim @part == old @part and @strokes == old @strokes and @strikes == old @strikes
   claim cost.steps() <= 30 * max_span
 
   @synth.render(edit mix)
@@ -128,6 +136,58 @@ fn Strokes.count_down(edit self, span: Span) {
 
   if @played < @released { @countdowns[@played % arm_count] -= span }
   if @played + 1 < @released { @countdowns[(@played + 1) % arm_count] -= span }
+}
+
+// The time from the start of the latest span until a note landed, or until it will.
+pub spec fn Figure.landing(self, before: Figure, index: Int, span: Int) -> Int {
+  if index >= @played() { return @strokes.countdowns[index % arm_count] + span }
+  if @strikes.get(index - before.played()) is some(some(strike)) { strike.offset } else { -1 }
+}
+
+// What holds from one span to the next, whatever the baton does.
+pub spec fn Figure.continues(self, before: Figure, span: Int) -> Bool {
+  @part == before.part
+    and before.released() <= @released()
+    and before.played() <= @played()
+    and @reports_strikes_from(before.played(), span)
+    // A released stroke is never recalled, hurried or held up.
+    and (every index in before.played()..before.released() {
+      due = before.strokes.countdowns[index % arm_count]
+      @landing(before, index, span) == due and (index < @played()) == (due < span)
+    })
+    // A new stroke takes the whole wind-up.
+    and (every index in before.released()..@released() {
+      @landing(before, index, span) >= @part.wind_up()
+    })
+}
+
+// The strikes are exactly the notes from `first` up to `played`, in order of time.
+pub spec fn Figure.reports_strikes_from(self, first: Int, span: Int) -> Bool {
+  0 <= first <= @played() <= min(first + arm_count, @part.notes.size)
+    and (every slot in 0..arm_count {
+      if @strikes[slot] is some(strike) {
+        strike.index == first + slot
+          and strike.index < @played()
+          and strike.note == @part.notes[first + slot]
+          and 0 <= strike.offset < span
+      } else {
+        first + slot >= @played()
+      }
+    })
+    and (if @strikes[0] is some(a) and @strikes[1] is some(b) { a.offset <= b.offset })
+}
+
+// With no plan, nothing is released. With one, each stroke lands on the sample that the plan gives,
+// or as soon as it can, and none that's due is kept back from a free arm.
+pub spec fn Figure.obeys(self, before: Figure, plan: Plan?, span: Int) -> Bool {
+  current = plan else return @released() == before.released()
+  (every index in before.released()..@released() {
+    due = current.time_until(@part.notes[index].tick)
+    @landing(before, index, span) == max(due, @part.wind_up())
+  })
+    and (if @next_note() is some(note) and @released() < before.played() + arm_count {
+      current.time_until(note.tick) - @part.wind_up() >= span
+    })
 }
 
 // Between spans, the strokes under way have begun to wind up, and will land in order.

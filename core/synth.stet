@@ -46,8 +46,13 @@ const phase_steps: [u32; 128] = arrays.filled_by(pitch => {
 type Age = Int where -max_span < it <= longest
 type Voice { note: Note = Note { tick: 0, pitch: 0 }, age: Age = longest }
 
-pub type Synth { instrument: Instrument, voices: [Voice; voice_count], next: Int = 0 }
-  where 0 <= next < voice_count
+pub type Synth {
+  instrument: Instrument,
+  voices: [Voice; voice_count],
+  next: Int = 0,
+  // Every note that has ever been given a voice.
+  pub readonly started: ProofOnly<List<Note>> = proof_only([]),
+} where 0 <= next < voice_count
 
 pub fn Synth.new(instrument: Instrument) -> Synth {
   Synth { instrument, voices: [Voice {}; voice_count] }
@@ -56,7 +61,10 @@ pub fn Synth.new(instrument: Instrument) -> Synth {
 // Starts a note `offset` samples into the next span that's rendered.
 pub fn Synth.start(edit self, note: Note, offset: Int) {
   require 0 <= offset < max_span
+  claim @started == old @started + [note]
+  claim @voices[old @next] == Voice { note, age: -offset }
 
+  @started = proof_only(@started + [note])
   @voices[@next] = Voice { note, age: -offset }
   @next = (@next + 1) % voice_count
 }
@@ -64,6 +72,7 @@ pub fn Synth.start(edit self, note: Note, offset: Int) {
 // Adds the next span of sound to `mix`.
 pub fn Synth.render(edit self, edit mix: [Level]) {
   require mix.size <= max_span
+  claim @started == old @started
   claim cost.steps() <= 30 * max_span
 
   for edit voice in @voices {
