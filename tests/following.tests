@@ -90,3 +90,42 @@ test "a band that's too loud clips, and doesn't wrap around" {
 
   expect clipped > 0
 }
+
+test "the band follows at 30 and at 240 beats a minute" {
+  (period, height, tolerance) = each((2.0, 0.6, 0.1), (0.25, 0.1, 0.01))
+  var stage = Stage.new([even_part(50, 240, 8), even_part(90, 480, 8)])
+  var hand = Hand.new(Manner { style: each(Style.all), height })
+  hand.add_phrase(2.0, List.filled(10, period))
+  stage.follow(edit hand, 2.0 + 11.0 * period)
+  expect stage.worst_error(hand.beats()[2..]) < tolerance
+}
+
+test "a sensor that reads 5% high or low works as well" {
+  var stage = Stage.new(trio(16)), hand = Hand.new(Manner { tilt: 0.0 })
+  percent = each(95, 105)
+  hand.add_phrase(2.0, List.filled(9, 0.5))
+  while seconds(stage.now) < 9.0 {
+    reading = hand.reading(seconds(stage.now))
+    stage.step(Reading { ..reading, z: i16(Int(reading.z) * percent / 100) })
+  }
+
+  expect stage.state == :waiting and stage.worst_error(hand.beats()[3..]) < 0.025
+}
+
+test "a rest in the middle is counted through, and one at the start is left out" {
+  var part = even_part(100, 480, 2)
+  part.notes[0].tick = 8 * 480
+  part.notes[1].tick = 14 * 480
+  var stage = Stage.new([part]), hand = Hand.new()
+  hand.add_phrase(2.0, List.filled(9, 0.5))
+  stage.follow(edit hand, 7.0)
+  expect stage.worst_error(hand.beats()[2..], first: 8) < 0.025
+}
+
+test "the slowest figure can play the last tick" {
+  notes: List<Note> = [Note { tick: 0xffff_ffff, pitch: 127, loudness: 127 }]
+  var stage = Stage.new([Part { instrument: :bell, wind_up_ms: 65_535, notes }]), hand = Hand.new()
+  hand.add_phrase(2.0, List.filled(3, 0.25))
+  stage.follow(edit hand, 70.0)
+  expect stage.state == :finished
+}
