@@ -13,3 +13,13 @@
 4. A stroke takes its figure's whole wind-up time, and nothing recalls or moves it once it's released.
 5. When I keep a beat, slow and quick figures all land on it together.
 6. However I shake the baton, and for however long, the band doesn't crash, take more memory or need more work for a reading.
+
+## Other rules that a user would notice
+- A count-in leads straight to the first unplayed note, so a rest for the whole band is left out at the start of the score, or if the baton stopped in it.
+- Slow figures release earlier, so at a stop they may have played further than quick ones. On resuming, they rest until the others catch up.
+- After a short hesitation, one beat is enough to go on. Once two periods pass with no beat, it takes a new count-in.
+- The band repeats a beat when a figure's next note would be more than half a beat late.
+- A beat that comes before 60% of the period is ignored as a wobble, unless there was another in this beat or the last. One within 200 ms of the last is always ignored, and a gap over 2.4 s starts a new count-in.
+- A beat that's more than a quarter of a period off sets the new tempo at once. Smaller errors are smoothed.
+- Each figure rings eight notes at once, and a ninth cuts off the oldest. More than four loud notes together may clip.
+- A finished band stays finished. To play again, make a new one.
