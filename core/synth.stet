@@ -2,7 +2,6 @@
 // Every sample depends only on the note and its age, so the inner loop runs in vector lanes, and a
 // note can start anywhere in a span.
 
-import arrays
 import cost
 import ./samples { max_span, per_ms, sample_rate }
 import ./score { Instrument, Note }
@@ -29,18 +28,27 @@ fn partial(ratio: Int, peak: Int, ms: Int) -> Partial {
 }
 
 // Each instrument's peaks add up to at most a quarter of full scale, so four notes can't clip.
-const timbres: [[Partial; 3]; 4] = arrays.filled_by(i => match Instrument.all[i] {
-  :bell => [partial(100, 4600, 2000), partial(276, 2200, 900), partial(540, 1300, 350)]
+table timbre(instrument: Instrument) -> [Partial; 3] {
+  :bell      => [partial(100, 4600, 2000), partial(276, 2200, 900), partial(540, 1300, 350)]
   :xylophone => [partial(100, 5600, 700), partial(300, 1700, 220), partial(0, 800, 12)]
-  :bass => [partial(100, 4700, 1300), partial(200, 2300, 800), partial(300, 1100, 400)]
-  :drum => [partial(100, 4300, 300), partial(159, 1600, 160), partial(0, 2200, 130)]
-})
+  :bass      => [partial(100, 4700, 1300), partial(200, 2300, 800), partial(300, 1100, 400)]
+  :drum      => [partial(100, 4300, 300), partial(159, 1600, 160), partial(0, 2200, 130)]
+}
 
 // How far each pitch's phase turns in a sample, where 2^32 is a full turn.
-const phase_steps: [u32; 128] = arrays.filled_by(pitch => {
-  hertz = 440.0 * F64(2).pow(F64(pitch - 69) / 12.0)
-  u32((hertz / F64(sample_rate) * F64(1 << 32)).round().to_int() else panic("a pitch is finite"))
-})
+const phase_steps: [u32; 128] = equal_temperament() else panic("a pitch is too high")
+
+// This runs as the package is built, so the band itself needs no floats.
+fn equal_temperament() -> [u32; 128]? {
+  var steps = [u32(0); 128]
+  for pitch in 0..128 {
+    hertz = 440.0 * F64(2).pow(F64(pitch - 69) / 12.0)
+    step = (hertz / F64(sample_rate) * F64(1 << 32)).round()
+    steps[pitch] = u32(try step.to_int(0, 0xffff_ffff))
+  }
+
+  steps
+}
 
 // A voice's age is negative until the sample at which its note starts.
 type Age = Int where -max_span < it <= longest
@@ -77,7 +85,7 @@ pub fn Synth.render(edit self, edit mix: [Level]) {
 
   for edit voice in @voices {
     if voice.age == longest { continue }
-    for each_partial in timbres[Int(@instrument)] { add_partial(edit mix, voice, each_partial) }
+    for each_partial in timbre(@instrument) { add_partial(edit mix, voice, each_partial) }
     voice.age = min(voice.age + mix.size, longest)
   }
 }

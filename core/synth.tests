@@ -16,7 +16,7 @@ fn sound_of(instrument: Instrument, note: Note, size: Size) -> List<Level> {
 // The plain version, which works out one sample in floats.
 fn plain_sample(instrument: Instrument, note: Note, age: Int) -> F64 {
   var total = 0.0
-  for part in timbres[Int(instrument)] {
+  for part in timbre(instrument) {
     hertz = 440.0 * F64(2).pow(F64(note.pitch - 69) / 12.0) * F64(part.ratio) / 100.0
     if age < 0 or age >= part.length or hertz >= 24_000.0 { continue }
 
@@ -78,5 +78,5 @@ test "notes ring together, and a ninth replaces the oldest" {
 }
 
 test "no instrument is louder than a quarter of full scale" {
-  expect timbres.all(timbre => timbre.sum(part => part.peak) <= 8192)
+  expect timbre(each(Instrument.all)).sum(part => part.peak) <= 8192
 }
