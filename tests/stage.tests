@@ -1,6 +1,7 @@
 // Runs a band as a user would, and records what it did. Times are in seconds.
 
 import ../clockwork { Band, Note, Part, Reading, State, WindUpMs, sample_rate }
+import ../core/synth { Level, Synth }
 import ../waving { Hand }
 
 // The tests' usual rate of 200 readings a second.
@@ -17,11 +18,16 @@ pub fn even_part(wind_up_ms: WindUpMs, spacing: Int, beats: Int) -> Part {
 
 // A quick, a middling and a slow figure.
 pub fn trio(beats: Int) -> List<Part> {
-  [even_part(60, 120, beats), even_part(220, 240, beats), even_part(650, 480, beats)]
+  [
+    even_part(60, 120, beats),
+    Part { ..even_part(220, 240, beats), instrument: :xylophone },
+    Part { ..even_part(650, 480, beats), instrument: :bass },
+  ]
 }
 
 // For each part, `releases` has the start of the step in which each note was released, and
-// `landings` has when each sounded.
+// `landings` has when each sounded. `echoes` has a synthesizer of the stage's own for each part,
+// which plays the strikes that the band reports.
 pub data Stage {
   band: Band,
   parts: List<Part>,
@@ -29,16 +35,20 @@ pub data Stage {
   state: State = :waiting,
   releases: List<List<F64>>,
   landings: List<List<F64>>,
+  echoes: List<Synth>,
+  sound: List<i16> = [],
 }
 
 pub fn Stage.new(parts: List<Part>) -> Stage {
   empty = List.filled(parts.size, List<F64>())
-  Stage { band: Band.new(parts), parts, releases: empty, landings: empty }
+  echoes = parts.map(part => Synth.new(part.instrument))
+  Stage { band: Band.new(parts), parts, releases: empty, landings: empty, echoes }
 }
 
 // Every step also checks the rules that hold whatever the baton does.
 pub fn Stage.step(edit self, reading: Reading, size: Size = span) {
-  var audio = [i16(0); 960]
+  // The buffer isn't silent to begin with, since the band has to overwrite all of it.
+  var audio = [i16(1); 960], echo = [Level(0); 960]
   @state = @band.step(reading, edit audio[..size]).state
   for index, part in @parts {
     pose = @band.pose(index)
@@ -57,12 +67,17 @@ pub fn Stage.step(edit self, reading: Reading, size: Size = span) {
       expect -1e-9 < extra < 0.02
       expect @landings[index].last() is not some(previous) or previous <= landing
       @landings[index].push(landing)
+      @echoes[index].start(strike.note, strike.offset)
     }
 
     expect pose.played == @landings[index].size
     if pose.played == pose.released { expect pose.arms == [0, 0] }
+    @echoes[index].render(edit echo[..size])
   }
 
+  // What's heard is just the strikes that were reported, each on its part's instrument.
+  expect audio[..size] == echo[..size].map(level => i16(level.clamp(-32_768, 32_767)))
+  @sound.extend(audio[..size])
   @now += size
 }
 
