@@ -142,6 +142,7 @@ pub fn Band.pose(self, part: Size) -> Pose {
   require part < @size()
   claim result.released == @figures[part].released() and result.played == @figures[part].played()
   claim result.strikes == @figures[part].strikes
+  claim @figures[part].holds_arms_at(result.arms)
   claim never allocates
 
   player = @figures[part]

@@ -57,6 +57,8 @@ pub fn Figure.time_needed(self) -> Int {
 
 // Returns each arm's height. An arm with no stroke under way lies on its instrument.
 pub fn Figure.arms(self) -> [Lift; arm_count] {
+  claim @holds_arms_at(result)
+
   var arms = [Lift(0); arm_count]
   for index in @played()..@released() {
     arms[index % arm_count] = lift(@strokes.lands_in(index) * 1000 / @part.wind_up())
@@ -69,6 +71,11 @@ pub fn Figure.arms(self) -> [Lift; arm_count] {
 // stroke, and then lets it fall.
 fn lift(left: Int) -> Lift {
   require 0 <= left <= 1000
+
+  // The arm starts and ends on its instrument, and is clear of it for nearly all the time between.
+  claim if left == 0 or left == 1000 { result == 0 }
+  claim if 0 < left < 985 { result > 0 }
+  claim if left == 250 { result == full_lift }
 
   if left < 250 {
     fallen = 4 * (250 - left)
@@ -188,6 +195,18 @@ pub spec fn Figure.obeys(self, before: Figure, plan: Plan?, span: Int) -> Bool {
     and (if @next_note() is some(note) and @released() < before.played() + arm_count {
       current.time_until(note.tick) - @part.wind_up() >= span
     })
+}
+
+// Each stroke under way has its own arm at the cam's height for the time left. Other arms are down.
+pub spec fn Figure.holds_arms_at(self, heights: [Lift; arm_count]) -> Bool {
+  every index in @played()..@played() + arm_count {
+    arm = index % arm_count
+    if index < @released() {
+      heights[arm] == lift(@strokes.countdowns[arm] * 1000 / @part.wind_up())
+    } else {
+      heights[arm] == 0
+    }
+  }
 }
 
 // Between spans, the strokes under way have begun to wind up, and will land in order.

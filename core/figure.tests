@@ -1,6 +1,8 @@
 import ./score { WindUpMs }
 
 fn figure_with(wind_up_ms: WindUpMs, ticks: [u32]) -> Figure {
+  require ticks.is_sorted()  // Band.new refuses any other part.
+
   Figure.new(Part {
     instrument: :bell,
     wind_up_ms,
