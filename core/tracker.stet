@@ -19,6 +19,8 @@ pub type Tracker {
   // The time since the latest beat, as the filter estimates it.
   pub readonly age: BeatAge = 0,
   pub readonly period: Period = max_period,
+  // How much earlier the filter puts that beat than it was heard.
+  correction: BeatAge = 0,
   // The beats left until an ignored beat is forgotten.
   doubt: Int = 0,
 } where 0 <= doubt <= 2
@@ -33,13 +35,15 @@ pub fn Tracker.advance(edit self, span: Span) {
 
 // Takes in a beat that happened `delay` ago.
 pub fn Tracker.hear(edit self, delay: Delay) -> Verdict {
+  // The limits on a gap hold from the last beat as it was heard, and as the filter estimates it.
   gap = @age - delay
-  if @stage is :idle or gap > max_period {
+  heard_gap = gap - @correction
+  if @stage is :idle or max(gap, heard_gap) > max_period {
     self = Tracker { stage: :counting, age: delay }
     return :first
   }
 
-  if gap < min_period { return :ignored }
+  if min(gap, heard_gap) < min_period { return :ignored }
   if @stage is :counting {
     self = Tracker { stage: :following, age: delay, period: gap }
     return :locked
@@ -54,13 +58,14 @@ pub fn Tracker.hear(edit self, delay: Delay) -> Verdict {
   error = gap - @period
   if 4 * error.abs() > @period {
     // This is too much to be jitter, and smoothing it would leave the band off for several beats.
-    @age = delay
+    @correction = 0
     @period = gap
   } else {
-    @age = delay + error / 4
+    @correction = error / 4
     @period += error * 3 / 8
   }
 
+  @age = delay + @correction
   if @doubt > 0 { @doubt -= 1 }
   :followed
 }

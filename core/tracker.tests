@@ -65,6 +65,21 @@ test "beats that are too close or too far apart give no tempo" {
   expect tracker.beat_after(2400) == :locked
 }
 
+test "a beat within 200 ms of the last is ignored, even where the filter put the last one earlier" {
+  // The wobble means that another won't be forgiven, and the late beat is taken to be 100 ms older.
+  var tracker = following(2000)
+  expect tracker.beat_after(500) == :ignored
+  expect tracker.beat_after(1900) == :followed
+  expect tracker.beat_after(199) == :ignored
+  expect tracker.beat_after(1) == :followed
+}
+
+test "a gap over 2.4 s starts a new count-in, even where the filter put the last beat later" {
+  var tracker = following(2000)
+  expect tracker.beat_after(1600) == :followed
+  expect tracker.beat_after(2401) == :first
+}
+
 test "the tempo is forgotten when a beat goes missing" {
   var tracker = following(500)
   expect tracker.beat_after(1001) == :first
