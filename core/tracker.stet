@@ -3,7 +3,7 @@
 // two or three beats, and passes on less of a hand's jitter than repeating the last gap would.
 
 import ./plan { BeatAge }
-import ./samples { Period, Span, max_period, min_period }
+import ./samples { Period, Span, max_period, min_period, per_ms }
 
 // How long after a beat it was noticed.
 pub type Delay = Int where 0 <= it <= max_period
@@ -29,12 +29,53 @@ pub fn Tracker.new() -> Tracker { Tracker {} }
 
 // Lets time pass. The tempo is forgotten once a whole beat has gone missing.
 pub fn Tracker.advance(edit self, span: Span) {
+  claim if old @stage is :idle or old @age + span > 2 * old @period {
+    @stage is :idle
+  } else {
+    @age == old @age + span and self == Tracker { ..old self, age: @age }
+  }
+
   if @stage is :idle { return }
   if @age + span > 2 * @period { self = Tracker {} } else { @age += span }
 }
 
 // Takes in a beat that happened `delay` ago.
 pub fn Tracker.hear(edit self, delay: Delay) -> Verdict {
+  // Which beats count, and what each of them is.
+  claim (result is :first) == (old self).starts_over(delay)
+  claim (result is :ignored) == (old self).ignores(delay)
+  claim if result is :locked { old @stage is :counting }
+  claim if result is :followed { old @stage is :following }
+  claim if result is :ignored {
+    self == Tracker { ..old self, doubt: @doubt }
+  } else {
+    @since_beat() == delay and @stage == if result is :first { :counting } else { :following }
+  }
+
+  // A wobble is remembered for the rest of its beat, and for all of the next.
+  claim @doubt == match result {
+    :ignored => if (old self).is_too_soon(delay) { old @doubt } else { 2 }
+    :followed => max(old @doubt - 1, 0)
+    :first | :locked => 0
+  }
+
+  // A count-in, or a beat that's more than a quarter of a period off, sets the tempo at once.
+  spec measured = old @age - delay
+  spec miss = measured - old @period
+  claim if result is :locked or (result is :followed and 4 * miss.abs() > old @period) {
+    @period == measured and @age == delay
+  }
+
+  // A smaller error moves the tempo and the beat only part of the way.
+  claim if result is :followed and 4 * miss.abs() <= old @period {
+    @period == old @period + miss * 3 / 8 and @age == delay + miss / 4
+  }
+
+  // Whatever happens, the tempo never moves away from the hand's, or overshoots it.
+  claim if result is :followed {
+    min(old @period, measured) <= @period <= max(old @period, measured)
+  }
+
   // The limits on a gap hold from the last beat as it was heard, and as the filter estimates it.
   gap = @age - delay
   heard_gap = gap - @correction
@@ -68,4 +109,25 @@ pub fn Tracker.hear(edit self, delay: Delay) -> Verdict {
   @age = delay + @correction
   if @doubt > 0 { @doubt -= 1 }
   :followed
+}
+
+// The time since the latest beat that counted, as it was heard.
+pub spec fn Tracker.since_beat(self) -> Int { @age - @correction }
+
+// These say what a beat that happened `delay` ago is, with the numbers that NOTES.md gives.
+
+pub spec fn Tracker.starts_over(self, delay: Int) -> Bool {
+  @stage is :idle or @since_beat() - delay > 2400 * per_ms or @age - delay > 2400 * per_ms
+}
+
+pub spec fn Tracker.ignores(self, delay: Int) -> Bool {
+  not @starts_over(delay) and (@is_too_soon(delay) or @is_wobble(delay))
+}
+
+spec fn Tracker.is_too_soon(self, delay: Int) -> Bool {
+  @since_beat() - delay < 200 * per_ms or @age - delay < 200 * per_ms
+}
+
+spec fn Tracker.is_wobble(self, delay: Int) -> Bool {
+  @stage is :following and 100 * (@age - delay) < 60 * @period and @doubt == 0
 }

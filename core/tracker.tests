@@ -51,6 +51,29 @@ test "a wobble between beats is ignored, and so is another much later" {
   }
 }
 
+test "a beat is a wobble until 60% of the period" {
+  var tracker = following(1000)
+  (ms, verdict) = each((500, Verdict.ignored), (599, :ignored), (600, :followed))
+  expect tracker.beat_after(ms) == verdict
+}
+
+test "a second wobble counts as a beat, in the same beat or the next, but not after that" {
+  var tracker = following(1000)
+  expect tracker.beat_after(250) == :ignored
+  (beats_between, verdict) = each((0, Verdict.followed), (1, :followed), (2, :ignored))
+  for beat in 0..beats_between {
+    expect tracker.beat_after(if beat == 0 { 750 } else { 1000 }) == :followed
+  }
+
+  expect tracker.beat_after(250) == verdict
+}
+
+test "a beat is smoothed up to a quarter of a period off, and sets the tempo beyond that" {
+  var tracker = following(960)
+  (ms, period_ms) = each((719, 719), (720, 870), (1200, 1050), (1201, 1201))
+  expect tracker.beat_after(ms) == :followed and tracker.period == period_ms * per_ms
+}
+
 test "a doubled tempo isn't mistaken for wobbles for long" {
   var tracker = following(600)
   for _ in 0..3 { _ = tracker.beat_after(300) }
@@ -82,7 +105,8 @@ test "a gap over 2.4 s starts a new count-in, even where the filter put the last
 
 test "the tempo is forgotten when a beat goes missing" {
   var tracker = following(500)
-  expect tracker.beat_after(1001) == :first
+  (ms, verdict) = each((1000, Verdict.followed), (1001, :first))
+  expect tracker.beat_after(ms) == verdict
 }
 
 test "an unsteady hand is predicted better than by repeating its last gap" {
