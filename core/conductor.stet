@@ -48,6 +48,10 @@ pub fn Conductor.watch(edit self, reading: Reading, span: Span, figures: [Figure
     every figure in figures { has_time(figure, plan, 0) }
   }
 
+  // Only a beat moves the plan, and it takes the score as far as the figures can go.
+  claim if result is none { @timing() == (old self).timing() }
+  claim if result is not none and @knows_tempo() { @moves_on_from(old self, figures) }
+
   found = @detector.read(reading, span)
   @stillness.observe(@detector.is_still(), span)
 
@@ -78,6 +82,7 @@ pub fn Conductor.advance(edit self, span: Span) {
 fn last_playable_beat(plan: Plan, figures: [Figure], lateness: Int) -> ScoreBeat {
   require 0 <= lateness <= plan.period
   claim every figure in figures { has_time(figure, Plan { ..plan, beat: result }, lateness) }
+  claim is_furthest(Plan { ..plan, beat: result }, figures, lateness)
 
   var beat = past_the_end
   for figure in figures {
@@ -95,6 +100,22 @@ pub spec fn Conductor.knows_tempo(self) -> Bool { @tracker.stage is :following }
 // How long the band would go on releasing strokes, at most, if no more beats came.
 pub spec fn Conductor.time_left(self) -> Int {
   if @plan() is some(plan) { plan.period * 3 / 2 - plan.age + 1 } else { 0 }
+}
+
+// A count-in leads straight to the first unplayed note. Each later beat is the score's next, unless
+// a figure's next note would then be more than half a beat late.
+pub spec fn Conductor.moves_on_from(self, before: Conductor, figures: [Figure]) -> Bool {
+  lateness = if before.knows_tempo() { @tracker.period / 2 } else { 0 }
+  (every figure in figures { has_time(figure, @timing(), lateness) })
+    and (if before.knows_tempo() { @beat <= before.beat + 1 })
+    and (before.knows_tempo() and @beat == before.beat + 1
+      or is_furthest(@timing(), figures, lateness))
+}
+
+// A beat further on would be too late for some figure, if any has a note left.
+spec fn is_furthest(plan: Plan, figures: [Figure], lateness: Int) -> Bool {
+  (every figure in figures { figure.next_note() is none })
+    or (any figure in figures { not has_time(figure, plan, lateness - plan.period) })
 }
 
 spec fn has_time(figure: Figure, plan: Plan, lateness: Int) -> Bool {

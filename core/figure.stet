@@ -52,6 +52,11 @@ pub fn Figure.next_note(self) -> Note? { try @part.notes.get(@released()) }
 
 // Returns the least time in which that note could sound.
 pub fn Figure.time_needed(self) -> Int {
+  // That's a whole wind-up, which can't begin until that arm's last stroke has landed.
+  spec is_busy = @released() - arm_count >= @played()
+  claim result
+    == @part.wind_up() + if is_busy { @strokes.countdowns[@released() % arm_count] } else { 0 }
+
   @part.wind_up() + if @strokes.has_free_arm() { 0 } else { @strokes.lands_in(@played()) }
 }
 

@@ -15,6 +15,11 @@ pub data Plan { beat: ScoreBeat, age: BeatAge, period: Period }
 
 // Returns the time until a tick should sound, which is negative if that has passed.
 pub fn Plan.time_until(self, tick: u32) -> Int {
+  // The next beat is a period after this one, and every tick is in proportion, rounded down.
+  spec ticks = Int(tick) - @beat * ticks_per_beat
+  claim if ticks == ticks_per_beat { result == @period - @age }
+  claim 0 <= ticks * @period - (result + @age) * ticks_per_beat < ticks_per_beat
+
   ((Int(tick) - @beat * ticks_per_beat) * @period).floor_div(ticks_per_beat) - @age
 }
 

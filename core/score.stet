@@ -1,6 +1,6 @@
 // What the band is asked to play.
 
-import ./samples { per_ms }
+import ./samples { per_ms, sample_rate }
 
 // This divides into halves, triplets and quintuplets, and is common in MIDI files.
 pub const ticks_per_beat = 480
@@ -23,7 +23,12 @@ pub data Part { instrument: Instrument, wind_up_ms: WindUpMs, notes: List<Note> 
 
 pub const max_wind_up = 65_535 * per_ms
 
-pub fn Part.wind_up(self) -> Int { @wind_up_ms * per_ms }
+// In samples.
+pub fn Part.wind_up(self) -> Int {
+  claim result * 1000 == @wind_up_ms * sample_rate
+
+  @wind_up_ms * per_ms
+}
 
 // Returns the index of a note that's earlier than the one before it, if there is one.
 pub fn Part.misplaced_note(self) -> Int? {

@@ -1,4 +1,4 @@
-import ../clockwork { Part, Reading }
+import ../clockwork { Note, Part, Reading }
 import ../waving { Hand, Manner, Style }
 import ./stage { Stage, even_part, seconds, trio }
 
@@ -95,6 +95,26 @@ test "at a tempo that's too fast for one figure, no note is lost and the band st
   expect stage.state == :finished
   for beat in 0..40 {
     expect (stage.landings[1][4 * beat] - stage.landings[0][beat]).abs() < 0.8
+  }
+}
+
+test "the band repeats a beat only for a note that would be more than half a beat late" {
+  // Two arms take three rounds to play a chord of five, so its last note is two wind-ups late.
+  (wind_up_ms, repeats) = each((230, 0), (270, 1))
+  chord = Part {
+    instrument: :bell,
+    wind_up_ms,
+    notes: List.filled(5, Note { tick: 960, pitch: 60 }),
+  }
+
+  var stage = Stage.new([even_part(50, 480, 5), chord])
+  var hand = Hand.new(Manner { style: :flicking })
+  hand.add_phrase(2.0, List.filled(8, 1.0))
+  stage.follow(edit hand, 11.0)
+
+  expect stage.state == :finished
+  for i, beat in [4, 5, 6, 7 + repeats, 8 + repeats] {
+    expect (stage.landings[0][i] - F64(beat)).abs() < 0.025
   }
 }
 
