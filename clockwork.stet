@@ -109,6 +109,30 @@ pub fn Band.step(edit self, reading: Reading, edit audio: [i16]) -> Frame {
     @released_nothing_since(old self) and result.state is not :following
   }
 
+  // Otherwise each note that's due is released, and lands by the very plan that the frame reports.
+  claim if result.state is not :waiting {
+    every i in 0..@size() {
+      @figures[i].obeys(old @figures[i], @conductor.plan_before(audio.size), audio.size)
+    }
+  }
+
+  claim if result.state is :following {
+    plan = @conductor.plan_before(audio.size)
+    result.next_beat_in == plan.period - plan.age
+  } else {
+    result.next_beat_in is none
+  }
+
+  // Between beats the plan stays put, so figures that release at different times land together.
+  claim if result.state is :following {
+    plan = @conductor.plan_before(audio.size)
+    if result.beat_ago is some(ago) {
+      (old @conductor).leads_to(plan, ago, old @figures)
+    } else {
+      old @conductor.plan() == plan
+    }
+  }
+
   // The memory is fixed, and the work doesn't depend on the score's length or on the past.
   claim never allocates
   claim never frees
@@ -118,10 +142,13 @@ pub fn Band.step(edit self, reading: Reading, edit audio: [i16]) -> Frame {
   beat_ago = @conductor.watch(reading, span, @figures)
   plan = @conductor.plan()
   @conductor.advance(span)
+  prove if plan is some(current) { current == @conductor.plan_before(span) }
 
   edit mix = @mix[..span]
   mix.fill(0)
-  for edit player in @figures {
+  for done, edit player in @figures {
+    invariant every i in 0..done { @figures[i].obeys(old @figures[i], plan, span) }
+
     player.step(plan, span)
     player.render(edit mix)
   }

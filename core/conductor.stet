@@ -4,7 +4,7 @@
 import ./detector { Detector, Reading }
 import ./figure { Figure }
 import ./plan { Plan, ScoreBeat }
-import ./samples { Span }
+import ./samples { Span, max_span }
 import ./stillness { Stillness }
 import ./tracker { Delay, Tracker }
 
@@ -50,7 +50,7 @@ pub fn Conductor.watch(edit self, reading: Reading, span: Span, figures: [Figure
 
   // Only a beat moves the plan, and it takes the score as far as the figures can go.
   claim if result is none { @timing() == (old self).timing() }
-  claim if result is not none and @knows_tempo() { @moves_on_from(old self, figures) }
+  claim if result is some(ago) and @knows_tempo() { (old self).leads_to(@timing(), ago, figures) }
 
   found = @detector.read(reading, span)
   @stillness.observe(@detector.is_still(), span)
@@ -102,14 +102,26 @@ pub spec fn Conductor.time_left(self) -> Int {
   if @plan() is some(plan) { plan.period * 3 / 2 - plan.age + 1 } else { 0 }
 }
 
-// A count-in leads straight to the first unplayed note. Each later beat is the score's next, unless
-// a figure's next note would then be more than half a beat late.
-pub spec fn Conductor.moves_on_from(self, before: Conductor, figures: [Figure]) -> Bool {
-  lateness = if before.knows_tempo() { @tracker.period / 2 } else { 0 }
-  (every figure in figures { has_time(figure, @timing(), lateness) })
-    and (if before.knows_tempo() { @beat <= before.beat + 1 })
-    and (before.knows_tempo() and @beat == before.beat + 1
-      or is_furthest(@timing(), figures, lateness))
+// The plan as it was at the latest reading, which was `span` ago.
+pub spec fn Conductor.plan_before(self, span: Int) -> Plan {
+  require 0 <= span <= max_span
+
+  Plan { ..@timing(), age: @tracker.age - span }
+}
+
+// Whether `plan` is the right one after a beat that happened `ago`.
+pub spec fn Conductor.leads_to(self, plan: Plan, ago: Int, figures: [Figure]) -> Bool {
+  gap = @tracker.age - ago
+  lateness = if @knows_tempo() { plan.period / 2 } else { 0 }
+  is_next = @knows_tempo() and plan.beat == @beat + 1
+
+  // A count-in leads straight to the first unplayed note. Each later beat is the score's next,
+  // unless a figure's next note would then be more than half a beat late.
+  (every figure in figures { has_time(figure, plan, lateness) })
+    and (is_next or is_furthest(plan, figures, lateness))
+    and (if @knows_tempo() { plan.beat <= @beat + 1 })
+    // After a count-in, or a beat that came when it was expected, the next is one such gap later.
+    and (if not @knows_tempo() or gap == @tracker.period { plan.period == gap and plan.age == ago })
 }
 
 // A beat further on would be too late for some figure, if any has a note left.

@@ -192,6 +192,7 @@ pub spec fn Figure.reports_strikes_from(self, first: Int, span: Int) -> Bool {
 // With no plan, nothing is released. With one, each stroke lands on the sample that the plan gives,
 // or as soon as it can, and none that's due is kept back from a free arm.
 pub spec fn Figure.obeys(self, before: Figure, plan: Plan?, span: Int) -> Bool {
+  opaque
   current = plan else return @released() == before.released()
   (every index in before.released()..@released() {
     due = current.time_until(@part.notes[index].tick)

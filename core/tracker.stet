@@ -24,6 +24,8 @@ pub type Tracker {
   // The beats left until an ignored beat is forgotten.
   doubt: Int = 0,
 } where 0 <= doubt <= 2
+  // The filter's estimate of a beat is never more than 150 ms from when it was heard.
+  claim @since_beat() >= 0 and @correction.abs() <= 150 * per_ms
 
 pub fn Tracker.new() -> Tracker { Tracker {} }
 

@@ -75,6 +75,23 @@ test "frames report each beat, and predict the next" {
   for i, beat in hand.beats() { expect (found[i] - beat).abs() < 0.01 }
 }
 
+test "a note on a beat lands on the very sample that the frame predicted as it was released" {
+  var band = Band.new([even_part(each(10, 100, 250), 480, 8)]), hand = Hand.new()
+  var audio = [i16(0); 240], predicted = List<Int>(), landed = List<Int>()
+  hand.add_phrase(1.0, List.filled_by(10, i => 0.5 + 0.01 * F64(i)))
+  for now in 0..336_000 by 240 {
+    frame = band.step(hand.reading(seconds(now)), edit audio)
+    pose = band.pose(0)
+    if pose.released > predicted.size and frame.next_beat_in is some(time) {
+      predicted.push(now + time)
+    }
+
+    if pose.strikes[0] is some(strike) { landed.push(now + strike.offset) }
+  }
+
+  expect landed.size == 8 and landed == predicted
+}
+
 test "a band that's too loud clips, and doesn't wrap around" {
   var soloist = Band.new([even_part(100, 480, 1)])
   var crowd = Band.new(List.filled(20, even_part(100, 480, 1)))
