@@ -101,6 +101,7 @@ pub fn Band.step(edit self, reading: Reading, edit audio: [i16]) -> Frame {
   claim @size() == old @size()
   claim every i in 0..@size() { @figures[i].continues(old @figures[i], audio.size) }
   claim (result.state is :finished) == every player in @figures { player.is_finished() }
+  claim if every player in old @figures { player.is_finished() } { result.state is :finished }
 
   // A waiting band releases nothing. With no beats, its time runs out, and then it waits.
   claim if result.state is :waiting { @released_nothing_since(old self) }
@@ -131,6 +132,24 @@ pub fn Band.step(edit self, reading: Reading, edit audio: [i16]) -> Frame {
     } else {
       old @conductor.plan() == plan
     }
+  }
+
+  // One beat doesn't wake a band that has no tempo. The next does, and so does each after it.
+  claim if result.beat_ago is some(ago) {
+    if (old @conductor).starts_over(ago) {
+      result.state is not :following and @conductor.since_beat() == ago + audio.size
+    } else if (old @conductor).is_noticed_in_time(ago) {
+      result.state is not :waiting
+    }
+  }
+
+  // It doesn't forget a beat too soon, or give up early on a baton that's moving.
+  claim if result.beat_ago is none and (old @conductor).must_remember(audio.size) {
+    old @conductor.since_beat() is some(time) and @conductor.since_beat() == time + audio.size
+  }
+
+  claim if result.beat_ago is none and old @time_left() > 0 and not @conductor.sees_rest() {
+    result.state is not :waiting and @time_left() == max(old @time_left() - audio.size, 0)
   }
 
   // The memory is fixed, and the work doesn't depend on the score's length or on the past.

@@ -4,7 +4,7 @@
 import ./detector { Detector, Reading }
 import ./figure { Figure }
 import ./plan { Plan, ScoreBeat }
-import ./samples { Span, max_span }
+import ./samples { Span, max_period, max_span }
 import ./stillness { Stillness }
 import ./tracker { Delay, Tracker }
 
@@ -25,6 +25,8 @@ pub fn Conductor.new() -> Conductor {
 
 // Returns the plan that the figures should follow now, or none if they should wait.
 pub fn Conductor.plan(self) -> Plan? {
+  claim (result is none) == (not @knows_tempo() or @stillness.has_stopped or @is_overdue())
+
   if @tracker.stage is :following and not @has_stopped() { @timing() } else { none }
 }
 
@@ -40,6 +42,12 @@ fn Conductor.timing(self) -> Plan {
 
 // Takes a reading. If that reveals a beat, returns how long ago it was.
 pub fn Conductor.watch(edit self, reading: Reading, span: Span, figures: [Figure]) -> Delay? {
+  // Each beat that the detector finds is reported, unless it's a wobble or comes too soon.
+  claim Detector.read.calls.size == 1
+  claim every Detector.read returned heard {
+    result == if heard is some(ago) and not (old @tracker).ignores(ago) { heard } else { none }
+  }
+
   // Only a beat starts the band, or lets it go on for longer.
   claim if result is none { @time_left() <= old @time_left() }
 
@@ -96,6 +104,29 @@ fn last_playable_beat(plan: Plan, figures: [Figure], lateness: Int) -> ScoreBeat
 }
 
 pub spec fn Conductor.knows_tempo(self) -> Bool { @tracker.stage is :following }
+
+// Whether the expected beat is more than half a period late.
+spec fn Conductor.is_overdue(self) -> Bool { @tracker.age - @tracker.period > @tracker.period / 2 }
+
+pub spec fn Conductor.sees_rest(self) -> Bool { @detector.is_still() }
+
+pub spec fn Conductor.starts_over(self, ago: Int) -> Bool { @tracker.starts_over(ago) }
+
+pub spec fn Conductor.since_beat(self) -> Int? {
+  if @tracker.stage is :idle { none } else { @tracker.since_beat() }
+}
+
+// A beat is remembered for two periods, which are the longest ones until the tempo is known.
+pub spec fn Conductor.must_remember(self, span: Int) -> Bool {
+  match @tracker.stage {
+    :idle => false
+    :counting => @tracker.age + span <= 2 * max_period
+    :following => @tracker.age + span <= 2 * @tracker.period
+  }
+}
+
+// Whether a beat was noticed before the one after it would be due.
+pub spec fn Conductor.is_noticed_in_time(self, ago: Int) -> Bool { ago <= @tracker.age - ago }
 
 // How long the band would go on releasing strokes, at most, if no more beats came.
 pub spec fn Conductor.time_left(self) -> Int {

@@ -1,4 +1,4 @@
-import ../clockwork { Note, Part, Reading }
+import ../clockwork { Note, Part, Reading, State }
 import ../waving { Hand, Manner, Style }
 import ./stage { Stage, even_part, seconds, trio }
 
@@ -84,6 +84,35 @@ test "the band is back on the beat soon after a hesitation" {
   end = stage.landings[2][23]
   beats = hand.beats().filter(time => time < end + 0.6).last_items(13)
   expect stage.worst_error(beats, first: 12) < 0.025
+}
+
+test "one beat ends a short hesitation, but after two periods it takes a new count-in" {
+  (gap, state) = each((1.8, State.following), (2.1, :waiting))
+  var stage = Stage.new(trio(16)), hand = Hand.new(Manner { style: :flicking })
+  hand.add_phrase(2.0, [1.0, 1.0, 1.0])
+  hand.add_phrase(5.0 + gap, [1.0])
+  stage.follow(edit hand, 6.6)
+  expect stage.state == :waiting
+
+  stage.follow(edit hand, 5.3 + gap)
+  expect stage.state == state
+
+  stage.follow(edit hand, 6.3 + gap)
+  expect stage.state == :following
+}
+
+test "a finished band stays finished and silent, however it's conducted" {
+  var stage = Stage.new(trio(2)), hand = Hand.new()
+  hand.add_phrase(1.0, List.filled(5, 0.5))
+  hand.add_phrase(7.0, List.filled(5, 0.4))
+  stage.follow(edit hand, 6.0)
+  stage.sound.clear()
+  while seconds(stage.now) < 10.0 {
+    stage.step(hand.reading(seconds(stage.now)))
+    expect stage.state == :finished
+  }
+
+  expect stage.sound.all(sample => sample == 0)
 }
 
 test "at a tempo that's too fast for one figure, no note is lost and the band stays together" {
