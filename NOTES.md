@@ -19,6 +19,7 @@
 - Slow figures release earlier, so at a stop they may have played further than quick ones. On resuming, they rest until the others catch up.
 - After a short hesitation, one beat is enough to go on. Once two periods pass with no beat, it takes a new count-in.
 - The band repeats a beat when a figure's next note would be more than half a beat late.
+- A push is ignored as ringing if it's under a quarter as strong as the last beat, whose memory fades to about a third each second.
 - A beat that comes before 60% of the period is ignored as a wobble, unless there was another in this beat or the last. One within 200 ms of the last is always ignored, and a gap over 2.4 s starts a new count-in.
 - A beat that's more than a quarter of a period off sets the new tempo at once. Smaller errors are smoothed.
 - Each figure rings eight notes at once, and a ninth cuts off the oldest. More than four loud notes together may clip.

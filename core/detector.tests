@@ -80,6 +80,55 @@ test "lifting the baton isn't a beat, and nor is turning it over" {
   expect beats_found(9.0, 240, time => upright(if time < 3.0 { 1000 } else { -1000 })).is_empty()
 }
 
+// A steady acceleration, in thousandths of g, for a tenth of a second.
+data Pulse { start: F64, level: Int }
+
+// A dip, and then a push whose centre is at `time`.
+fn swing(time: F64, push: Int, dip: Int = -400) -> List<Pulse> {
+  [Pulse { start: time - 0.15, level: dip }, Pulse { start: time - 0.05, level: push }]
+}
+
+// Returns each beat's time, to the nearest 20 ms.
+fn beats_in(pulses: [Pulse]) -> List<F64> {
+  found = beats_found(6.0, 48, time => {
+    pulse = pulses.first_where(pulse => pulse.start <= time < pulse.start + 0.1)
+    upright(i16(1000 + (pulse?.level else 0)))
+  })
+
+  found.map(time => (time * 50.0).round() / 50.0)
+}
+
+test "a push under 0.15 g isn't a beat" {
+  expect beats_in(swing(1.0, 145)).is_empty()
+  expect beats_in(swing(1.0, 155)) == [1.0]
+}
+
+test "a weak push just after a strong one is only its ringing" {
+  // By then the memory of the first has faded to about 3 g, and a quarter of that is the limit.
+  expect beats_in(swing(1.0, 4000) + swing(1.3, 700)) == [1.0]
+  expect beats_in(swing(1.0, 4000) + swing(1.3, 800)) == [1.0, 1.3]
+}
+
+test "soft beats are heard again within three seconds of the hardest knock" {
+  expect beats_in(swing(1.0, 31_000) + swing(3.0, 200) + swing(4.0, 200)) == [1.0, 4.0]
+}
+
+test "a push is a beat only after a dip of 0.1 g" {
+  expect beats_in(swing(1.0, 1000, dip: -95)).is_empty()
+  expect beats_in(swing(1.0, 1000, dip: -110)) == [1.0]
+}
+
+test "each dip allows one beat, which has to be over within 1.25 s" {
+  dip = Pulse { start: 0.9, level: -400 }
+  expect beats_in([dip, Pulse { start: 2.05, level: 1000 }]) == [2.1]
+  expect beats_in([dip, Pulse { start: 2.2, level: 1000 }]).is_empty()
+  expect beats_in(swing(1.0, 1000) + [Pulse { start: 1.45, level: 1000 }]) == [1.0]
+}
+
+test "a sensor that reads nothing, as in free fall, gives no beats" {
+  expect beats_found(3.0, 240, _ => upright(0)).is_empty()
+}
+
 type Square = Int where 0 <= it < 1 << 48
 
 test "the square root agrees with the library's" (n: Square) { expect square_root(n) == n.isqrt() }

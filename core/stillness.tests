@@ -1,0 +1,49 @@
+fn Stillness.rest(edit self, ms: Int) {
+  for _ in 0..ms { @observe(true, per_ms) }
+}
+
+fn Stillness.move(edit self) { @observe(false, per_ms) }
+
+test "a rest is a stop once it's 150 ms more than twice the longest in the beat before" {
+  var stillness = Stillness.new()
+  (longest, limit) = each((0, 150), (100, 350), (900, 1950))
+  for ms in [longest / 2, longest, longest / 3] {
+    stillness.rest(ms)
+    stillness.move()
+  }
+
+  stillness.start_beat()
+  stillness.rest(limit)
+  expect not stillness.has_stopped
+  stillness.rest(1)
+  expect stillness.has_stopped
+}
+
+test "short rests don't add up to a stop" {
+  var stillness = Stillness.new()
+  for _ in 0..10 {
+    stillness.rest(150)
+    stillness.move()
+  }
+
+  expect not stillness.has_stopped
+}
+
+test "a stop lasts until the next beat, even if the baton moves" {
+  var stillness = Stillness.new()
+  stillness.rest(200)
+  stillness.move()
+  expect stillness.has_stopped
+  stillness.start_beat()
+  expect not stillness.has_stopped
+}
+
+test "a long pause is forgotten after one beat without a rest" {
+  var stillness = Stillness.new()
+  stillness.rest(10_000)
+  stillness.start_beat()
+  stillness.move()
+  stillness.start_beat()
+  stillness.rest(151)
+  expect stillness.has_stopped
+}
