@@ -103,6 +103,11 @@ pub fn Band.step(edit self, reading: Reading, edit audio: [i16]) -> Frame {
   claim (result.state is :finished) == every player in @figures { player.is_finished() }
   claim if every player in old @figures { player.is_finished() } { result.state is :finished }
 
+  // Whatever the band's state, each note starts to ring as it lands, and goes on ringing.
+  claim every i in 0..@size() {
+    @figures[i].has_rung(old @figures[i], audio.size, rendered: audio.size)
+  }
+
   // A waiting band releases nothing. With no beats, its time runs out, and then it waits.
   claim if result.state is :waiting { @released_nothing_since(old self) }
   claim if result.beat_ago is none { @time_left() <= max(old @time_left() - audio.size, 0) }
@@ -167,6 +172,7 @@ pub fn Band.step(edit self, reading: Reading, edit audio: [i16]) -> Frame {
   mix.fill(0)
   for done, edit player in @figures {
     invariant every i in 0..done { @figures[i].obeys(old @figures[i], plan, span) }
+    invariant every i in 0..done { @figures[i].has_rung(old @figures[i], span, rendered: span) }
 
     player.step(plan, span)
     player.render(edit mix)

@@ -5,7 +5,7 @@ import cost
 import ./plan { Plan }
 import ./samples { Span, max_span }
 import ./score { Note, Part, is_in_order, max_wind_up }
-import ./synth { Level, Synth }
+import ./synth { Level, Synth, longest, voice_count }
 
 pub const arm_count = 2
 
@@ -35,6 +35,7 @@ pub type Figure {
 
   // All that has ever sounded is the start of the part: nothing twice, out of order or left out.
   claim @synth.started == @part.notes[..@strokes.played]
+  claim @synth.instrument == @part.instrument
 
 pub fn Figure.new(take part: Part) -> Figure {
   proved require is_in_order(part.notes)
@@ -95,6 +96,7 @@ fn lift(left: Int) -> Lift {
 pub fn Figure.step(edit self, plan: Plan?, span: Span) {
   claim @continues(old self, span)
   claim @obeys(old self, plan, span)
+  claim @has_rung(old self, span, rendered: 0)
 
   if plan is some(current) {
     // Each of these steps is taken once for each arm.
@@ -111,6 +113,7 @@ pub fn Figure.step(edit self, plan: Plan?, span: Span) {
 pub fn Figure.render(edit self, edit mix: [Level]) {
   require mix.size <= max_span
   claim @part == old @part and @strokes == old @strokes and @strikes == old @strikes
+  claim @synth.is_older_than(old @synth, mix.size)
   claim cost.steps() <= 30 * max_span
 
   @synth.render(edit mix)
@@ -201,6 +204,21 @@ pub spec fn Figure.obeys(self, before: Figure, plan: Plan?, span: Int) -> Bool {
     and (if @next_note() is some(note) and @released() < before.played() + arm_count {
       current.time_until(note.tick) - @part.wind_up() >= span
     })
+}
+
+// Each of the latest notes has rung from the sample at which it landed, without a break, up to
+// `rendered` samples into the latest span.
+pub spec fn Figure.has_rung(self, before: Figure, span: Int, rendered: Int) -> Bool {
+  opaque
+  every index in max(@played() - voice_count, 0)..@played() {
+    age = if index < before.played() {
+      before.synth.age(index)
+    } else {
+      -@landing(before, index, span)
+    }
+
+    @synth.age(index) == min(age + rendered, longest)
+  }
 }
 
 // Each stroke under way has its own arm at the cam's height for the time left. Other arms are down.

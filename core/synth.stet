@@ -7,9 +7,10 @@ import ./samples { max_span, per_ms, sample_rate }
 import ./score { Instrument, Note }
 
 // The most notes of one figure that ring at once. Another takes the place of the oldest.
-const voice_count = 8
+pub const voice_count = 8
 
-const longest = 2000 * per_ms
+// No note rings for longer than this.
+pub const longest = 2000 * per_ms
 
 // A sum of samples. It saturates, but only far above what a speaker can play.
 const loudest = 1 << 30
@@ -55,12 +56,17 @@ type Age = Int where -max_span < it <= longest
 type Voice { note: Note = Note { tick: 0, pitch: 0 }, age: Age = longest }
 
 pub type Synth {
-  instrument: Instrument,
+  pub readonly instrument: Instrument,
   voices: [Voice; voice_count],
   next: Int = 0,
   // Every note that has ever been given a voice.
   pub readonly started: ProofOnly<List<Note>> = proof_only([]),
 } where 0 <= next < voice_count
+  // Each of the latest notes has a voice of its own.
+  claim @next == @started.size % voice_count
+  claim every index in max(@started.size - voice_count, 0)..@started.size {
+    @voices[index % voice_count].note == @started[index]
+  }
 
 pub fn Synth.new(instrument: Instrument) -> Synth {
   Synth { instrument, voices: [Voice {}; voice_count] }
@@ -81,6 +87,7 @@ pub fn Synth.start(edit self, note: Note, offset: Int) {
 pub fn Synth.render(edit self, edit mix: [Level]) {
   require mix.size <= max_span
   claim @started == old @started
+  claim @is_older_than(old self, mix.size)
   claim cost.steps() <= 30 * max_span
 
   for edit voice in @voices {
@@ -140,4 +147,15 @@ inline fn mixed(level: Level, wave: Wave, left: u32, peak: i32) -> Level {
   squared = (linear * linear) >> 15
   envelope = (squared * squared) >> 15
   (level + ((((wave * envelope) >> 15) * peak) >> 15)).clamp(-loudest, loudest)
+}
+
+// How much of one of the latest notes has been rendered, by its position in `started`.
+pub spec fn Synth.age(self, index: Int) -> Int { @voices[index.floor_mod(voice_count)].age }
+
+// Each voice has the note that it had, and has rung for one more span.
+pub spec fn Synth.is_older_than(self, before: Synth, span: Int) -> Bool {
+  @instrument == before.instrument and every i in 0..voice_count {
+    @voices[i].note == before.voices[i].note
+      and @voices[i].age == min(before.voices[i].age + span, longest)
+  }
 }
