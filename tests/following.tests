@@ -1,3 +1,4 @@
+import math { tau }
 import random
 import ../clockwork { Band, Note, OutOfOrder, Part, Reading }
 import ../waving { Hand, Manner, Style }
@@ -29,6 +30,27 @@ test "quick and slow figures land within 25 ms of a steady beat" {
   stage.follow(edit hand, 2.0 + 17.0 * period)
   expect stage.state == :finished
   expect stage.worst_error(hand.beats()[count_in..]) < 0.025
+}
+
+test "a figure that winds up for many beats lands within 25 ms too, from 60 to 240 a minute" {
+  (period, count_in) = each((1.0, 4), (0.5, 7), (0.25, 12))
+  var stage = Stage.new([even_part(50, 480, 17), even_part(2600, 8 * 480, 24)])
+  var hand = Hand.new(Manner { style: each(Style.all) })
+  hand.add_phrase(2.0, List.filled(count_in + 17, period))
+  stage.follow(edit hand, 2.0 + F64(count_in + 17) * period)
+  expect stage.state == :finished
+  expect stage.worst_error(hand.beats()[count_in..]) < 0.025
+}
+
+test "waving from side to side at 1 g doesn't start the band" {
+  var stage = Stage.new(trio(4))
+  period = each(0.3, 0.5, 1.0, 2.0)
+  while seconds(stage.now) < 10.0 {
+    time = max(seconds(stage.now) - 2.0, 0.0)
+    x = (1000.0 * (tau * time / period).sin()).to_int_clamped(-1000, 1000)
+    stage.step(Reading { x: i16(x), y: 0, z: 1000 })
+    expect stage.state == :waiting
+  }
 }
 
 test "the band follows a tempo that changes by 2% a beat to within 90 ms" {
@@ -145,4 +167,12 @@ test "the slowest figure can play the last tick" {
   hand.add_phrase(2.0, List.filled(3, 0.25))
   stage.follow(edit hand, 70.0)
   expect stage.state == :finished
+}
+
+test "the example in README.md plays four notes, at the times that it says" {
+  notes = List.filled_by(4, beat => Note { tick: u32(beat * 480), pitch: 72 + 2 * beat })
+  var stage = Stage.new([Part { instrument: :bell, wind_up_ms: 300, notes }]), hand = Hand.new()
+  hand.add_phrase(1.0, List.filled(5, 0.5))
+  stage.follow(edit hand, 5.0)
+  expect stage.landings[0].map(time => time.to_fixed(1)) == ["2.0", "2.5", "3.0", "3.5"]
 }

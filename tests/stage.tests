@@ -89,15 +89,15 @@ pub fn Stage.follow(edit self, edit hand: Hand, until: F64) {
 // is the score's beat `first`, and notes outside of `beats` are left out, as are those that
 // sounded before `since`.
 pub fn Stage.worst_error(self, beats: [F64], first: Int = 0, since: F64 = 0.0) -> F64 {
-  var worst = 0.0
+  var errors = List<F64>()
   for index, part in @parts {
     for i, note in part.notes {
       beat = Int(note.tick) / 480 - first
       if beat < 0 or beat + 1 >= beats.size or @landings[index][i] < since { continue }
       due = beats[beat] + (beats[beat + 1] - beats[beat]) * F64(note.tick % 480) / 480.0
-      worst = max(worst, (@landings[index][i] - due).abs())
+      errors.push((@landings[index][i] - due).abs())
     }
   }
 
-  worst
+  errors.max() else panic("no note was compared, so the test would show nothing")
 }

@@ -28,6 +28,20 @@ test "a baton that freezes in mid-swing releases nothing 0.35 s later" {
   expect stage.state == :waiting and is_at_rest(stage)
 }
 
+test "a stop is noticed as soon through a sensor's noise, and after a restart too" {
+  manner = Manner { style: each(:smooth, :bouncing), noise: 80.0 }
+  stop = 8.0 + 0.5 * (2.0 + F64(each(0..4)) / 4.0)
+  var stage = Stage.new(trio(24)), hand = Hand.new(manner), resting = Hand.new(manner)
+  hand.add_phrase(2.0, List.filled(5, 0.5))
+  hand.add_phrase(8.0, List.filled(5, 0.5))
+  stage.follow(edit hand, stop)
+  expect stage.state == :following
+
+  stage.follow(edit resting, stop + 2.0)
+  expect last_release(stage) < stop + 0.35
+  expect stage.state == :waiting and is_at_rest(stage)
+}
+
 test "a baton that's too shaky to look still is stopped once its beat is half a period overdue" {
   var stage = Stage.new(trio(16)), hand = Hand.new(Manner { tilt: 0.0 })
   hand.add_phrase(2.0, List.filled(5, 0.5))
