@@ -55,8 +55,8 @@ fn Push.centre(self) -> Int {
 }
 
 pub type Detector {
+  recent: [Reading; 2] = [Reading { x: 0, y: 0, z: 0 }; 2],
   gravity: [Filtered; 3] = [0; 3],
-  recent: [Level; 2] = [0; 2],
   smoothed: [Smoothed; 2] = [0; 2],
   // A fading memory of the latest beat's peak. A push far weaker than that is only its ringing.
   strength: Filtered = 0,
@@ -76,7 +76,7 @@ pub fn Detector.is_still(self) -> Bool { (@smoothed[1] / unit).abs() <= -dip_lev
 pub fn Detector.read(edit self, reading: Reading, span: Span) -> Int? {
   claim if result is some(delay) { 0 <= delay <= 1300 * per_ms }
 
-  level = @smooth(@upward(reading, span), span)
+  level = @smooth(@upward(@drop_glitch(reading), span), span)
   @strength = approach(@strength, 0, span, strength_time)
 
   if 4 * level <= @push.peak {
@@ -101,6 +101,24 @@ pub fn Detector.read(edit self, reading: Reading, span: Span) -> Int? {
   if level > 0 { @push.add(level, span) }
 
   none
+}
+
+// A median of three drops a single wild reading. This comes first, or that reading would tilt the
+// estimate of gravity for a second or more.
+fn Detector.drop_glitch(edit self, reading: Reading) -> Reading {
+  (a, b) = (@recent[0], @recent[1])
+  @recent = [b, reading]
+  Reading {
+    x: median(a.x, b.x, reading.x),
+    y: median(a.y, b.y, reading.y),
+    z: median(a.z, b.z, reading.z),
+  }
+}
+
+fn median(a: i16, b: i16, c: i16) -> i16 {
+  claim result == a + b + c - min(a, min(b, c)) - max(a, max(b, c))
+
+  max(min(a, b), min(max(a, b), c))
 }
 
 // Returns the upward acceleration. Up is the readings' slow average, so the baton can be held at
@@ -131,13 +149,9 @@ fn square_root(n: Int) -> u32 {
   root
 }
 
-// A median of three drops a single wild reading, and two low-pass stages calm the rest.
+// Two low-pass stages calm the noise.
 fn Detector.smooth(edit self, level: Level, span: Span) -> Level {
-  (a, b) = (@recent[0], @recent[1])
-  @recent = [b, level]
-  median = max(min(a, b), min(max(a, b), level))
-
-  @smoothed[0] = approach(@smoothed[0], median * unit, span, smoothing_time)
+  @smoothed[0] = approach(@smoothed[0], level * unit, span, smoothing_time)
   @smoothed[1] = approach(@smoothed[1], @smoothed[0], span, smoothing_time)
   @smoothed[1] / unit
 }

@@ -125,6 +125,74 @@ test "each dip allows one beat, which has to be over within 1.25 s" {
   expect beats_in(swing(1.0, 1000) + [Pulse { start: 1.45, level: 1000 }]) == [1.0]
 }
 
+test "a wild reading can't stand in for a swing's push, or for its dip" {
+  (level, wild) = each((i16(600), i16(32_767)), (2000, -32_768))
+  is_dip_first = level < 1000
+  found = beats_found(3.0, 960, time => {
+    if time == (if is_dip_first { 1.5 } else { 0.5 }) {
+      upright(wild)
+    } else {
+      upright(if 0.9 < time < 1.1 { level } else { 1000 })
+    }
+  })
+
+  expect found.is_empty()
+}
+
+test "a swing survives a wild reading in the middle of its push" {
+  found = beats_found(2.0, 960, time => {
+    if time == 1.0 {
+      upright(-32_768)
+    } else {
+      upright(if 0.7 < time < 0.9 { 600 } else if 0.9 < time < 1.1 { 2000 } else { 1000 })
+    }
+  })
+
+  expect found.size == 1 and (found[0] - 1.0).abs() < 0.025
+}
+
+test "one wild reading loses no beat, and adds none" {
+  var hand = Hand.new(Manner { tilt: 0.0 })
+  hand.add_phrase(2.0, List.filled(5, 1.0))
+  (glitch, wild) = (each(0.0, 0.5, 3.5, 3.8), each(i16(-32_768), 32_767))
+  found = beats_found(9.0, 960, time => {
+    if time == glitch { Reading { x: wild, y: wild, z: wild } } else { hand.reading(time) }
+  })
+
+  expect found.size == 6
+  for i, beat in hand.beats() { expect (found[i] - beat).abs() < 0.025 }
+}
+
+// Each direction is a unit vector in thousandths. `across` is at a right angle to `up`.
+fn along(up: [Int; 3], g: Int, across: [Int; 3] = [0; 3]) -> Reading {
+  Reading {
+    x: i16(up[0] * g + across[0]),
+    y: i16(up[1] * g + across[1]),
+    z: i16(up[2] * g + across[2]),
+  }
+}
+
+test "only the push along gravity is felt, whichever way the sensor points" {
+  (up, across) = each(
+    ([1000, 0, 0], [0, 600, 800]),
+    ([0, -1000, 0], [600, 0, 800]),
+    ([0, 0, -1000], [600, 800, 0]),
+    ([-480, 640, 600], [800, 600, 0]),
+    ([600, -480, 640], [0, 800, 600]),
+  )
+
+  var detector = Detector.new()
+  for _ in 0..1000 { expect detector.upward(along(up, 1), 240).abs() <= 1 }
+  expect (detector.upward(along(up, 3, across), 240) - 2000).abs() <= 5
+}
+
+test "four seconds after the baton is turned on its side, a push is felt at nearly full strength" {
+  var detector = Detector.new()
+  for _ in 0..2000 { _ = detector.upward(upright(1000), 240) }
+  for _ in 0..800 { _ = detector.upward(along([1000, 0, 0], 1), 240) }
+  expect detector.upward(along([1000, 0, 0], 2), 240) >= 990
+}
+
 test "a sensor that reads nothing, as in free fall, gives no beats" {
   expect beats_found(3.0, 240, _ => upright(0)).is_empty()
 }

@@ -57,7 +57,7 @@ test "a note matches the plain version to its end, and is then silent" {
     expect (F64(sound[at]) - plain_sample(instrument, note, at)).abs() < 8.0
   }
 
-  expect sound[longest..].all(level => level == 0)
+  expect sound[2000 * per_ms..].all(level => level == 0)
 }
 
 test "the A above middle C rings at 440 Hz" {
@@ -66,6 +66,17 @@ test "the A above middle C rings at 440 Hz" {
   var rises = 0
   for i in 1..tail.size { rises += Int(tail[i - 1] < 0 and tail[i] >= 0) }
   expect rises == 110
+}
+
+// The plain version borrows `noise`, so it can't tell if that's wrong.
+test "noise is spread evenly over the whole range, and one sample doesn't predict the next" {
+  var pairs = [0; 16]
+  for age in u32(0)..16_000 {
+    (first, second) = (Int(noise(age)) + 32_768, Int(noise(age + 1)) + 32_768)
+    pairs[first / 16_384 * 4 + second / 16_384] += 1
+  }
+
+  expect pairs.all(count => 900 < count < 1100)
 }
 
 test "notes ring together, and a ninth replaces the oldest" {
