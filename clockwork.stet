@@ -81,6 +81,9 @@ pub fn Band.new(take parts: List<Part>) -> Band fails OutOfOrder {
     }
   }
 
+  // It has heard no beat, so it needs a whole count-in.
+  claim if succeeds { result.conductor.since_beat() is none }
+
   for index, part in parts {
     if part.misplaced_note() is some(note) { fail OutOfOrder { part: index, note } }
   }
@@ -139,7 +142,7 @@ pub fn Band.step(edit self, reading: Reading, edit audio: [i16]) -> Frame {
     }
   }
 
-  // One beat doesn't wake a band that has no tempo. The next does, and so does each after it.
+  // One beat doesn't wake a band that has no tempo. Each after it does, if it's noticed in time.
   claim if result.beat_ago is some(ago) {
     if (old @conductor).starts_over(ago) {
       result.state is not :following and @conductor.since_beat() == ago + audio.size
