@@ -133,7 +133,7 @@ pub fn Band.step(edit self, reading: Reading, edit audio: [i16]) -> Frame {
   }
 
   // Between beats the plan stays put, so figures that release at different times land together.
-  claim if result.state is :following {
+  claim if result.state is :following or not @released_nothing_since(old self) {
     plan = @conductor.plan_before(audio.size)
     if result.beat_ago is some(ago) {
       (old @conductor).leads_to(plan, ago, old @figures)

@@ -26,7 +26,7 @@ pub type Tracker {
 } where 0 <= doubt <= 2
   // The filter's estimate of a beat is never more than 150 ms from when it was heard.
   claim @since_beat() >= 0 and @correction.abs() <= 150 * per_ms
-  claim @stage is :following or @period == max_period
+  claim @stage is :following or (@period == max_period and @correction == 0)
 
 pub fn Tracker.new() -> Tracker { Tracker {} }
 
