@@ -1,7 +1,7 @@
 # Notes
 
 ## Open questions
-- **What does the baton measure?** The spec says "motion readings". I chose a three-axis accelerometer, held at any angle. A beat is the bottom of a down-and-up swing, so waving only from side to side isn't conducting.
+- **What does the baton measure?** The spec says "motion readings". I chose a three-axis accelerometer, held at any angle. A beat is the bottom of a down-and-up swing, so waving only from side to side isn't conducting. But a hard sideways swing, of 1.5 g or more, can drag the estimate of gravity far enough to be taken for beats. Does that matter?
 - **When has the baton stopped?** No program can know at the instant that it happens, and a stroke that's released before the band can tell is still played. README.md says how soon the band can tell.
 - **How many strokes can a figure have under way?** I gave each figure two arms, which take its notes in turn.
 - **What if a child conducts faster than a figure can play?** No note is dropped. That figure plays late, and the band waits for it by whole beats.
@@ -19,8 +19,9 @@
 - Slow figures release earlier, so at a stop they may have played further than quick ones. On resuming, they rest until the others catch up.
 - After a short hesitation, one beat is enough to go on. Once two periods pass with no beat, it takes a new count-in.
 - The band repeats a beat when a figure's next note would be more than half a beat late.
+- One wild reading between ordinary ones is dropped.
 - A push is ignored as ringing if it's under a quarter as strong as the last beat, whose memory fades to about a third each second.
-- A beat that comes before 60% of the period is ignored as a wobble, unless there was another in this beat or the last. One within 200 ms of the last is always ignored, and a gap over 2.4 s starts a new count-in.
+- A beat that comes before 60% of the period is ignored as a wobble, unless there was another in this beat or the last. One within 200 ms of the last is always ignored, and a gap over 2.4 s starts a new count-in. The 60% is measured from the filter's estimate of the last beat. The other two limits hold both from that estimate and from the beat as it was heard.
 - A beat that's more than a quarter of a period off sets the new tempo at once. Smaller errors are smoothed.
 - Each figure rings eight notes at once, and a ninth cuts off the oldest. More than four loud notes together may clip.
 - A finished band stays finished. To play again, make a new one.

@@ -61,16 +61,39 @@ The size of `audio` is the time until the next reading. It may vary, but has to 
 bench/main.stet times an hour of conducting. On one x86-64 core, a 5 ms reading takes about 3 µs for four figures, and 33 µs for sixteen with every voice ringing.
 
 ## What's proved
-For every score and every series of readings:
+These hold for every score and every series of readings. In them, a *beat* is one that the detector found, at the time that it gave. Whether that's a beat of the child's hand is only tested, and a detector that found none would satisfy them all.
+
+**Notes**
 - The notes that a figure has started in its synthesizer, or reported as strikes, are exactly the first so many of its part. None is repeated, out of order or skipped, whatever stops there were.
 - A stroke takes at least its figure's wind-up time. Once it's released, it lands on the sample that was set then.
-- A waiting band releases nothing, and only a beat wakes it. With no more beats, it's waiting by the time that the expected one is half a period overdue.
-- A figure that's given a predicted time for a note lands on that very sample if its wind-up and its arms allow, and otherwise later. At the end of a count-in, the prediction leaves every figure time for its next note.
-- `step` and `pose` never allocate, and never panic if the audio's size and the part's number are in range. The work of `step` has a limit that depends only on the number of figures.
+- Unless the band is waiting, each note that's due is released if its arm is free. An arm is free from the step after its stroke lands.
+- A note lands on the very sample that the band predicted as it was released, or if that's too soon, after one wind-up. For a note on the next beat, that's the frame's `next_beat_in`, and other ticks are in proportion.
+- The prediction changes only at a beat. So notes of the same tick that are released in time, between the same two beats, land on the same sample. A slow figure that released before the latest beat is off by as much as that beat changed the prediction.
+
+**Starting and stopping**
+- A waiting band releases nothing, and only a beat wakes it. With no more beats, it's waiting by the time that the expected one is half a period overdue, and no sooner unless the detector says that the baton is still.
+- A new band, or one that has lost the tempo, isn't woken by one beat. A second, 0.2 to 2.4 s later, wakes it, with the gap between them as its period, provided that the beat is noticed before another such gap has passed.
+- A count-in leaves every figure time to wind up for its next note, and goes no more beats back in the score than that needs. If both of a figure's arms are still busy, its note can be up to one reading late.
+- Each later beat is the score's next, unless a figure's next note would then be more than half a beat late. Then the band goes no further back than it has to.
+- The tracker keeps the rules in NOTES.md on wobbles, on gaps that are too short or too long, and on changes of tempo. A beat that comes exactly as predicted leaves the tempo as it was.
+- The band is finished exactly when every note has been struck, and then stays so.
+
+**Arms and sound**
+- In a pose, an arm with no stroke under way is at 0. One with a stroke is at the cam's height for the time that's left.
+- Each of a figure's latest eight notes has a voice in a synthesizer for its part's instrument. The voice starts at the sample where the note landed, and every step plays it on, whatever the band's state. The samples that it makes, and their way into `audio`, are only tested.
+
+**Memory and time**
+- `step` and `pose` never allocate, and never panic if the audio's size and the part's number are in range. Allocation is checked for this package's native build, and not for JavaScript.
+- The work of `step` has a limit that depends only on the number of figures. That counts steps in Stet's model of cost, and not seconds.
+
+## What's checked at run time
+A call panics if the audio's size or the part's number is out of range, and so does making a note or a part with a pitch, a loudness or a wind-up that's out of range. `Band.new` checks the order of the notes, and is proved to refuse just the scores that are out of order.
 
 ## What's only tested
-These use the simulated hand in waving.stet, in three styles. Nothing has been tried with a real sensor.
-- Finding the beats in noise, and noticing a still baton before its beat is overdue.
-- The quality of the prediction. Notes land within 25 ms of a steady beat at 60 to 240 a minute, and within 100 ms at 30. While the tempo changes by 2% a beat, they land within 90 ms.
+These use the simulated hand in waving.stet, in three styles, and made-up pulses. Nothing has been tried with a real sensor.
+- Finding the beats in noise, at any angle, and passing over a weak push, the ringing after a strong one, or one wild reading.
+- Noticing a still baton before its beat is overdue.
+- The quality of the prediction. Notes land within 25 ms of a steady beat at 60 to 240 a minute, with wind-ups of up to 2.6 s, and for quick figures within 100 ms at 30. While the tempo changes by 2% a beat, they land within 90 ms, with wind-ups of up to 650 ms.
 - That steady beats get a whole score played, and that the band stays together at a tempo that's too fast for one figure.
-- The arms' motion, and the sound, which is compared with a plain version in floats.
+- The shape of the cam and the sound of a note, which are compared with plain versions in floats.
+- That `audio` is exactly the clipped sum of the strikes that were reported. This is compared at every step of the tests that use tests/stage.tests.
