@@ -42,6 +42,17 @@ test "a stop is noticed as soon through a sensor's noise, and after a restart to
   expect stage.state == :waiting and is_at_rest(stage)
 }
 
+test "a baton that's lowered as it stops releases nothing 0.35 s later" {
+  var stage = Stage.new(trio(16)), hand = Hand.new(Manner { tilt: 0.0 })
+  hand.add_phrase(2.0, List.filled(5, 0.8))
+  stage.follow(edit hand, 6.2)
+  expect stage.state == :following
+
+  while seconds(stage.now) < 8.0 { stage.step(Reading { x: 1000, y: 0, z: 0 }) }
+  expect last_release(stage) < 6.2 + 0.35
+  expect stage.state == :waiting and is_at_rest(stage)
+}
+
 test "a baton that's too shaky to look still is stopped once its beat is half a period overdue" {
   var stage = Stage.new(trio(16)), hand = Hand.new(Manner { tilt: 0.0 })
   hand.add_phrase(2.0, List.filled(5, 0.5))
