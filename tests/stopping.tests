@@ -13,6 +13,7 @@ fn is_at_rest(stage: Stage) -> Bool {
 }
 
 fn upright(z: i16) -> Reading { Reading { x: 0, y: 0, z } }
+fn thousandths(g: F64) -> i16 { i16((1000.0 * g).to_int_clamped(-1000, 1000)) }
 
 test "a baton that freezes in mid-swing releases nothing 0.35 s later" {
   period = each(0.4, 0.8)
@@ -51,6 +52,38 @@ test "a baton that's lowered as it stops releases nothing 0.35 s later" {
   while seconds(stage.now) < 8.0 { stage.step(Reading { x: 1000, y: 0, z: 0 }) }
   expect last_release(stage) < 6.2 + 0.35
   expect stage.state == :waiting and is_at_rest(stage)
+}
+
+type Percent = Int where 0 <= it < 100
+type Turn = Int where 0 <= it <= 135
+type Heading = Int where 0 <= it < 360
+
+test "wherever in a swing the baton stops, and however it's then held, the band soon waits" (
+  is_slow: Bool,
+  is_smooth: Bool,
+  phase: Percent,
+  turn: Turn,
+  heading: Heading,
+) {
+  period = if is_slow { 0.8 } else { 0.4 }
+  stop = 2.0 + period * (3.0 + F64(phase) / 100.0)
+  var stage = Stage.new(trio(16))
+  var hand = Hand.new(Manner { style: if is_smooth { :smooth } else { :bouncing }, tilt: 0.0 })
+  hand.add_phrase(2.0, List.filled(6, period))
+  stage.follow(edit hand, stop)
+  expect stage.state == :following
+
+  (lean, bearing) = (F64(turn).to_radians(), F64(heading).to_radians())
+  rest = Reading {
+    x: thousandths(lean.sin() * bearing.cos()),
+    y: thousandths(lean.sin() * bearing.sin()),
+    z: thousandths(lean.cos()),
+  }
+
+  while seconds(stage.now) < stop + 2.0 {
+    stage.step(rest)
+    if seconds(stage.now) > stop + 0.35 { expect stage.state == :waiting }
+  }
 }
 
 test "a baton that's too shaky to look still is stopped once its beat is half a period overdue" {
