@@ -11,6 +11,10 @@ pub data Reading { x: i16, y: i16, z: i16 }
 const one_g = 1000
 const dip_level = -100
 const weakest_push = 150
+const tremble = 100
+
+// Below this, the sensor feels gravity as if it came from above.
+const upside_down = -1800
 
 // Anything stronger is cut off here, so that a knock can't deafen the detector for long.
 const strongest = 8 * one_g
@@ -54,10 +58,22 @@ fn Push.centre(self) -> Int {
   @moment / @weight
 }
 
+// Two low-pass stages, which calm the noise.
+type Smoother { stages: [Smoothed; 2] = [0; 2] }
+
+fn Smoother.add(edit self, level: Level, span: Span) {
+  @stages[0] = approach(@stages[0], level * unit, span, smoothing_time)
+  @stages[1] = approach(@stages[1], @stages[0], span, smoothing_time)
+}
+
+fn Smoother.level(self) -> Level { @stages[1] / unit }
+
 pub type Detector {
   recent: [Reading; 2] = [Reading { x: 0, y: 0, z: 0 }; 2],
   gravity: [Filtered; 3] = [0; 3],
-  smoothed: [Smoothed; 2] = [0; 2],
+  // Beats are found in the upward acceleration, and rests in the motion in any direction.
+  rise: Smoother = Smoother {},
+  motion: Smoother = Smoother {},
   // A fading memory of the latest beat's peak. A push far weaker than that is only its ringing.
   strength: Filtered = 0,
   // The time left in which a push would count.
@@ -69,14 +85,18 @@ pub type Detector {
 pub fn Detector.new() -> Detector { Detector {} }
 
 // Whether the latest readings show no more than a hand's tremble.
-pub fn Detector.is_still(self) -> Bool { (@smoothed[1] / unit).abs() <= -dip_level }
+pub fn Detector.is_still(self) -> Bool { @motion.level().abs() <= tremble }
 
 // Takes a reading, and the time until the next. If a beat has just ended, returns how long ago its
 // centre was.
 pub fn Detector.read(edit self, reading: Reading, span: Span) -> Int? {
   claim if result is some(delay) { 0 <= delay <= 1300 * per_ms }
 
-  level = @smooth(@upward(@drop_glitch(reading), span), span)
+  felt = @drop_glitch(reading)
+  upward = @upward(felt, span)
+  @motion.add(motion_in(felt, upward), span)
+  @rise.add(upward, span)
+  level = @rise.level()
   @strength = approach(@strength, 0, span, strength_time)
 
   if 4 * level <= @push.peak {
@@ -136,6 +156,16 @@ fn Detector.upward(edit self, reading: Reading, span: Span) -> Level {
   (along - one_g).clamp(-strongest, strongest)
 }
 
+// Returns how far a reading's size is from the 1 g that a resting baton feels at any angle. That
+// doesn't depend on the estimate of gravity, which takes seconds to follow a turn of the wrist.
+fn motion_in(reading: Reading, upward: Level) -> Level {
+  // A hand that pulls down at 2 g feels 1 g too, and is likelier than a baton that's turned over.
+  if upward < upside_down { return upward }
+
+  (x, y, z) = (Int(reading.x), Int(reading.y), Int(reading.z))
+  min(Int(square_root(x * x + y * y + z * z)) - one_g, strongest)
+}
+
 // Rounds down. Unlike isqrt, this needs no floats, and its work has a known limit.
 fn square_root(n: Int) -> u32 {
   require 0 <= n < 1 << 48
@@ -147,13 +177,6 @@ fn square_root(n: Int) -> u32 {
   }
 
   root
-}
-
-// Two low-pass stages calm the noise.
-fn Detector.smooth(edit self, level: Level, span: Span) -> Level {
-  @smoothed[0] = approach(@smoothed[0], level * unit, span, smoothing_time)
-  @smoothed[1] = approach(@smoothed[1], @smoothed[0], span, smoothing_time)
-  @smoothed[1] / unit
 }
 
 // One step of a low-pass filter, which lags by `time` whatever the span.

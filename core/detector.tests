@@ -193,6 +193,21 @@ test "four seconds after the baton is turned on its side, a push is felt at near
   expect detector.upward(along([1000, 0, 0], 2), 240) >= 990
 }
 
+test "a hand that pulls down at 2 g isn't still, though it feels 1 g" {
+  var detector = Detector.new()
+  for _ in 0..600 { _ = detector.read(upright(1000), 240) }
+  expect detector.is_still()
+  for _ in 0..60 { _ = detector.read(upright(-1000), 240) }
+  expect not detector.is_still()
+}
+
+test "a baton is still if it feels within 0.1 g of 1 g" {
+  var detector = Detector.new()
+  (z, is_still) = each((895, false), (905, true), (1095, true), (1105, false))
+  for _ in 0..100 { _ = detector.read(upright(i16(z)), 240) }
+  expect detector.is_still() == is_still
+}
+
 test "a sensor that reads nothing, as in free fall, gives no beats" {
   expect beats_found(3.0, 240, _ => upright(0)).is_empty()
 }
