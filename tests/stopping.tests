@@ -105,6 +105,15 @@ test "a hand that rests between its beats isn't taken to have stopped" {
   }
 }
 
+test "noise doesn't make a note miss a slow, steady beat" {
+  manner = each(Manner { style: :flicking, noise: 150.0 }, Manner { style: :bouncing, noise: 80.0 })
+  var stage = Stage.new([even_part(200, 480, 36)]), hand = Hand.new(manner)
+  hand.add_phrase(2.0, List.filled(40, 1.4))
+  stage.follow(edit hand, 59.0)
+  expect stage.state == :finished
+  expect stage.worst_error(hand.beats()[2..]) < 0.025
+}
+
 test "after a pause, the band goes on from its first unplayed note, on time at the new tempo" {
   var stage = Stage.new(trio(16)), hand = Hand.new(Manner { style: each(Style.all) })
   hand.add_phrase(2.0, List.filled(each(4..7), 0.5))
