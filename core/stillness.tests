@@ -47,3 +47,27 @@ test "a long pause is forgotten after one beat without a rest" {
   stillness.rest(151)
   expect stillness.has_stopped
 }
+
+type RestMs = Int where 0 <= it <= 2200
+type Thousandth = Int where 0 <= it < 1000
+
+// Where noise breaks into a rest, for 20 ms each time.
+type Blips = List<Thousandth> where it.size <= 7
+
+test "a hand that rests as long in every beat hasn't stopped, wherever noise breaks its rests" (
+  rest_ms: RestMs,
+  beats: [Blips; 4],
+) {
+  var stillness = Stillness.new()
+  for index, blips in beats {
+    for ms in 0..rest_ms {
+      is_broken = blips.any(place => 0 <= ms - place * rest_ms / 1000 < 20)
+      stillness.observe(not is_broken, per_ms)
+    }
+
+    // The first rest is the count-in's, when there's nothing to stop.
+    expect index == 0 or not stillness.has_stopped
+    stillness.move()
+    stillness.start_beat()
+  }
+}
