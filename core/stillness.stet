@@ -1,5 +1,5 @@
 // Tells a stopped baton from one that's between beats. Some hands never rest, and some rest for
-// most of each beat, so a rest is judged against the longest one in the beat before.
+// most of each beat, so a rest is judged against those in the beat before.
 
 import ./samples { Span, max_period, per_ms }
 
@@ -11,7 +11,9 @@ type Rest = Int where 0 <= it <= max_period
 pub type Stillness {
   current: Rest = 0,
   longest: Rest = 0,
-  usual: Rest = 0,
+  total: Rest = 0,
+  // The longest rest that would be no surprise after the beat before.
+  allowed: Rest = 0,
   // This stays true until the next beat, so that picking the baton up doesn't release a stroke.
   pub readonly has_stopped: Bool = false,
 }
@@ -19,9 +21,19 @@ pub type Stillness {
 pub fn Stillness.new() -> Stillness { Stillness {} }
 
 pub fn Stillness.observe(edit self, is_still: Bool, span: Span) {
-  @current = if is_still { min(@current + span, max_period) } else { 0 }
+  if not is_still {
+    @current = 0
+    return
+  }
+
+  @current = min(@current + span, max_period)
+  @total = min(@total + span, max_period)
   @longest = max(@longest, @current)
-  if @current > 2 * @usual + margin { @has_stopped = true }
+  if @current > @allowed + margin { @has_stopped = true }
 }
 
-pub fn Stillness.start_beat(edit self) { self = Stillness { usual: @longest } }
+// Twice the longest rest leaves room to slow down. The total counts too, since noise can break one
+// rest into many short ones.
+pub fn Stillness.start_beat(edit self) {
+  self = Stillness { allowed: min(max(2 * @longest, @total), max_period) }
+}

@@ -19,6 +19,20 @@ test "a rest is a stop once it's 150 ms more than twice the longest in the beat 
   expect stillness.has_stopped
 }
 
+test "if the rests in the beat before add up to more than that, their total is allowed" {
+  var stillness = Stillness.new()
+  for _ in 0..8 {
+    stillness.rest(100)
+    stillness.move()
+  }
+
+  stillness.start_beat()
+  stillness.rest(950)
+  expect not stillness.has_stopped
+  stillness.rest(1)
+  expect stillness.has_stopped
+}
+
 test "short rests don't add up to a stop" {
   var stillness = Stillness.new()
   for _ in 0..10 {
