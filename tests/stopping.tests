@@ -168,6 +168,18 @@ test "one beat ends a short hesitation, but after two periods it takes a new cou
   expect stage.state == :following
 }
 
+test "after a hesitation, the band is on time from the third beat" {
+  var stage = Stage.new([even_part(100, 480, 8)]), hand = Hand.new(Manner { style: :flicking })
+  hand.add_phrase(2.0, [1.0, 1.0, 1.0])
+  hand.add_phrase(6.8, List.filled(6, 1.0))
+  stage.follow(edit hand, 6.7)
+  expect stage.state == :waiting
+
+  stage.follow(edit hand, 14.0)
+  expect stage.state == :finished
+  expect stage.worst_error(hand.beats()[6..], first: 4) < 0.025
+}
+
 test "a finished band stays finished and silent, however it's conducted" {
   var stage = Stage.new(trio(2)), hand = Hand.new()
   hand.add_phrase(1.0, List.filled(5, 0.5))
