@@ -1,4 +1,4 @@
-import ../clockwork { Note, Part, Reading, State }
+import ../clockwork { Band, Note, Part, Reading, State }
 import ../waving { Hand, Manner, Style }
 import ./stage { Stage, even_part, seconds, trio }
 
@@ -178,6 +178,36 @@ test "after a hesitation, the band is on time from the third beat" {
   stage.follow(edit hand, 14.0)
   expect stage.state == :finished
   expect stage.worst_error(hand.beats()[6..], first: 4) < 0.025
+}
+
+type PeriodMs = Int where 250 <= it <= 1000
+type PauseMs = Int where 1 <= it <= 1500
+
+test "after a stop of any length, two beats at any tempo predict the third" (
+  is_flicking: Bool,
+  before_ms: PeriodMs,
+  pause_ms: PauseMs,
+  after_ms: PeriodMs,
+) {
+  (before, after) = (F64(before_ms) / 1000.0, F64(after_ms) / 1000.0)
+  restart = 2.0 + 3.5 * before + F64(pause_ms) / 1000.0 + after / 2.0
+  var hand = Hand.new(Manner { style: if is_flicking { :flicking } else { :bouncing } })
+  hand.add_phrase(2.0, List.filled(3, before))
+  hand.add_phrase(restart, List.filled(2, after))
+
+  var band = Band.new(trio(16)), audio = [i16(0); 240], now = 0, has_stopped = false
+  loop {
+    frame = band.step(hand.reading(seconds(now)), edit audio)
+    if seconds(now) < restart { has_stopped = frame.state is :waiting }
+    if seconds(now) > restart + 1.5 * after {
+      if not has_stopped { return }
+      time = frame.next_beat_in else panic("the band is still waiting")
+      expect (seconds(now + time) - (restart + 2.0 * after)).abs() < 0.025
+      return
+    }
+
+    now += audio.size
+  }
 }
 
 test "a finished band stays finished and silent, however it's conducted" {
