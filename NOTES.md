@@ -17,13 +17,13 @@
 ## Other rules that a user would notice
 - A count-in leads straight to the first unplayed note, so a rest for the whole band is left out at the start of the score, or if the baton stopped in it.
 - Slow figures release earlier, so at a stop they may have played further than quick ones. On resuming, they rest until the others catch up.
-- After a short hesitation, one beat is enough to go on. Once two periods pass with no beat, it takes a new count-in.
+- After a short hesitation, one beat is enough to go on. The band takes the hesitation's length as its period until the next beat, which sets the tempo at once. Once two periods pass with no beat, it takes a new count-in.
 - The band repeats a beat when a figure's next note would be more than half a beat late.
 - The baton is still while it feels within 0.1 g of 1 g, at any angle. One that has just been turned nearly upside down doesn't count, since a hard downswing feels the same.
 - A rest is a stop once it's 150 ms longer than both twice the longest rest in the beat before and all of that beat's rests together.
 - One wild reading between ordinary ones is dropped.
 - A push is ignored as ringing if it's under a quarter as strong as the last beat, whose memory fades to about a third each second.
-- A beat that comes before 60% of the period is ignored as a wobble, unless there was another in this beat or the last. One within 200 ms of the last is always ignored, and a gap over 2.4 s starts a new count-in. The 60% is measured from the filter's estimate of the last beat. The other two limits hold both from that estimate and from the beat as it was heard.
+- A beat that comes before 60% of the period is ignored as a wobble, unless there was another in this beat or the last, or the last beat ended a hesitation. One within 200 ms of the last is always ignored, and a gap over 2.4 s starts a new count-in. The 60% is measured from the filter's estimate of the last beat. The other two limits hold both from that estimate and from the beat as it was heard.
 - A beat that's more than a quarter of a period off sets the new tempo at once. Smaller errors are smoothed.
 - Each figure rings eight notes at once, and a ninth cuts off the oldest. More than four loud notes together may clip.
 - A finished band stays finished. To play again, make a new one.

@@ -151,6 +151,16 @@ pub fn Band.step(edit self, reading: Reading, edit audio: [i16]) -> Frame {
     }
   }
 
+  // The beat that ends a hesitation is also the first of two that give the tempo.
+  claim if @conductor.knows_tempo() {
+    @conductor.is_resuming()
+      == if result.beat_ago is none {
+        old @conductor.is_resuming()
+      } else {
+        old @conductor.is_hesitating()
+      }
+  }
+
   // It doesn't forget a beat too soon, or give up early on a baton that's moving.
   claim if result.beat_ago is none and (old @conductor).must_remember(audio.size) {
     old @conductor.since_beat() is some(time) and @conductor.since_beat() == time + audio.size

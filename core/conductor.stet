@@ -60,11 +60,17 @@ pub fn Conductor.watch(edit self, reading: Reading, span: Span, figures: [Figure
   claim if result is none { @timing() == (old self).timing() }
   claim if result is some(ago) and @knows_tempo() { (old self).leads_to(@timing(), ago, figures) }
 
+  // The beat that ends a hesitation is also the first of two that give the tempo.
+  claim if @knows_tempo() {
+    @is_resuming() == if result is none { old @is_resuming() } else { old @is_hesitating() }
+  }
+
+  had_stopped = @has_stopped()
   found = @detector.read(reading, span)
   @stillness.observe(@detector.is_still(), span)
 
   delay = try found
-  match @tracker.hear(delay) {
+  match @tracker.hear(delay, ends_stop: had_stopped) {
     :ignored => return none
     :first => {}
     :locked => @beat = last_playable_beat(@timing(), figures, lateness: 0)
@@ -104,6 +110,12 @@ fn last_playable_beat(plan: Plan, figures: [Figure], lateness: Int) -> ScoreBeat
 }
 
 pub spec fn Conductor.knows_tempo(self) -> Bool { @tracker.stage is :following }
+
+// Whether the band is waiting, but hasn't yet forgotten the tempo.
+pub spec fn Conductor.is_hesitating(self) -> Bool { @knows_tempo() and @plan() is none }
+
+// Whether the latest beat ended a hesitation.
+pub spec fn Conductor.is_resuming(self) -> Bool { @tracker.is_resuming }
 
 // Whether the expected beat is more than half a period late.
 spec fn Conductor.is_overdue(self) -> Bool { @tracker.age - @tracker.period > @tracker.period / 2 }
@@ -151,8 +163,11 @@ pub spec fn Conductor.leads_to(self, plan: Plan, ago: Int, figures: [Figure]) ->
   (every figure in figures { has_time(figure, plan, lateness) })
     and (is_next or is_furthest(plan, figures, lateness))
     and (if @knows_tempo() { plan.beat <= @beat + 1 })
-    // After a count-in, or a beat that came when it was expected, the next is one such gap later.
-    and (if not @knows_tempo() or gap == @tracker.period { plan.period == gap and plan.age == ago })
+    // After a count-in, the two beats that follow a hesitation, or one that came when it was
+    // expected, the next is one such gap later.
+    and (if not @knows_tempo() or @is_hesitating() or @is_resuming() or gap == @tracker.period {
+      plan.period == gap and plan.age == ago
+    })
 }
 
 // A beat further on would be too late for some figure, if any has a note left.

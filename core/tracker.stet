@@ -23,6 +23,8 @@ pub type Tracker {
   correction: BeatAge = 0,
   // The beats left until an ignored beat is forgotten.
   doubt: Int = 0,
+  // The period was measured across a stop, so it's no guide to when the next beat should come.
+  pub readonly is_resuming: Bool = false,
 } where 0 <= doubt <= 2
   // The filter's estimate of a beat is never more than 150 ms from when it was heard.
   claim @since_beat() >= 0 and @correction.abs() <= 150 * per_ms
@@ -43,7 +45,7 @@ pub fn Tracker.advance(edit self, span: Span) {
 }
 
 // Takes in a beat that happened `delay` ago.
-pub fn Tracker.hear(edit self, delay: Delay) -> Verdict {
+pub fn Tracker.hear(edit self, delay: Delay, ends_stop: Bool = false) -> Verdict {
   // Which beats count, and what each of them is.
   claim (result is :first) == (old self).starts_over(delay)
   claim (result is :ignored) == (old self).ignores(delay)
@@ -62,15 +64,19 @@ pub fn Tracker.hear(edit self, delay: Delay) -> Verdict {
     :first | :locked => 0
   }
 
-  // A count-in, or a beat that's more than a quarter of a period off, sets the tempo at once.
+  claim if result is not :ignored { @is_resuming == (result is :followed and ends_stop) }
+
+  // A count-in sets the tempo at once. So do the two beats after a stop, and one that's more than a
+  // quarter of a period off.
   spec measured = old @age - delay
   spec miss = measured - old @period
-  claim if result is :locked or (result is :followed and 4 * miss.abs() > old @period) {
+  spec is_jitter = not ends_stop and not old @is_resuming and 4 * miss.abs() <= old @period
+  claim if result is :locked or (result is :followed and not is_jitter) {
     @period == measured and @age == delay
   }
 
-  // A smaller error moves the tempo and the beat only part of the way.
-  claim if result is :followed and 4 * miss.abs() <= old @period {
+  // Any other error moves the tempo and the beat only part of the way.
+  claim if result is :followed and is_jitter {
     @period == old @period + miss * 3 / 8 and @age == delay + miss / 4
   }
 
@@ -94,14 +100,14 @@ pub fn Tracker.hear(edit self, delay: Delay) -> Verdict {
   }
 
   // One beat that's far too early is a wobble, but a second soon after means a much faster tempo.
-  if 5 * gap < 3 * @period and @doubt == 0 {
+  if 5 * gap < 3 * @period and @doubt == 0 and not @is_resuming {
     @doubt = 2
     return :ignored
   }
 
   error = gap - @period
-  if 4 * error.abs() > @period {
-    // This is too much to be jitter, and smoothing it would leave the band off for several beats.
+  if ends_stop or @is_resuming or 4 * error.abs() > @period {
+    // This isn't jitter, and smoothing it would leave the band off for several beats.
     @correction = 0
     @period = gap
   } else {
@@ -110,6 +116,7 @@ pub fn Tracker.hear(edit self, delay: Delay) -> Verdict {
   }
 
   @age = delay + @correction
+  @is_resuming = ends_stop
   if @doubt > 0 { @doubt -= 1 }
   :followed
 }
@@ -132,5 +139,5 @@ spec fn Tracker.is_too_soon(self, delay: Int) -> Bool {
 }
 
 spec fn Tracker.is_wobble(self, delay: Int) -> Bool {
-  @stage is :following and 100 * (@age - delay) < 60 * @period and @doubt == 0
+  @stage is :following and not @is_resuming and 100 * (@age - delay) < 60 * @period and @doubt == 0
 }

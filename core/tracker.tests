@@ -74,6 +74,16 @@ test "a beat is smoothed up to a quarter of a period off, and sets the tempo bey
   expect tracker.beat_after(ms) == :followed and tracker.period == period_ms * per_ms
 }
 
+test "the second beat after a stop sets the tempo, and later ones are judged as usual" {
+  var tracker = following(1000)
+  tracker.wait(1800)
+  expect tracker.hear(0, ends_stop: true) == :followed
+
+  period_ms = each(500, 1000, 1600)
+  expect tracker.beat_after(period_ms) == :followed and tracker.period == period_ms * per_ms
+  expect tracker.beat_after(period_ms / 2) == :ignored
+}
+
 test "a doubled tempo isn't mistaken for wobbles for long" {
   var tracker = following(600)
   for _ in 0..3 { _ = tracker.beat_after(300) }
