@@ -42,6 +42,14 @@ test "a figure that winds up for many beats lands within 25 ms too, from 60 to 2
   expect stage.worst_error(hand.beats()[count_in..]) < 0.025
 }
 
+test "a band that's made while the hand is already waving plays on the beat" {
+  var stage = Stage.new([even_part(100, 480, 4)]), hand = Hand.new()
+  hand.add_phrase(F64(each(0..10)) * -0.04, List.filled(12, 0.4))
+  stage.follow(edit hand, 5.0)
+  expect stage.state == :finished
+  for time in stage.landings[0] { expect hand.beats().any(beat => (beat - time).abs() < 0.025) }
+}
+
 test "waving from side to side at 1 g doesn't start the band" {
   var stage = Stage.new(trio(4))
   period = each(0.3, 0.5, 1.0, 2.0)
