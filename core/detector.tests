@@ -44,6 +44,27 @@ test "heavy noise adds and hides no beats" {
   expect_every_beat(Manner { style: each(Style.all), noise: 150.0 }, 0.5, 240, 0.025)
 }
 
+type PeriodMs = Int where 250 <= it <= 700
+type HeightCm = Int where 20 <= it <= 30
+type Degrees = Int where 0 <= it < 360
+
+test "wherever in a swing the readings begin, each beat is a true one, and none is lost after 1 s" (
+  style: Style,
+  period_ms: PeriodMs,
+  height: HeightCm,
+  tilt: Degrees,
+  phase: Degrees,
+) {
+  period = F64(period_ms) / 1000.0
+  var hand = Hand.new(Manner { style, height: F64(height) / 100.0, tilt: F64(tilt).to_radians() })
+  hand.add_phrase(-period * F64(phase) / 360.0, List.filled(12, period))
+  found = beats_found(2.5, 240, time => hand.reading(time))
+  for time in found { expect hand.beats().any(beat => (beat - time).abs() < 0.015) }
+  for beat in hand.beats().filter(beat => 1.0 < beat < 2.2) {
+    expect found.any(time => (beat - time).abs() < 0.015)
+  }
+}
+
 test "a resting baton gives no beats" {
   var hand = Hand.new(Manner { noise: each(0.0, 40.0, 100.0) })
   expect beats_found(60.0, 240, time => hand.reading(time)).is_empty()
