@@ -19,6 +19,7 @@
 - Slow figures release earlier, so at a stop they may have played further than quick ones. On resuming, they rest until the others catch up.
 - After a short hesitation, one beat is enough to go on. The band takes the hesitation's length as its period until the next beat, which sets the tempo at once. Once two periods pass with no beat, it takes a new count-in.
 - The band repeats a beat when a figure's next note would be more than half a beat late.
+- A new band spends 0.75 s learning which way is up, and misses a beat whose downswing is over by then. That's long enough for a hand that's already waving at up to 3.5 m/s.
 - The baton is still while it feels within 0.1 g of 1 g, at any angle. One that has just been turned nearly upside down doesn't count, since a hard downswing feels the same.
 - A rest is a stop once it's 150 ms longer than both twice the longest rest in the beat before and all of that beat's rests together.
 - One wild reading between ordinary ones is dropped.

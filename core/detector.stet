@@ -22,6 +22,10 @@ const strongest = 8 * one_g
 // A push counts only if it's over this soon after a dip. So lifting a resting baton isn't a beat.
 const patience = 1250 * per_ms
 
+// The first readings may come from a hard downswing, and then their average points down. By this
+// time gravity has outweighed any hand that moves at up to 3.5 m/s.
+const warm_up = 750 * per_ms
+
 // The filters' time constants.
 const gravity_time = 1500 * per_ms
 const smoothing_time = 12 * per_ms
@@ -32,6 +36,7 @@ const unit = 1 << 16
 
 type Level = Int where -strongest <= it <= strongest
 type Smoothed = Int where -strongest * unit <= it <= strongest * unit
+type WarmUp = Int where 0 <= it <= warm_up
 type Filtered = Int where -32_768 * unit <= it <= 32_768 * unit
 
 // A push that's in progress. `moment` is the sum of each reading's weight times its age.
@@ -71,6 +76,8 @@ fn Smoother.level(self) -> Level { @stages[1] / unit }
 pub type Detector {
   recent: [Reading; 2] = [Reading { x: 0, y: 0, z: 0 }; 2],
   gravity: [Filtered; 3] = [0; 3],
+  // The time left until that estimate can be trusted.
+  warming_for: WarmUp = warm_up,
   // Beats are found in the upward acceleration, and rests in the motion in any direction.
   rise: Smoother = Smoother {},
   motion: Smoother = Smoother {},
@@ -110,7 +117,8 @@ pub fn Detector.read(edit self, reading: Reading, span: Span) -> Int? {
     }
   }
 
-  if level < dip_level { @armed_for = patience }
+  if level < dip_level and @warming_for == 0 { @armed_for = patience }
+  @warming_for = max(@warming_for - span, 0)
   if @armed_for < span {
     @armed_for = 0
     @push = Push {}

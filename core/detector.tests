@@ -139,6 +139,11 @@ test "a push is a beat only after a dip of 0.1 g" {
   expect beats_in(swing(1.0, 1000, dip: -110)) == [1.0]
 }
 
+test "a dip counts only after the first 0.75 s" {
+  expect beats_in(swing(0.76, 1000)).is_empty()
+  expect beats_in(swing(0.84, 1000)) == [0.84]
+}
+
 test "each dip allows one beat, which has to be over within 1.25 s" {
   dip = Pulse { start: 0.9, level: -400 }
   expect beats_in([dip, Pulse { start: 2.05, level: 1000 }]) == [2.1]
@@ -150,7 +155,7 @@ test "a wild reading can't stand in for a swing's push, or for its dip" {
   (level, wild) = each((i16(600), i16(32_767)), (2000, -32_768))
   is_dip_first = level < 1000
   found = beats_found(3.0, 960, time => {
-    if time == (if is_dip_first { 1.5 } else { 0.5 }) {
+    if time == (if is_dip_first { 1.5 } else { 0.8 }) {
       upright(wild)
     } else {
       upright(if 0.9 < time < 1.1 { level } else { 1000 })
