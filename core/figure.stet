@@ -46,10 +46,20 @@ pub fn Figure.new(take part: Part) -> Figure {
 
 pub fn Figure.released(self) -> Size { @strokes.released }
 pub fn Figure.played(self) -> Size { @strokes.played }
-pub fn Figure.is_finished(self) -> Bool { @played() == @part.notes.size }
+
+pub fn Figure.is_finished(self) -> Bool {
+  claim result == (@synth.started == @part.notes)
+
+  @played() == @part.notes.size
+}
 
 // The first note that hasn't been released.
-pub fn Figure.next_note(self) -> Note? { try @part.notes.get(@released()) }
+pub fn Figure.next_note(self) -> Note? {
+  claim (result is none) == (@released() == @part.notes.size)
+  claim if result is some(note) { note == @part.notes[@released()] }
+
+  try @part.notes.get(@released())
+}
 
 // Returns the least time in which that note could sound.
 pub fn Figure.time_needed(self) -> Int {
