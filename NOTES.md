@@ -1,9 +1,10 @@
 # Notes
 
 ## Open questions
-- **What does the baton measure?** The spec says "motion readings". I chose a three-axis accelerometer, held at any angle. A beat is the bottom of a down-and-up swing, so waving only from side to side isn't conducting. But a hard sideways swing, of 1.5 g or more, can drag the estimate of gravity far enough to be taken for beats. Does that matter?
+- **What does the baton measure?** The spec says "motion readings". I chose a three-axis accelerometer, held at any angle. A beat is the bottom of a down-and-up swing, so waving only from side to side isn't conducting. But a hard sideways swing can drag the estimate of gravity far enough to be taken for beats. At 120 swings a minute, one that's 25 cm wide (2 g) gives a few false beats, and one of 37 cm (3 g) conducts the band at double speed. Should such a swing be ignored, or should it conduct?
 - **When has the baton stopped?** No program can know at the instant that it happens, and a stroke that's released before the band can tell is still played. README.md says how soon the band can tell.
-- **How many strokes can a figure have under way?** I gave each figure two arms, which take its notes in turn.
+- **Should one beat end a short hesitation?** It does, and the band takes the pause for a slower tempo. If the child goes on at her old one, the note on her second beat is late, by about 0.2 s for a quick figure. Dropping her arm just after she stops can feel like a beat too, and then the band plays on for up to a beat and a half. It could keep the old tempo instead, or always wait for two beats.
+- **How many strokes can a figure have under way?** I gave each figure two arms, which take its notes in turn. An arm is free from the reading after its stroke lands, so a figure can fall behind if it has less than one reading to spare. At 50 readings a second, one with a 500 ms wind-up and a note every 255 ms makes the band repeat a beat in every 30. At 200 a second it keeps up. Should an arm be free on the very sample that it lands?
 - **What if a child conducts faster than a figure can play?** No note is dropped. That figure plays late, and the band waits for it by whole beats.
 
 ## Rules that must always hold

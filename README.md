@@ -41,10 +41,12 @@ It prints four notes, at 2.0, 2.5, 3.0 and 3.5 s. The first two beats count the 
 
 The size of `audio` is the time until the next reading. It may vary, but has to be from 1 to 960 samples (20 ms). If a reading is lost, pass the last one again. The last notes ring for up to 2 s after `:finished`, so keep stepping to hear them out.
 
+Set the sensor's range to 8 g or more, since one that clips at 2 g can lose quick beats. Its noise should have a standard deviation of at most 0.08 g. More than that can start a resting band, and the fewer readings there are a second, the less it takes.
+
 ## Conducting
-- Wave up and down at 30 to 240 beats a minute, holding the baton at any angle. The beat is the bottom of the swing. Slow beats need a wide swing or a flick, since a push under 0.15 g isn't a beat.
+- Wave up and down at 30 to 240 beats a minute, holding the baton at any angle. The beat is the bottom of the swing. Slow beats need a wide swing or a flick, since a beat takes 0.1 g on the way down, and then a push of 0.15 g. The first beat can be missed if the band is brand new, or the baton has just been turned.
 - Stop, and the figures finish the strokes that they've released. For a hand that keeps moving at an ordinary tempo, the band can tell in about a third of a second. For a very slow or shaky one, or one that rests between beats, it may take until the next beat is half a period overdue.
-- Beat twice to start again, at any tempo. The band goes on from its first unplayed note, and takes more beats if a slow figure needs them.
+- Beat twice to start again, at any tempo. The band goes on from its first unplayed note, and takes more beats if a slow figure needs them. After a short hesitation it goes on at the first beat, and has the tempo from the second.
 
 ## The demo
 `stet build demo/main.stet -o tmp/demo && tmp/demo tmp/band.wav` has a simulated child conduct "Broder Jakob", with a pause in the middle. It saves the sound, and prints a chart in which `v` is a beat, `*` is a note, and the bars are arms winding up:
@@ -92,9 +94,9 @@ A call panics if the audio's size or the part's number is out of range, and so d
 
 ## What's only tested
 These use the simulated hand in waving.stet, in three styles, and made-up pulses. Nothing has been tried with a real sensor.
-- Finding the beats in noise, at any angle, and passing over a weak push, the ringing after a strong one, or one wild reading.
-- Noticing a still baton before its beat is overdue.
-- The quality of the prediction. Notes land within 25 ms of a steady beat at 60 to 240 a minute, with wind-ups of up to 2.6 s, and for quick figures within 100 ms at 30. While the tempo changes by 2% a beat, they land within 90 ms, with wind-ups of up to 650 ms.
+- Finding the beats in noise, at any angle, even if the hand is already waving when the band is made, and passing over a weak push, the ringing after a strong one, or one wild reading.
+- Noticing a still baton before its beat is overdue, however it's held, and not taking a hand's usual rests for a stop. A swing that's barely strong enough to be heard can still be taken for one now and then, and then a note is late.
+- The quality of the prediction. With 200 readings a second and 0.04 g of noise, notes land within about 25 ms of a steady beat at 60 to 240 a minute, with wind-ups of up to 2.6 s, and for quick figures within 100 ms at 30. While the tempo changes by 2% a beat, they land within 90 ms, with wind-ups of up to 650 ms.
 - That steady beats get a whole score played, and that the band stays together at a tempo that's too fast for one figure.
 - The shape of the cam and the sound of a note, which are compared with plain versions in floats.
 - That `audio` is exactly the clipped sum of the strikes that were reported. This is compared at every step of the tests that use tests/stage.tests.
