@@ -41,7 +41,7 @@ It prints four notes, at 2.0, 2.5, 3.0 and 3.5 s. The first two beats count the 
 
 The size of `audio` is the time until the next reading. It may vary, but has to be from 1 to 960 samples (20 ms). If a reading is lost, pass the last one again. The last notes ring for up to 2 s after `:finished`, so keep stepping to hear them out.
 
-Set the sensor's range to 8 g or more, since one that clips at 2 g can lose quick beats. Its noise should have a standard deviation of at most 0.08 g. More than that can start a resting band, and the fewer readings there are a second, the less it takes.
+Set the sensor's range to 16 g, since one that clips can lose quick beats, or add false ones. Its noise should have a standard deviation of at most 0.08 g. More than that can start a resting band, and the fewer readings there are a second, the less it takes.
 
 ## Conducting
 - Wave up and down at 30 to 240 beats a minute, holding the baton at any angle. The beat is the bottom of the swing. Slow beats need a wide swing or a flick, since a beat takes 0.1 g on the way down, and then a push of 0.15 g. The first beat can be missed if the band is brand new, or the baton has just been turned.
