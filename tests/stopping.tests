@@ -1,3 +1,4 @@
+import math { pi }
 import ../clockwork { Band, Note, Part, Reading, State }
 import ../waving { Hand, Manner, Style }
 import ./stage { Stage, even_part, seconds, trio }
@@ -13,7 +14,25 @@ fn is_at_rest(stage: Stage) -> Bool {
 }
 
 fn upright(z: i16) -> Reading { Reading { x: 0, y: 0, z } }
-fn thousandths(g: F64) -> i16 { i16((1000.0 * g).to_int_clamped(-1000, 1000)) }
+fn thousandths(g: F64) -> i16 { i16((1000.0 * g).to_int_clamped(-16_000, 16_000)) }
+
+// The hand's arm falls `height` metres along half a cosine, starting now.
+fn drop_arm(edit stage: Stage, edit hand: Hand, height: F64, length: F64) {
+  start = seconds(stage.now)
+  tilt = Manner {}.tilt
+  while seconds(stage.now) < start + length {
+    time = seconds(stage.now)
+    up = -height / 2.0 * (pi / length).powi(2) * (pi * (time - start) / length).cos() / 9.81
+    rest = hand.reading(time)
+    stage.step(Reading {
+      x: rest.x + thousandths(0.6 * up * tilt.sin()),
+      y: rest.y + thousandths(-0.8 * up * tilt.sin()),
+      z: rest.z + thousandths(up * tilt.cos()),
+    })
+
+    expect stage.state == :waiting
+  }
+}
 
 test "a baton that freezes in mid-swing releases nothing 0.35 s later" {
   period = each(0.4, 0.8)
@@ -139,6 +158,19 @@ test "one beat alone doesn't wake a waiting band" {
   hand.add_phrase(10.0, [3.0])
   stage.follow(edit hand, 16.0)
   expect last_release(stage) < 5.3
+}
+
+test "an arm that drops after a stop releases nothing" {
+  var stage = Stage.new(trio(16)), hand = Hand.new()
+  hand.add_phrase(2.0, List.filled(7, 1.0))
+  stage.follow(edit hand, 9.99)
+  expect stage.state == :waiting
+
+  stage.follow(edit hand, 10.1)
+  drop_arm(edit stage, edit hand, 0.4, 0.6)
+  stage.follow(edit hand, 14.0)
+  expect stage.landings.map(times => times.size) == [24, 13, 7]
+  expect stage.state == :waiting and last_release(stage) < 10.0
 }
 
 test "the band is back on the beat soon after a hesitation" {
