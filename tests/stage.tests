@@ -27,12 +27,14 @@ pub fn trio(beats: Int) -> List<Part> {
 
 // For each part, `releases` has the start of the step in which each note was released, and
 // `landings` has when each sounded. `echoes` has a synthesizer of the stage's own for each part,
-// which plays the strikes that the band reports.
+// which plays the strikes that the band reports. `heard` has the time of each beat that it
+// reported.
 pub data Stage {
   band: Band,
   parts: List<Part>,
   now: Int = 0,
   state: State = :waiting,
+  heard: List<F64> = [],
   releases: List<List<F64>>,
   landings: List<List<F64>>,
   echoes: List<Synth>,
@@ -49,7 +51,9 @@ pub fn Stage.new(parts: List<Part>) -> Stage {
 pub fn Stage.step(edit self, reading: Reading, size: Size = span) {
   // The buffer isn't silent to begin with, since the band has to overwrite all of it.
   var audio = [i16(1); 960], echo = [Level(0); 960]
-  @state = @band.step(reading, edit audio[..size]).state
+  frame = @band.step(reading, edit audio[..size])
+  @state = frame.state
+  if frame.beat_ago is some(ago) { @heard.push(seconds(@now - ago)) }
   for index, part in @parts {
     pose = @band.pose(index)
     while @releases[index].size < pose.released {

@@ -242,6 +242,32 @@ test "after a stop of any length, two beats at any tempo predict the third" (
   }
 }
 
+type DropMs = Int where 200 <= it <= 600
+
+test "however and however briefly the baton stops, one beat alone releases nothing" (
+  style: Style,
+  period_ms: PeriodMs,
+  phase: Percent,
+  pause_ms: PauseMs,
+  drop_ms: DropMs,
+) {
+  period = F64(period_ms) / 1000.0
+  var stage = Stage.new(trio(16)), hand = Hand.new(Manner { style }), resting = Hand.new()
+  hand.add_phrase(2.0, List.filled(5, period))
+  stage.follow(edit hand, 2.0 + period * (3.0 + F64(phase) / 100.0))
+  expect stage.state == :following
+
+  while stage.state == :following { stage.step(resting.reading(seconds(stage.now))) }
+  (stop, beats) = (seconds(stage.now), stage.heard.size)
+  stage.follow(edit resting, stop + F64(pause_ms) / 1000.0)
+  drop_arm(edit stage, edit resting, 0.4, F64(drop_ms) / 1000.0)
+  stage.follow(edit resting, seconds(stage.now) + 1.0)
+  expect last_release(stage) < stop
+
+  // However soon it came, it wasn't taken for a wobble. A gentler drop may pass for ringing.
+  if drop_ms <= 300 { expect stage.heard.size == beats + 1 }
+}
+
 test "a finished band stays finished and silent, however it's conducted" {
   var stage = Stage.new(trio(2)), hand = Hand.new()
   hand.add_phrase(1.0, List.filled(5, 0.5))
