@@ -3,7 +3,6 @@
 ## Open questions
 - **What does the baton measure?** The spec says "motion readings". I chose a three-axis accelerometer, held at any angle. A beat is the bottom of a down-and-up swing, so waving only from side to side isn't conducting. But a hard sideways swing can drag the estimate of gravity far enough to be taken for beats. At 120 swings a minute, one that's 25 cm wide (2 g) gives a few false beats, and one of 37 cm (3 g) conducts the band at double speed. Should such a swing be ignored, or should it conduct?
 - **When has the baton stopped?** No program can know at the instant that it happens, and a stroke that's released before the band can tell is still played. README.md says how soon the band can tell.
-- **Should one beat end a short hesitation?** It does, and the band takes the pause for a slower tempo. If the child goes on at her old one, the note on her second beat is late, by about 0.2 s for a quick figure. Dropping her arm just after she stops can feel like a beat too, and then the band plays on for up to a beat and a half. It could keep the old tempo instead, or always wait for two beats.
 - **How many strokes can a figure have under way?** I gave each figure two arms, which take its notes in turn. An arm is free from the reading after its stroke lands, so a figure can fall behind if it has less than one reading to spare. At 50 readings a second, one with a 500 ms wind-up and a note every 255 ms makes the band repeat a beat in every 30. At 200 a second it keeps up. Should an arm be free on the very sample that it lands?
 - **What if a child conducts faster than a figure can play?** No note is dropped. That figure plays late, and the band waits for it by whole beats.
 
@@ -14,18 +13,20 @@
 4. A stroke takes its figure's whole wind-up time, and nothing recalls or moves it once it's released.
 5. When I keep a beat, slow and quick figures all land on it together.
 6. However I shake the baton, and for however long, the band doesn't crash, take more memory or need more work for a reading.
+7. Once I've stopped, one beat alone never releases a stroke.
 
 ## Other rules that a user would notice
 - A count-in leads straight to the first unplayed note, so a rest for the whole band is left out at the start of the score, or if the baton stopped in it.
 - Slow figures release earlier, so at a stop they may have played further than quick ones. On resuming, they rest until the others catch up.
-- After a short hesitation, one beat is enough to go on. The band takes the hesitation's length as its period until the next beat, which sets the tempo at once. Once two periods pass with no beat, it takes a new count-in.
+- The baton has stopped once it has rested too long, or when no beat falls within one and a half periods of the filter's estimate of the last. After any stop it takes a count-in of two beats, and the first is never a wobble.
+- A beat that fell within one and a half periods, with no such rest before it, doesn't follow a stop, even if the band has begun to wait. The band goes on at once if it notices that beat within two periods. Any later, the beat begins a count-in.
 - The band repeats a beat when a figure's next note would be more than half a beat late.
 - A new band spends 0.75 s learning which way is up, and misses a beat whose downswing is over by then. That's long enough for a hand that's already waving at up to 3.5 m/s.
 - The baton is still while it feels within 0.1 g of 1 g, at any angle. One that has just been turned nearly upside down doesn't count, since a hard downswing feels the same.
 - A rest is a stop once it's 150 ms longer than both twice the longest rest in the beat before and all of that beat's rests together.
 - One wild reading between ordinary ones is dropped.
 - A push is ignored as ringing if it's under a quarter as strong as the last beat, whose memory fades to about a third each second.
-- A beat that comes before 60% of the period is ignored as a wobble, unless there was another in this beat or the last, or the last beat ended a hesitation. One within 200 ms of the last is always ignored, and a gap over 2.4 s starts a new count-in. The 60% is measured from the filter's estimate of the last beat. The other two limits hold both from that estimate and from the beat as it was heard.
+- A beat that comes before 60% of the period is ignored as a wobble, unless there was another in this beat or the last. One within 200 ms of the last is always ignored, and a gap over 2.4 s starts a new count-in. The 60% is measured from the filter's estimate of the last beat. The other two limits hold both from that estimate and from the beat as it was heard.
 - A beat that's more than a quarter of a period off sets the new tempo at once. Smaller errors are smoothed.
 - Each figure rings eight notes at once, and a ninth cuts off the oldest. More than four loud notes together may clip.
 - A finished band stays finished. To play again, make a new one.

@@ -46,7 +46,8 @@ Set the sensor's range to 16 g, since one that clips can lose quick beats, or ad
 ## Conducting
 - Wave up and down at 30 to 240 beats a minute, holding the baton at any angle. The beat is the bottom of the swing. Slow beats need a wide swing or a flick, since a beat takes 0.1 g on the way down, and then a push of 0.15 g. The first beat can be missed if the band is brand new, or the baton has just been turned.
 - Stop, and the figures finish the strokes that they've released. For a hand that keeps moving at an ordinary tempo, the band can tell in about a third of a second. For a very slow or shaky one, or one that rests between beats, it may take until the next beat is half a period overdue.
-- Beat twice to start again, at any tempo. The band goes on from its first unplayed note, and takes more beats if a slow figure needs them. After a short hesitation it goes on at the first beat, and has the tempo from the second.
+- Beat twice to start again, at any tempo. The band goes on from its first unplayed note, and takes more beats if a slow figure needs them. That holds after any stop, however short, so an arm that drops while the band waits plays nothing. It does count as the first of the two beats, if another comes within 2.4 s.
+- An arm that drops before the band can tell of a stop may still pass for a beat, and then the band plays on until it can tell.
 
 ## The demo
 `stet build demo/main.stet -o tmp/demo && tmp/demo tmp/band.wav` has a simulated child conduct "Broder Jakob", with a pause in the middle. It saves the sound, and prints a chart in which `v` is a beat, `*` is a note, and the bars are arms winding up:
@@ -75,7 +76,7 @@ These hold for every score and every series of readings. In them, a *beat* is on
 **Starting and stopping**
 - A waiting band releases nothing, and only a beat wakes it. With no more beats, it's waiting by the time that the expected one is half a period overdue, and no sooner unless the detector says that the baton is still.
 - A new band, or one that has lost the tempo, isn't woken by one beat. A second, 0.2 to 2.4 s later, wakes it, with the gap between them as its period, provided that the beat is noticed before another such gap has passed.
-- If one beat ends a hesitation, the next is never taken for a wobble. Within the usual limits on a gap, theirs becomes the period.
+- Once the band has taken the baton to have stopped, the next beat to fall releases nothing, and only begins a count-in. A beat that fell before that, and is noticed within two periods and before another such gap has passed, has the band go on at once.
 - A count-in leaves every figure time to wind up for its next note, and goes no more beats back in the score than that needs. If both of a figure's arms are still busy, its note can be up to one reading late.
 - Each later beat is the score's next, unless a figure's next note would then be more than half a beat late. Then the band goes no further back than it has to.
 - The tracker keeps the rules in NOTES.md on wobbles, on gaps that are too short or too long, and on changes of tempo. A beat that comes exactly as predicted leaves the tempo as it was.

@@ -151,14 +151,16 @@ pub fn Band.step(edit self, reading: Reading, edit audio: [i16]) -> Frame {
     }
   }
 
-  // The beat that ends a hesitation is also the first of two that give the tempo.
-  claim if @conductor.knows_tempo() {
-    @conductor.is_resuming()
-      == if result.beat_ago is none {
-        old @conductor.is_resuming()
-      } else {
-        old @conductor.is_hesitating()
-      }
+  // A stop lasts until the next beat, and that beat releases nothing, however soon it comes.
+  claim if result.state is :waiting and @conductor.knows_tempo() { @conductor.had_stopped(0) }
+  claim if result.beat_ago is some(ago) {
+    if (old @conductor).had_stopped(ago) {
+      @released_nothing_since(old self) and @time_left() == 0 and not @conductor.knows_tempo()
+    }
+  } else {
+    every ago in 0..=samples.max_period - audio.size {
+      if (old @conductor).had_stopped(ago) { @conductor.had_stopped(ago + audio.size) }
+    }
   }
 
   // It doesn't forget a beat too soon, or give up early on a baton that's moving.

@@ -31,7 +31,7 @@ pub fn Conductor.plan(self) -> Plan? {
 }
 
 // A baton that has gone still is noticed soonest. One that moves without beating has stopped too,
-// once its beat is half a period overdue. Either way, only a new beat starts the band again.
+// once its beat is half a period overdue. Either way, the band waits.
 fn Conductor.has_stopped(self) -> Bool {
   @stillness.has_stopped or 2 * @tracker.age > 3 * @tracker.period
 }
@@ -45,7 +45,7 @@ pub fn Conductor.watch(edit self, reading: Reading, span: Span, figures: [Figure
   // Each beat that the detector finds is reported, unless it's a wobble or comes too soon.
   claim Detector.read.calls.size == 1
   claim every Detector.read returned heard {
-    result == if heard is some(ago) and not (old @tracker).ignores(ago) { heard } else { none }
+    result == if heard is some(ago) and not (old self).ignores(ago) { heard } else { none }
   }
 
   // Only a beat starts the band, or lets it go on for longer.
@@ -60,22 +60,17 @@ pub fn Conductor.watch(edit self, reading: Reading, span: Span, figures: [Figure
   claim if result is none { @timing() == (old self).timing() }
   claim if result is some(ago) and @knows_tempo() { (old self).leads_to(@timing(), ago, figures) }
 
-  // The beat that ends a hesitation is also the first of two that give the tempo.
-  claim if @knows_tempo() {
-    @is_resuming() == if result is none { old @is_resuming() } else { old @is_hesitating() }
-  }
-
-  had_stopped = @has_stopped()
   found = @detector.read(reading, span)
+  had_rested = found is some(ago) and @stillness.had_stopped(ago)
   @stillness.observe(@detector.is_still(), span)
 
   delay = try found
-  match @tracker.hear(delay, ends_stop: had_stopped) {
+  match @tracker.hear(delay, had_rested) {
     :ignored => return none
     :first => {}
     :locked => @beat = last_playable_beat(@timing(), figures, lateness: 0)
     // If a figure would be nearer to the next beat than to its own, the others wait for it. That
-    // happens after a hesitation, or at a tempo that's too fast for its arms.
+    // happens at a tempo that's too fast for its arms.
     :followed => {
       @beat = min(@beat + 1, last_playable_beat(@timing(), figures, lateness: @tracker.period / 2))
     }
@@ -111,18 +106,23 @@ fn last_playable_beat(plan: Plan, figures: [Figure], lateness: Int) -> ScoreBeat
 
 pub spec fn Conductor.knows_tempo(self) -> Bool { @tracker.stage is :following }
 
-// Whether the band is waiting, but hasn't yet forgotten the tempo.
-pub spec fn Conductor.is_hesitating(self) -> Bool { @knows_tempo() and @plan() is none }
-
-// Whether the latest beat ended a hesitation.
-pub spec fn Conductor.is_resuming(self) -> Bool { @tracker.is_resuming }
-
 // Whether the expected beat is more than half a period late.
 spec fn Conductor.is_overdue(self) -> Bool { @tracker.age - @tracker.period > @tracker.period / 2 }
 
+// Whether the baton had stopped by the time `ago`, with no beat since. A new band's has too.
+pub spec fn Conductor.had_stopped(self, ago: Int) -> Bool {
+  @tracker.stage is :idle or @tracker.follows_stop(ago, @stillness.had_stopped(ago))
+}
+
 pub spec fn Conductor.sees_rest(self) -> Bool { @detector.is_still() }
 
-pub spec fn Conductor.starts_over(self, ago: Int) -> Bool { @tracker.starts_over(ago) }
+pub spec fn Conductor.starts_over(self, ago: Int) -> Bool {
+  @tracker.starts_over(ago, @stillness.had_stopped(ago))
+}
+
+spec fn Conductor.ignores(self, ago: Int) -> Bool {
+  @tracker.ignores(ago, @stillness.had_stopped(ago))
+}
 
 pub spec fn Conductor.since_beat(self) -> Int? {
   if @tracker.stage is :idle { none } else { @tracker.since_beat() }
@@ -163,11 +163,8 @@ pub spec fn Conductor.leads_to(self, plan: Plan, ago: Int, figures: [Figure]) ->
   (every figure in figures { has_time(figure, plan, lateness) })
     and (is_next or is_furthest(plan, figures, lateness))
     and (if @knows_tempo() { plan.beat <= @beat + 1 })
-    // After a count-in, the two beats that follow a hesitation, or one that came when it was
-    // expected, the next is one such gap later.
-    and (if not @knows_tempo() or @is_hesitating() or @is_resuming() or gap == @tracker.period {
-      plan.period == gap and plan.age == ago
-    })
+    // After a count-in, or a beat that came when it was expected, the next is one such gap later.
+    and (if not @knows_tempo() or gap == @tracker.period { plan.period == gap and plan.age == ago })
 }
 
 // A beat further on would be too late for some figure, if any has a note left.

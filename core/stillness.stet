@@ -16,11 +16,17 @@ pub type Stillness {
   allowed: Rest = 0,
   // This stays true until the next beat, so that picking the baton up doesn't release a stroke.
   pub readonly has_stopped: Bool = false,
+  // How long it has been true.
+  stopped_for: Rest = 0,
 }
 
 pub fn Stillness.new() -> Stillness { Stillness {} }
 
+// Whether the baton had already rested too long, `delay` ago.
+pub fn Stillness.had_stopped(self, delay: Int) -> Bool { @has_stopped and @stopped_for >= delay }
+
 pub fn Stillness.observe(edit self, is_still: Bool, span: Span) {
+  if @has_stopped { @stopped_for = min(@stopped_for + span, max_period) }
   if not is_still {
     @current = 0
     return

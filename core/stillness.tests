@@ -52,6 +52,13 @@ test "a stop lasts until the next beat, even if the baton moves" {
   expect not stillness.has_stopped
 }
 
+test "a rest that became too long after a beat fell isn't a stop before that beat" {
+  var stillness = Stillness.new()
+  stillness.rest(251)
+  stillness.move()
+  expect stillness.had_stopped(101 * per_ms) and not stillness.had_stopped(102 * per_ms)
+}
+
 test "a long pause is forgotten after one beat without a rest" {
   var stillness = Stillness.new()
   stillness.rest(10_000)

@@ -23,8 +23,6 @@ pub type Tracker {
   correction: BeatAge = 0,
   // The beats left until an ignored beat is forgotten.
   doubt: Int = 0,
-  // The period was measured across a stop, so it's no guide to when the next beat should come.
-  pub readonly is_resuming: Bool = false,
 } where 0 <= doubt <= 2
   // The filter's estimate of a beat is never more than 150 ms from when it was heard.
   claim @since_beat() >= 0 and @correction.abs() <= 150 * per_ms
@@ -44,11 +42,12 @@ pub fn Tracker.advance(edit self, span: Span) {
   if @age + span > 2 * @period { self = Tracker {} } else { @age += span }
 }
 
-// Takes in a beat that happened `delay` ago.
-pub fn Tracker.hear(edit self, delay: Delay, ends_stop: Bool = false) -> Verdict {
+// Takes in a beat that happened `delay` ago. `had_rested` says that the baton had rested too long
+// by then.
+pub fn Tracker.hear(edit self, delay: Delay, had_rested: Bool = false) -> Verdict {
   // Which beats count, and what each of them is.
-  claim (result is :first) == (old self).starts_over(delay)
-  claim (result is :ignored) == (old self).ignores(delay)
+  claim (result is :first) == (old self).starts_over(delay, had_rested)
+  claim (result is :ignored) == (old self).ignores(delay, had_rested)
   claim if result is :locked { old @stage is :counting }
   claim if result is :followed { old @stage is :following }
   claim if result is :ignored {
@@ -64,13 +63,10 @@ pub fn Tracker.hear(edit self, delay: Delay, ends_stop: Bool = false) -> Verdict
     :first | :locked => 0
   }
 
-  claim if result is not :ignored { @is_resuming == (result is :followed and ends_stop) }
-
-  // A count-in sets the tempo at once. So do the two beats after a stop, and one that's more than a
-  // quarter of a period off.
+  // A count-in sets the tempo at once. So does a beat that's more than a quarter of a period off.
   spec measured = old @age - delay
   spec miss = measured - old @period
-  spec is_jitter = not ends_stop and not old @is_resuming and 4 * miss.abs() <= old @period
+  spec is_jitter = 4 * miss.abs() <= old @period
   claim if result is :locked or (result is :followed and not is_jitter) {
     @period == measured and @age == delay
   }
@@ -88,25 +84,28 @@ pub fn Tracker.hear(edit self, delay: Delay, ends_stop: Bool = false) -> Verdict
   // The limits on a gap hold from the last beat as it was heard, and as the filter estimates it.
   gap = @age - delay
   heard_gap = gap - @correction
-  if @stage is :idle or max(gap, heard_gap) > max_period {
+  if @stage is not :idle and min(gap, heard_gap) < min_period { return :ignored }
+
+  // The first beat after a stop may be only an arm that dropped, so it takes a second to go on.
+  ends_stop = @stage is :following and (had_rested or 2 * gap > 3 * @period)
+  if @stage is :idle or ends_stop or max(gap, heard_gap) > max_period {
     self = Tracker { stage: :counting, age: delay }
     return :first
   }
 
-  if min(gap, heard_gap) < min_period { return :ignored }
   if @stage is :counting {
     self = Tracker { stage: :following, age: delay, period: gap }
     return :locked
   }
 
   // One beat that's far too early is a wobble, but a second soon after means a much faster tempo.
-  if 5 * gap < 3 * @period and @doubt == 0 and not @is_resuming {
+  if 5 * gap < 3 * @period and @doubt == 0 {
     @doubt = 2
     return :ignored
   }
 
   error = gap - @period
-  if ends_stop or @is_resuming or 4 * error.abs() > @period {
+  if 4 * error.abs() > @period {
     // This isn't jitter, and smoothing it would leave the band off for several beats.
     @correction = 0
     @period = gap
@@ -116,7 +115,6 @@ pub fn Tracker.hear(edit self, delay: Delay, ends_stop: Bool = false) -> Verdict
   }
 
   @age = delay + @correction
-  @is_resuming = ends_stop
   if @doubt > 0 { @doubt -= 1 }
   :followed
 }
@@ -126,12 +124,20 @@ pub spec fn Tracker.since_beat(self) -> Int { @age - @correction }
 
 // These say what a beat that happened `delay` ago is, with the numbers that NOTES.md gives.
 
-pub spec fn Tracker.starts_over(self, delay: Int) -> Bool {
-  @stage is :idle or @since_beat() - delay > 2400 * per_ms or @age - delay > 2400 * per_ms
+pub spec fn Tracker.starts_over(self, delay: Int, had_rested: Bool) -> Bool {
+  @stage is :idle
+    or @since_beat() - delay > 2400 * per_ms
+    or @age - delay > 2400 * per_ms
+    or (@follows_stop(delay, had_rested) and not @is_too_soon(delay))
 }
 
-pub spec fn Tracker.ignores(self, delay: Int) -> Bool {
-  not @starts_over(delay) and (@is_too_soon(delay) or @is_wobble(delay))
+pub spec fn Tracker.ignores(self, delay: Int, had_rested: Bool) -> Bool {
+  not @starts_over(delay, had_rested) and (@is_too_soon(delay) or @is_wobble(delay))
+}
+
+// What counts is when the beat fell, and not when it was noticed.
+pub spec fn Tracker.follows_stop(self, delay: Int, had_rested: Bool) -> Bool {
+  @stage is :following and (had_rested or 100 * (@age - delay) > 150 * @period)
 }
 
 spec fn Tracker.is_too_soon(self, delay: Int) -> Bool {
@@ -139,5 +145,5 @@ spec fn Tracker.is_too_soon(self, delay: Int) -> Bool {
 }
 
 spec fn Tracker.is_wobble(self, delay: Int) -> Bool {
-  @stage is :following and not @is_resuming and 100 * (@age - delay) < 60 * @period and @doubt == 0
+  @stage is :following and 100 * (@age - delay) < 60 * @period and @doubt == 0
 }

@@ -36,7 +36,7 @@ test "a small change of tempo is learned in a few beats" {
 
 test "a large change of tempo is taken at once" {
   var tracker = following(500)
-  period_ms = each(320, 800)
+  period_ms = each(320, 750)
   expect tracker.beat_after(period_ms) == :followed
   expect tracker.time_to_next_beat() == period_ms * per_ms
 }
@@ -74,14 +74,21 @@ test "a beat is smoothed up to a quarter of a period off, and sets the tempo bey
   expect tracker.beat_after(ms) == :followed and tracker.period == period_ms * per_ms
 }
 
-test "the second beat after a stop sets the tempo, and later ones are judged as usual" {
+test "a beat after a rest begins a count-in, however soon, and later ones are judged as usual" {
   var tracker = following(1000)
-  tracker.wait(1800)
-  expect tracker.hear(0, ends_stop: true) == :followed
+  tracker.wait(each(200, 500, 1000, 1800))
+  expect tracker.hear(0, had_rested: true) == :first
 
   period_ms = each(500, 1000, 1600)
-  expect tracker.beat_after(period_ms) == :followed and tracker.period == period_ms * per_ms
+  expect tracker.beat_after(period_ms) == :locked and tracker.period == period_ms * per_ms
   expect tracker.beat_after(period_ms / 2) == :ignored
+}
+
+test "a rest between the two beats of a count-in isn't a stop" {
+  var tracker = Tracker.new()
+  expect tracker.hear(0) == :first
+  tracker.wait(1000)
+  expect tracker.hear(0, had_rested: true) == :locked
 }
 
 test "a doubled tempo isn't mistaken for wobbles for long" {
@@ -113,10 +120,17 @@ test "a gap over 2.4 s starts a new count-in, even where the filter put the last
   expect tracker.beat_after(2401) == :first
 }
 
-test "the tempo is forgotten when a beat goes missing" {
+test "a beat is followed if it fell within one and a half periods, and is noticed within two" {
   var tracker = following(500)
-  (ms, verdict) = each((1000, Verdict.followed), (1001, :first))
-  expect tracker.beat_after(ms) == verdict
+  (fell, noticed, verdict) = each(
+    (750, 750, Verdict.followed),
+    (751, 751, :first),
+    (750, 1000, :followed),
+    (750, 1001, :first),
+  )
+
+  tracker.wait(noticed)
+  expect tracker.hear((noticed - fell) * per_ms) == verdict
 }
 
 test "an unsteady hand is predicted better than by repeating its last gap" {

@@ -185,16 +185,16 @@ test "the band is back on the beat soon after a hesitation" {
   expect stage.worst_error(beats, first: 12) < 0.025
 }
 
-test "one beat ends a short hesitation, but after two periods it takes a new count-in" {
-  (gap, state) = each((1.8, State.following), (2.1, :waiting))
+test "however short the hesitation, it takes a new count-in" {
+  gap = each(1.55, 1.8, 2.1)
   var stage = Stage.new(trio(16)), hand = Hand.new(Manner { style: :flicking })
   hand.add_phrase(2.0, [1.0, 1.0, 1.0])
   hand.add_phrase(5.0 + gap, [1.0])
   stage.follow(edit hand, 6.6)
   expect stage.state == :waiting
 
-  stage.follow(edit hand, 5.3 + gap)
-  expect stage.state == state
+  stage.follow(edit hand, 6.0 + gap)
+  expect stage.state == :waiting and last_release(stage) < 6.6
 
   stage.follow(edit hand, 6.3 + gap)
   expect stage.state == :following
@@ -204,12 +204,31 @@ test "after a hesitation, the band is on time from the third beat" {
   var stage = Stage.new([even_part(100, 480, 8)]), hand = Hand.new(Manner { style: :flicking })
   hand.add_phrase(2.0, [1.0, 1.0, 1.0])
   hand.add_phrase(6.8, List.filled(6, 1.0))
-  stage.follow(edit hand, 6.7)
+  stage.follow(edit hand, 7.5)
   expect stage.state == :waiting
 
   stage.follow(edit hand, 14.0)
   expect stage.state == :finished
-  expect stage.worst_error(hand.beats()[6..], first: 4) < 0.025
+  for i, time in [4.0, 5.0, 6.0, 8.8, 9.8, 10.8, 11.8, 12.8] {
+    expect (stage.landings[0][i] - time).abs() < 0.025
+  }
+}
+
+test "slowing by more than half a period is a stop, and the next two beats count the band in" {
+  var stage = Stage.new([even_part(100, 480, 16)]), hand = Hand.new(Manner { style: :bouncing })
+  hand.add_phrase(2.0, List.filled(7, 0.6) + List.filled(4, 1.0))
+  stage.follow(edit hand, 10.0)
+  for i, time in [6.2, 6.8, 9.2] { expect (stage.landings[0][5 + i] - time).abs() < 0.03 }
+}
+
+test "a beat that fell in time isn't a stop, though the band waits until it has noticed it" {
+  var stage = Stage.new([even_part(100, 480, 16)]), hand = Hand.new()
+  hand.add_phrase(2.0, List.filled(7, 0.6) + List.filled(2, 0.8))
+  stage.follow(edit hand, 7.13)
+  expect stage.state == :waiting
+
+  stage.follow(edit hand, 7.3)
+  expect stage.state == :following
 }
 
 type PeriodMs = Int where 250 <= it <= 1000
@@ -230,7 +249,10 @@ test "after a stop of any length, two beats at any tempo predict the third" (
   var band = Band.new(trio(16)), audio = [i16(0); 240], now = 0, has_stopped = false
   loop {
     frame = band.step(hand.reading(seconds(now)), edit audio)
-    if seconds(now) < restart { has_stopped = frame.state is :waiting }
+
+    // A beat can be heard up to 15 ms early, and one that fell before the band waited is no
+    // restart.
+    if seconds(now) < restart - 0.015 { has_stopped = frame.state is :waiting }
     if seconds(now) > restart + 1.5 * after {
       if not has_stopped { return }
       time = frame.next_beat_in else panic("the band is still waiting")
