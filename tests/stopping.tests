@@ -124,6 +124,16 @@ test "a hand that rests between its beats isn't taken to have stopped" {
   }
 }
 
+test "a bouncing hand that floats through one slow beat isn't taken to be resting" {
+  var stage = Stage.new(trio(16)), hand = Hand.new(Manner { style: :bouncing }, u64(each(1..4)))
+  hand.add_phrase(2.0, [1.0, 1.0, 1.0, 1.3])
+  stage.follow(edit hand, 3.3)
+  while seconds(stage.now) < 6.5 {
+    stage.step(hand.reading(seconds(stage.now)))
+    expect stage.state == :following
+  }
+}
+
 test "noise doesn't make a note miss a slow, steady beat" {
   manner = each(Manner { style: :flicking, noise: 150.0 }, Manner { style: :bouncing, noise: 80.0 })
   var stage = Stage.new([even_part(200, 480, 36)]), hand = Hand.new(manner)
