@@ -274,6 +274,28 @@ test "after a stop of any length, two beats at any tempo predict the third" (
   }
 }
 
+type Tempo = Int where 60 <= it <= 130
+type Stretch = Int where 0 <= it <= 30
+
+test "a hand that takes up to 30% longer over a swing isn't taken to have stopped in it" (
+  tempo: Tempo,
+  stretch: Stretch,
+  tilt: Heading,
+  seed: u8,
+) {
+  // The slowest swing is the quietest, and is seldom drawn.
+  (per_minute, percent) = each((tempo, stretch), (60, 30))
+  period = 60.0 / F64(per_minute)
+  manner = Manner { style: each(Style.all), tilt: F64(tilt).to_radians() }
+  var stage = Stage.new(trio(16)), hand = Hand.new(manner, seed)
+  hand.add_phrase(2.0, [period, period, period * (1.0 + F64(percent) / 100.0)])
+  stage.follow(edit hand, hand.beats()[2])
+  while seconds(stage.now) < hand.beats()[3] {
+    stage.step(hand.reading(seconds(stage.now)))
+    expect stage.state == :following
+  }
+}
+
 type DropMs = Int where 200 <= it <= 600
 
 test "however and however briefly the baton stops, one beat alone releases nothing" (
