@@ -62,7 +62,7 @@ pub fn Conductor.watch(edit self, reading: Reading, span: Span, figures: [Figure
 
   found = @detector.read(reading, span)
   had_rested = found is some(ago) and @stillness.had_stopped(ago)
-  @stillness.observe(@detector.is_still(), span)
+  @stillness.observe(@detector.is_still(), span, @detector.is_sinking())
 
   delay = try found
   match @tracker.hear(delay, had_rested) {

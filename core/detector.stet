@@ -12,6 +12,7 @@ const one_g = 1000
 const dip_level = -100
 const weakest_push = 150
 const tremble = 100
+const sinking_level = -60
 
 // Below this, the sensor feels gravity as if it came from above.
 const upside_down = -1800
@@ -93,6 +94,9 @@ pub fn Detector.new() -> Detector { Detector {} }
 
 // Whether the latest readings show no more than a hand's tremble.
 pub fn Detector.is_still(self) -> Bool { @motion.level().abs() <= tremble }
+
+// Whether the baton feels light, as it does all through a fall that's too gentle to show as motion.
+pub fn Detector.is_sinking(self) -> Bool { @motion.level() < sinking_level }
 
 // Takes a reading, and the time until the next. If a beat has just ended, returns how long ago its
 // centre was.

@@ -234,6 +234,13 @@ test "a baton is still if it feels within 0.1 g of 1 g" {
   expect detector.is_still() == is_still
 }
 
+test "a baton is sinking if it feels lighter than 0.94 g" {
+  var detector = Detector.new()
+  (z, is_sinking) = each((935, true), (945, false))
+  for _ in 0..100 { _ = detector.read(upright(i16(z)), 240) }
+  expect detector.is_sinking() == is_sinking
+}
+
 test "a sensor that reads nothing, as in free fall, gives no beats" {
   expect beats_found(3.0, 240, _ => upright(0)).is_empty()
 }

@@ -5,11 +5,17 @@ import ./samples { Span, max_period, per_ms }
 
 const margin = 150 * per_ms
 
+// A hand that floats between slow bounces can look still, but it's sinking nearly all the time.
+// This is less than the margin, to leave a baton that freezes in a downswing time to settle.
+const least_hold = 120 * per_ms
+
 // Rests are timed up to the longest period, by when a beat is overdue anyway.
 type Rest = Int where 0 <= it <= max_period
 
 pub type Stillness {
   current: Rest = 0,
+  // How much of the current rest the baton has been held up for, and not sinking.
+  held: Rest = 0,
   longest: Rest = 0,
   total: Rest = 0,
   // The longest rest that would be no surprise after the beat before.
@@ -25,17 +31,19 @@ pub fn Stillness.new() -> Stillness { Stillness {} }
 // Whether the baton had already rested too long, `delay` ago.
 pub fn Stillness.had_stopped(self, delay: Int) -> Bool { @has_stopped and @stopped_for >= delay }
 
-pub fn Stillness.observe(edit self, is_still: Bool, span: Span) {
+pub fn Stillness.observe(edit self, is_still: Bool, span: Span, is_sinking: Bool = false) {
   if @has_stopped { @stopped_for = min(@stopped_for + span, max_period) }
   if not is_still {
     @current = 0
+    @held = 0
     return
   }
 
   @current = min(@current + span, max_period)
+  if not is_sinking { @held = min(@held + span, max_period) }
   @total = min(@total + span, max_period)
   @longest = max(@longest, @current)
-  if @current > @allowed + margin { @has_stopped = true }
+  if @current > @allowed + margin and @held > least_hold { @has_stopped = true }
 }
 
 // Twice the longest rest leaves room to slow down. The total counts too, since noise can break one

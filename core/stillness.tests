@@ -43,6 +43,20 @@ test "short rests don't add up to a stop" {
   expect not stillness.has_stopped
 }
 
+test "a rest is a stop only once the baton hasn't been sinking for 120 ms of it" {
+  var stillness = Stillness.new()
+  stillness.rest(100)
+  stillness.move()
+  for _ in 0..2 {
+    stillness.rest(60)
+    for _ in 0..500 { stillness.observe(true, per_ms, is_sinking: true) }
+  }
+
+  expect not stillness.has_stopped
+  stillness.rest(1)
+  expect stillness.has_stopped
+}
+
 test "a stop lasts until the next beat, even if the baton moves" {
   var stillness = Stillness.new()
   stillness.rest(200)
