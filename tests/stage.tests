@@ -35,6 +35,8 @@ pub data Stage {
   now: Int = 0,
   state: State = :waiting,
   heard: List<F64> = [],
+  // When the latest frame said that the next beat would be.
+  expected: F64? = none,
   releases: List<List<F64>>,
   landings: List<List<F64>>,
   echoes: List<Synth>,
@@ -53,6 +55,7 @@ pub fn Stage.step(edit self, reading: Reading, size: Size = span) {
   var audio = [i16(1); 960], echo = [Level(0); 960]
   frame = @band.step(reading, edit audio[..size])
   @state = frame.state
+  @expected = frame.next_beat_in.map(time => seconds(@now + time))
   if frame.beat_ago is some(ago) { @heard.push(seconds(@now - ago)) }
   for index, part in @parts {
     pose = @band.pose(index)
