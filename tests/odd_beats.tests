@@ -23,3 +23,37 @@ test "one early beat moves the band's beat, and it's soon back on the hand's" {
   expect stage.worst_error(hand.beats()[13..], first: 10) < 0.03
   expect expects_beat_at(early, 7.82)
 }
+
+type Tempo = Int where 60 <= it <= 130
+type Shift = Int where -30 <= it <= 30
+
+// The first two beats are the count-in, which has no tempo to be off from.
+type OddBeat = Int where 2 <= it <= 12
+
+fn expect_no_beat_lost(style: Style, tempo: Tempo, percent: Shift, beat: OddBeat, seed: u64) {
+  period = 60.0 / F64(tempo)
+  var stage = Stage.new(trio(16))
+  var hand = hand_with_odd_beat(style, period, beat, period * F64(percent) / 100.0, seed)
+  stage.follow(edit hand, 2.0 + 21.0 * period)
+  expect stage.state == :finished
+
+  // The score's last beat is played 15 of the hand's beats after its first.
+  start =
+    hand.beats().find_min_by(time => (time - stage.landings[0][0]).abs()) else panic("no beats")
+  expect stage.worst_error(hand.beats()[start + 15..], first: 15) < period / 10.0
+}
+
+test "among steady beats, one that's up to 30% early or late costs the trio no beat" (
+  style: Style,
+  tempo: Tempo,
+  percent: Shift,
+  beat: OddBeat,
+  seed: u8,
+) {
+  expect_no_beat_lost(style, tempo, percent, beat, seed)
+}
+
+test "nor does one at the limits, or on either side of a quarter of a period" {
+  percent = each(-30, -26, -24, 24, 26, 30)
+  expect_no_beat_lost(each(Style.all), each(60, 100, 130), percent, each(2, 9), 1)
+}
