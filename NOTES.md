@@ -14,6 +14,7 @@
 5. When I keep a beat, slow and quick figures all land on it together.
 6. However I shake the baton, and for however long, the band doesn't crash, take more memory or need more work for a reading.
 7. Once I've stopped, one beat alone never releases a stroke.
+8. Among steady beats at 60 to 130 a minute, in any of the three styles, one that's up to 30% of a period early or late costs the tests' trio no beat.
 
 ## Other rules that a user would notice
 - A count-in leads straight to the first unplayed note, so a rest for the whole band is left out at the start of the score, or if the baton stopped in it.
@@ -23,11 +24,12 @@
 - The band repeats a beat when a figure's next note would be more than half a beat late.
 - A new band spends 0.75 s learning which way is up, and misses a beat whose downswing is over by then. That's long enough for a hand that's already waving at up to 3.5 m/s.
 - The baton is still while it feels within 0.1 g of 1 g, at any angle. One that has just been turned nearly upside down doesn't count, since a hard downswing feels the same.
-- A rest is a stop once it's 150 ms longer than both twice the longest rest in the beat before and all of that beat's rests together.
+- A rest is a stop once it's 150 ms longer than both twice the longest rest in the beat before and all of that beat's rests together. A beat that came more than an eighth of a period early doesn't lower that limit.
 - The baton also has to feel at least 0.94 g for over 120 ms of that rest, since a hand that floats between slow bounces can look still.
 - One wild reading between ordinary ones is dropped.
 - A push is ignored as ringing if it's under a quarter as strong as the last beat, whose memory fades to about a third each second.
 - A beat that comes before 60% of the period is ignored as a wobble, unless there was another in this beat or the last. One within 200 ms of the last is always ignored, and a gap over 2.4 s starts a new count-in. The 60% is measured from the filter's estimate of the last beat. The other two limits hold both from that estimate and from the beat as it was heard.
-- A beat that's more than a quarter of a period off sets the new tempo at once. Smaller errors are smoothed.
+- A beat that's more than a quarter of a period off moves the band's beat to where it fell, and leaves the tempo as it was. If the next is that far off in the same direction, its gap becomes the period, and counting starts afresh. Smaller errors are smoothed.
+- A wobble in this beat or the last counts as the first of two early beats, even if it has just helped to set a new tempo.
 - Each figure rings eight notes at once, and a ninth cuts off the oldest. More than four loud notes together may clip.
 - A finished band stays finished. To play again, make a new one.

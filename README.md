@@ -45,6 +45,7 @@ Set the sensor's range to 16 g, since one that clips can lose quick beats, or ad
 
 ## Conducting
 - Wave up and down at 30 to 240 beats a minute, holding the baton at any angle. The beat is the bottom of the swing. Slow beats need a wide swing or a flick, since a beat takes 0.1 g on the way down, and then a push of 0.15 g. The first beat can be missed if the band is brand new, or the baton has just been turned.
+- One beat that's far off moves the band's beat, and leaves its tempo. To change the tempo by more than a quarter at once, beat twice at the new one. A gap of over one and a half periods is a stop.
 - Stop, and the figures finish the strokes that they've released. For a hand that keeps moving at an ordinary tempo, the band can tell in about a third of a second. For a very slow or shaky one, or one that rests between beats, it may take until the next beat is half a period overdue.
 - Beat twice to start again, at any tempo. The band goes on from its first unplayed note, and takes more beats if a slow figure needs them. That holds after any stop, however short, so an arm that drops while the band waits plays nothing. It does count as the first of the two beats, if another comes within 2.4 s.
 - An arm that drops before the band can tell of a stop may still pass for a beat, and then the band plays on until it can tell.
@@ -80,6 +81,7 @@ These hold for every score and every series of readings. In them, a *beat* is on
 - A count-in leaves every figure time to wind up for its next note, and goes no more beats back in the score than that needs. If both of a figure's arms are still busy, its note can be up to one reading late.
 - Each later beat is the score's next, unless a figure's next note would then be more than half a beat late. Then the band goes no further back than it has to.
 - The tracker keeps the rules in NOTES.md on wobbles, on gaps that are too short or too long, and on changes of tempo. A beat that comes exactly as predicted leaves the tempo as it was.
+- After a count-in or a beat within a quarter of a period, with no wobble in that beat or since, the next beat that the band follows changes the period by less than a tenth, however far off it is.
 - The band is finished exactly when every note has been struck, and then stays so.
 
 **Arms and sound**
@@ -96,8 +98,9 @@ A call panics if the audio's size or the part's number is out of range, and so d
 ## What's only tested
 These use the simulated hand in waving.stet, in three styles, and made-up pulses. Nothing has been tried with a real sensor.
 - Finding the beats in noise, at any angle, even if the hand is already waving when the band is made, and passing over a weak push, the ringing after a strong one, or one wild reading.
-- Noticing a still baton before its beat is overdue, however it's held, and not taking a hand's usual rests for a stop. A swing that's barely strong enough to be heard can still be taken for one now and then, and then a note is late.
+- Noticing a still baton before its beat is overdue, however it's held, and not taking a hand's usual rests for a stop. A swing that's barely strong enough to be heard can still be taken for one now and then, and then the band waits for a count-in.
 - The quality of the prediction. With 200 readings a second and 0.04 g of noise, notes land within about 25 ms of a steady beat at 60 to 240 a minute, with wind-ups of up to 2.6 s, and for quick figures within 100 ms at 30. While the tempo changes by 2% a beat, they land within 90 ms, with wind-ups of up to 650 ms.
+- That among steady beats at 60 to 130 a minute, one that's up to 30% of a period early or late costs no beat. That's with 20 cm swings and wind-ups of 60, 220 and 650 ms, and for any beat after the count-in's two.
 - That steady beats get a whole score played, and that the band stays together at a tempo that's too fast for one figure.
 - The shape of the cam and the sound of a note, which are compared with plain versions in floats.
 - That `audio` is exactly the clipped sum of the strikes that were reported. This is compared at every step of the tests that use tests/stage.tests.

@@ -65,6 +65,7 @@ pub fn Conductor.watch(edit self, reading: Reading, span: Span, figures: [Figure
   @stillness.observe(@detector.is_still(), span, @detector.is_sinking())
 
   delay = try found
+  was_hurried = @tracker.is_hurried(delay)
   match @tracker.hear(delay, had_rested) {
     :ignored => return none
     :first => {}
@@ -76,7 +77,7 @@ pub fn Conductor.watch(edit self, reading: Reading, span: Span, figures: [Figure
     }
   }
 
-  @stillness.start_beat()
+  @stillness.start_beat(was_hurried)
   delay
 }
 
@@ -165,6 +166,10 @@ pub spec fn Conductor.leads_to(self, plan: Plan, ago: Int, figures: [Figure]) ->
     and (if @knows_tempo() { plan.beat <= @beat + 1 })
     // After a count-in, or a beat that came when it was expected, the next is one such gap later.
     and (if not @knows_tempo() or gap == @tracker.period { plan.period == gap and plan.age == ago })
+    // However far off it is, one beat among steady ones changes the tempo by less than a tenth.
+    and (if @knows_tempo() and @tracker.is_steady() {
+      10 * (plan.period - @tracker.period).abs() < @tracker.period
+    })
 }
 
 // A beat further on would be too late for some figure, if any has a note left.

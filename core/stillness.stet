@@ -47,7 +47,9 @@ pub fn Stillness.observe(edit self, is_still: Bool, span: Span, is_sinking: Bool
 }
 
 // Twice the longest rest leaves room to slow down. The total counts too, since noise can break one
-// rest into many short ones.
-pub fn Stillness.start_beat(edit self) {
-  self = Stillness { allowed: min(max(2 * @longest, @total), max_period) }
+// rest into many short ones. A hurried beat's rests were cut short, and the hand may make up for
+// them in the next, so they don't lower the limit.
+pub fn Stillness.start_beat(edit self, was_hurried: Bool = false) {
+  usual = min(max(2 * @longest, @total), max_period)
+  self = Stillness { allowed: if was_hurried { max(usual, @allowed) } else { usual } }
 }

@@ -73,6 +73,24 @@ test "a rest that became too long after a beat fell isn't a stop before that bea
   expect stillness.had_stopped(101 * per_ms) and not stillness.had_stopped(102 * per_ms)
 }
 
+test "a hurried beat's short rest doesn't lower the limit, until the beat after" {
+  var stillness = Stillness.new()
+  (is_later, limit) = each((false, 750), (true, 350))
+  stillness.rest(300)
+  stillness.start_beat()
+  stillness.rest(100)
+  stillness.start_beat(was_hurried: true)
+  if is_later {
+    stillness.rest(100)
+    stillness.start_beat()
+  }
+
+  stillness.rest(limit)
+  expect not stillness.has_stopped
+  stillness.rest(1)
+  expect stillness.has_stopped
+}
+
 test "a long pause is forgotten after one beat without a rest" {
   var stillness = Stillness.new()
   stillness.rest(10_000)

@@ -1,6 +1,7 @@
 // Predicts the next beat from the earlier ones, with an alpha-beta filter in whole samples. Each
 // beat's error corrects the phase by 3/4 and the period by 3/8, which follows a change of tempo in
 // two or three beats, and passes on less of a hand's jitter than repeating the last gap would.
+// A beat that's too far off to be jitter corrects only the phase, unless it's the second in a row.
 
 import ./plan { BeatAge }
 import ./samples { Period, Span, max_period, min_period, per_ms }
@@ -14,6 +15,9 @@ pub type Stage = idle | counting | following
 // What the tracker made of a beat. `locked` is the one that gives it a tempo.
 pub type Verdict = ignored | first | locked | followed
 
+// A beat is early or late if it's more than a quarter of a period off.
+type Timing = on_time | early | late
+
 pub type Tracker {
   pub readonly stage: Stage = :idle,
   // The time since the latest beat, as the filter estimates it.
@@ -23,6 +27,8 @@ pub type Tracker {
   correction: BeatAge = 0,
   // The beats left until an ignored beat is forgotten.
   doubt: Int = 0,
+  // The latest beat's timing. One that gave the tempo is on time by it.
+  latest: Timing = :on_time,
 } where 0 <= doubt <= 2
   // The filter's estimate of a beat is never more than 150 ms from when it was heard.
   claim @since_beat() >= 0 and @correction.abs() <= 150 * per_ms
@@ -63,12 +69,26 @@ pub fn Tracker.hear(edit self, delay: Delay, had_rested: Bool = false) -> Verdic
     :first | :locked => 0
   }
 
-  // A count-in sets the tempo at once. So does a beat that's more than a quarter of a period off.
+  // A count-in sets the tempo at once, and so do two beats in a row that are more than a quarter of
+  // a period off the same way. A wobble can stand in for the first of two early ones.
   spec measured = old @age - delay
   spec miss = measured - old @period
   spec is_jitter = 4 * miss.abs() <= old @period
-  claim if result is :locked or (result is :followed and not is_jitter) {
+  spec is_second = if miss < 0 {
+    old @latest is :early or old @doubt > 0
+  } else {
+    old @latest is :late
+  }
+
+  claim if result is :locked or (result is :followed and not is_jitter and is_second) {
     @period == measured and @age == delay
+  }
+
+  // One such beat alone moves the beat to where it fell, and leaves the tempo as it was.
+  claim if result is :followed and not is_jitter and not is_second {
+    @period == old @period and @age == delay and @latest == if miss < 0 { :early } else { :late }
+  } else if result is not :ignored {
+    @latest is :on_time
   }
 
   // Any other error moves the tempo and the beat only part of the way.
@@ -105,19 +125,38 @@ pub fn Tracker.hear(edit self, delay: Delay, had_rested: Bool = false) -> Verdic
   }
 
   error = gap - @period
-  if 4 * error.abs() > @period {
-    // This isn't jitter, and smoothing it would leave the band off for several beats.
-    @correction = 0
-    @period = gap
-  } else {
+  timing = timing_of(error, @period)
+  if timing is :on_time {
     @correction = error / 4
     @period += error * 3 / 8
+    @latest = :on_time
+  } else if timing == @latest or (timing is :early and @doubt > 0) {
+    // A second beat that's off the same way means a new tempo, and counting starts afresh.
+    @correction = 0
+    @period = gap
+    @latest = :on_time
+  } else {
+    // One alone says nothing about the tempo, but the hand may go on from it.
+    @correction = 0
+    @latest = timing
   }
 
   @age = delay + @correction
   if @doubt > 0 { @doubt -= 1 }
   :followed
 }
+
+fn timing_of(error: Int, period: Period) -> Timing {
+  if error < -period / 4 { :early } else if error > period / 4 { :late } else { :on_time }
+}
+
+// Whether a beat that happened `delay` ago cut its swing short, by more than a steady hand would.
+pub fn Tracker.is_hurried(self, delay: Delay) -> Bool {
+  @stage is :following and 8 * (@age - delay) < 7 * @period
+}
+
+// Whether the latest beat was on time, with no wobble before or after it.
+pub spec fn Tracker.is_steady(self) -> Bool { @latest is :on_time and @doubt == 0 }
 
 // The time since the latest beat that counted, as it was heard.
 pub spec fn Tracker.since_beat(self) -> Int { @age - @correction }

@@ -34,11 +34,36 @@ test "a small change of tempo is learned in a few beats" {
   expect (tracker.time_to_next_beat() - period_ms * per_ms).abs() < 3 * per_ms
 }
 
-test "a large change of tempo is taken at once" {
+test "a large change of tempo is taken at its second beat" {
   var tracker = following(500)
   period_ms = each(320, 750)
   expect tracker.beat_after(period_ms) == :followed
+  expect tracker.time_to_next_beat() == 500 * per_ms
+  expect tracker.beat_after(period_ms) == :followed
   expect tracker.time_to_next_beat() == period_ms * per_ms
+}
+
+test "odd beats leave the tempo alone if they go opposite ways, or have a steady one between" {
+  var tracker = following(1000)
+  for ms in [700, 1300, 700, 1000, 700, 1300, 1000, 1300] {
+    expect tracker.beat_after(ms) == :followed and tracker.time_to_next_beat() == 1000 * per_ms
+  }
+}
+
+test "after a new tempo, it takes two more odd beats to change it again" {
+  var tracker = following(1000)
+  (first, second) = each((700, 500), (1300, 1700))
+  for (ms, period_ms) in [(first, 1000), (first, first), (second, first), (second, second)] {
+    expect tracker.beat_after(ms) == :followed and tracker.period == period_ms * per_ms
+  }
+}
+
+test "a wobble is the first of two early beats, but not of two late ones" {
+  var tracker = following(1000)
+  expect tracker.beat_after(250) == :ignored
+  expect tracker.beat_after(750) == :followed
+  (ms, period_ms) = each((700, 700), (1300, 1000))
+  expect tracker.beat_after(ms) == :followed and tracker.period == period_ms * per_ms
 }
 
 test "a wobble between beats is ignored, and so is another much later" {
@@ -68,9 +93,9 @@ test "a second wobble counts as a beat, in the same beat or the next, but not af
   expect tracker.beat_after(250) == verdict
 }
 
-test "a beat is smoothed up to a quarter of a period off, and sets the tempo beyond that" {
+test "a beat is smoothed up to a quarter of a period off, and leaves the tempo beyond that" {
   var tracker = following(960)
-  (ms, period_ms) = each((719, 719), (720, 870), (1200, 1050), (1201, 1201))
+  (ms, period_ms) = each((719, 960), (720, 870), (1200, 1050), (1201, 960))
   expect tracker.beat_after(ms) == :followed and tracker.period == period_ms * per_ms
 }
 
@@ -93,6 +118,12 @@ test "a rest between the two beats of a count-in isn't a stop" {
 
 test "a doubled tempo isn't mistaken for wobbles for long" {
   var tracker = following(600)
+  for _ in 0..3 { _ = tracker.beat_after(300) }
+  expect tracker.time_to_next_beat() == 300 * per_ms
+}
+
+test "a tripled tempo is caught as soon" {
+  var tracker = following(900)
   for _ in 0..3 { _ = tracker.beat_after(300) }
   expect tracker.time_to_next_beat() == 300 * per_ms
 }

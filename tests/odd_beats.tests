@@ -1,5 +1,5 @@
 import ../waving { Hand, Manner, Style }
-import ./stage { Stage, trio }
+import ./stage { Stage, even_part, trio }
 
 // A hand that beats 24 times from 2 s, with one beat moved by `shift`.
 fn hand_with_odd_beat(style: Style, period: F64, beat: Int, shift: F64, seed: u64 = 1) -> Hand {
@@ -17,11 +17,47 @@ fn expects_beat_at(stage: Stage, time: F64) -> Bool {
 test "one early beat moves the band's beat, and it's soon back on the hand's" {
   var stage = Stage.new(trio(16)), hand = hand_with_odd_beat(each(Style.all), 0.6, 9, -0.18)
   stage.follow(edit hand, 7.6)
-  early = stage
+  expect expects_beat_at(stage, 7.82)
+
   stage.follow(edit hand, 16.0)
   expect (stage.landings[2][15] - 12.8).abs() < 0.03
   expect stage.worst_error(hand.beats()[13..], first: 10) < 0.03
-  expect expects_beat_at(early, 7.82)
+}
+
+test "one late beat moves the band's beat too" {
+  var stage = Stage.new(trio(16)), hand = hand_with_odd_beat(each(Style.all), 0.6, 9, 0.18)
+  stage.follow(edit hand, 7.85)
+  expect stage.state == :following and expects_beat_at(stage, 8.18)
+
+  stage.follow(edit hand, 16.0)
+  expect (stage.landings[2][15] - 12.8).abs() < 0.03
+  expect stage.worst_error(hand.beats()[13..], first: 10) < 0.03
+}
+
+test "a much faster or slower tempo is taken at its second beat" {
+  (style, period, looks, end) = each(
+    (Style.bouncing, 0.42, [(6.8, 7.22), (7.2, 7.46)], 10.4),
+    (:smooth, 0.8, [(7.3, 7.6), (8.1, 8.6)], 14.2),
+  )
+
+  var stage = Stage.new([even_part(100, 480, 16)]), hand = Hand.new(Manner { style })
+  hand.add_phrase(2.0, List.filled(7, 0.6) + List.filled(12, period))
+  for (time, next_beat) in looks {
+    stage.follow(edit hand, time)
+    expect stage.state == :following and expects_beat_at(stage, next_beat)
+  }
+
+  stage.follow(edit hand, 16.0)
+  expect (stage.landings[0][15] - end).abs() < 0.03
+}
+
+test "a doubled tempo is caught at its third beat" {
+  var stage = Stage.new([even_part(100, 480, 16)]), hand = Hand.new(Manner { style: :bouncing })
+  hand.add_phrase(2.0, List.filled(5, 1.0) + List.filled(8, 0.5))
+  for (time, next_beat) in [(8.75, 9.0), (9.25, 9.5)] {
+    stage.follow(edit hand, time)
+    expect expects_beat_at(stage, next_beat)
+  }
 }
 
 type Tempo = Int where 60 <= it <= 130

@@ -62,6 +62,17 @@ test "a stop is noticed as soon through a sensor's noise, and after a restart to
   expect stage.state == :waiting and is_at_rest(stage)
 }
 
+test "a freeze is noticed as soon straight after a count-in, and two beats after an early one" {
+  (gaps, stop) = each((List.filled(4, 0.8), 3.0), ([0.8, 0.8, 0.56, 1.04, 0.8, 0.8], 6.2))
+  var stage = Stage.new(trio(16)), hand = Hand.new(Manner { style: :bouncing, tilt: 0.0 })
+  hand.add_phrase(2.0, gaps)
+  stage.follow(edit hand, stop)
+  expect stage.state == :following
+
+  while seconds(stage.now) < stop + 0.22 { stage.step(upright(1000)) }
+  expect stage.state == :waiting
+}
+
 test "a baton that's lowered as it stops releases nothing 0.35 s later" {
   var stage = Stage.new(trio(16)), hand = Hand.new(Manner { tilt: 0.0 })
   hand.add_phrase(2.0, List.filled(5, 0.8))
