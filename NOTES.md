@@ -1,10 +1,8 @@
 # Notes
 
 ## Open questions
-- **What does the baton measure?** The spec says "motion readings". I chose a three-axis accelerometer, held at any angle. A beat is the bottom of a down-and-up swing, so waving only from side to side isn't conducting. But a hard sideways swing can drag the estimate of gravity far enough to be taken for beats. At 120 swings a minute, one that's 25 cm wide (2 g) gives a few false beats, and one of 37 cm (3 g) conducts the band at double speed. Should such a swing be ignored, or should it conduct?
-- **When has the baton stopped?** No program can know at the instant that it happens, and a stroke that's released before the band can tell is still played. README.md says how soon the band can tell.
-- **How many strokes can a figure have under way?** I gave each figure two arms, which take its notes in turn. An arm is free from the reading after its stroke lands, so a figure can fall behind if it has less than one reading to spare. At 50 readings a second, one with a 500 ms wind-up and a note every 255 ms makes the band repeat a beat in every 30. At 200 a second it keeps up. Should an arm be free on the very sample that it lands?
-- **What if a child conducts faster than a figure can play?** No note is dropped. That figure plays late, and the band waits for it by whole beats.
+- **Should a dropped arm be half of a count-in?** It is, since it feels like a beat. If the child starts again within 2.4 s of the drop, the band starts on her first beat, at the wrong tempo, and takes a few more to find hers.
+- **Can a wobble be the second of two early beats?** I kept the rule on wobbles, so it can't. A child who speeds up with one gap of 70% of a period, and then one of 55%, has that second beat ignored.
 
 ## Rules that must always hold
 1. No note is played twice, and each figure plays its notes in the order of the score.
@@ -17,11 +15,14 @@
 8. Among steady beats at 60 to 130 a minute, in any of the three styles, one that's up to 30% of a period early or late costs the tests' trio no beat.
 
 ## Other rules that a user would notice
+- The baton has a three-axis accelerometer, and only a down-and-up swing is meant to be a beat.
+- No program can know of a stop at the instant that it happens, so a stroke that's released before the band can tell is still played.
+- Each figure has two arms, which take its notes in turn. An arm is free from the reading after its stroke lands.
 - A count-in leads straight to the first unplayed note, so a rest for the whole band is left out at the start of the score, or if the baton stopped in it.
 - Slow figures release earlier, so at a stop they may have played further than quick ones. On resuming, they rest until the others catch up.
 - The baton has stopped once it has rested too long, or when no beat falls within one and a half periods of the filter's estimate of the last. After any stop it takes a count-in of two beats, and the first is never a wobble.
 - A beat that fell within one and a half periods, with no such rest before it, doesn't follow a stop, even if the band has begun to wait. The band goes on at once if it notices that beat within two periods. Any later, the beat begins a count-in.
-- The band repeats a beat when a figure's next note would be more than half a beat late.
+- If a child conducts faster than a figure can play, no note is dropped. That figure plays late, and the band waits for it by whole beats: it repeats a beat when a figure's next note would be more than half a beat late.
 - A new band spends 0.75 s learning which way is up, and misses a beat whose downswing is over by then. That's long enough for a hand that's already waving at up to 3.5 m/s.
 - The baton is still while it feels within 0.1 g of 1 g, at any angle. One that has just been turned nearly upside down doesn't count, since a hard downswing feels the same.
 - A rest is a stop once it's 150 ms longer than both twice the longest rest in the beat before and all of that beat's rests together. A beat that came more than an eighth of a period early doesn't lower that limit.

@@ -43,8 +43,11 @@ The size of `audio` is the time until the next reading. It may vary, but has to 
 
 Set the sensor's range to 16 g, since one that clips can lose quick beats, or add false ones. Its noise should have a standard deviation of at most 0.08 g. More than that can start a resting band, and the fewer readings there are a second, the less it takes.
 
+A figure's two arms take its notes in turn, and an arm is free from the reading after its stroke lands. So leave at least the wind-up plus the time between readings from each note to the next but one, at the fastest tempo that you expect. With a 500 ms wind-up, even notes can be 260 ms apart at 50 readings a second, or 253 ms at 200. Closer ones sound late, and the band repeats a beat whenever one would be over half a beat late.
+
 ## Conducting
 - Wave up and down at 30 to 240 beats a minute, holding the baton at any angle. The beat is the bottom of the swing. Slow beats need a wide swing or a flick, since a beat takes 0.1 g on the way down, and then a push of 0.15 g. The first beat can be missed if the band is brand new, or the baton has just been turned.
+- Waving from side to side isn't conducting, but a hard sideways swing may be taken for beats. At 120 swings a minute, 1 g is ignored, 2 g (25 cm wide) can give a few false beats, and 3 g (37 cm) conducts the band at double speed.
 - One beat that's far off moves the band's beat, and leaves its tempo. To change the tempo by more than a quarter at once, beat twice at the new one. A gap of over one and a half periods is a stop.
 - Stop, and the figures finish the strokes that they've released. For a hand that keeps moving at an ordinary tempo, the band can tell in about a third of a second. For a very slow or shaky one, or one that rests between beats, it may take until the next beat is half a period overdue.
 - Beat twice to start again, at any tempo. The band goes on from its first unplayed note, and takes more beats if a slow figure needs them. That holds after any stop, however short, so an arm that drops while the band waits plays nothing. It does count as the first of the two beats, if another comes within 2.4 s.

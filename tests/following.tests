@@ -61,6 +61,17 @@ test "waving from side to side at 1 g doesn't start the band" {
   }
 }
 
+test "waving from side to side at 3 g conducts the band at double speed, as README.md warns" {
+  var stage = Stage.new(trio(64))
+  while seconds(stage.now) < 10.0 {
+    time = max(seconds(stage.now) - 2.0, 0.0)
+    x = (3000.0 * (tau * time / 0.5).cos()).to_int_clamped(-3000, 3000)
+    stage.step(Reading { x: if time > 0.0 { i16(x) } else { 0 }, y: 0, z: 1000 })
+  }
+
+  expect stage.heard.filter(time => time > 8.0).size == 8 and stage.state == :following
+}
+
 test "the band follows a tempo that changes by 2% a beat to within 90 ms" {
   var stage = Stage.new(trio(16)), hand = Hand.new(Manner { style: each(Style.all) })
   change = each(0.98, 1.02)
@@ -183,4 +194,16 @@ test "the example in README.md plays four notes, at the times that it says" {
   hand.add_phrase(1.0, List.filled(5, 0.5))
   stage.follow(edit hand, 5.0)
   expect stage.landings[0].map(time => time.to_fixed(1)) == ["2.0", "2.5", "3.0", "3.5"]
+}
+
+test "a figure keeps up if every second note is a wind-up and one reading later" {
+  (period, size, keeps_up) = each((0.52, 960, true), (0.51, 960, false), (0.51, 240, true))
+  var stage = Stage.new([even_part(500, 240, 40)]), hand = Hand.new()
+  hand.add_phrase(2.0, List.filled(48, period))
+  while seconds(stage.now) < 2.0 + 46.0 * period {
+    stage.step(hand.reading(seconds(stage.now)), size)
+  }
+
+  expect stage.state == :finished
+  expect (stage.worst_error(hand.beats()[3..]) < 0.025) == keeps_up
 }
