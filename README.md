@@ -80,7 +80,7 @@ These hold for every score and every series of readings. In them, a *beat* is on
 **Starting and stopping**
 - A waiting band releases nothing, and only a beat wakes it. With no more beats, it's waiting by the time that the expected one is half a period overdue, and no sooner unless the detector says that the baton is still.
 - A new band, or one that has lost the tempo, isn't woken by one beat. A second, 0.2 to 2.4 s later, wakes it, with the gap between them as its period, provided that the beat is noticed before another such gap has passed.
-- Once the band has taken the baton to have stopped, the next beat to fall releases nothing, and only begins a count-in. A beat that fell before that, and is noticed within two periods and before another such gap has passed, has the band go on at once.
+- Once the band has taken the baton to have stopped, the next beat to fall releases nothing, and only begins a count-in. A beat that fell before that has the band go on at once, if it's noticed within two periods, and before its own gap has passed again. The rules on wobbles and the limits on a gap still apply to it.
 - A count-in leaves every figure time to wind up for its next note, and goes no more beats back in the score than that needs. If both of a figure's arms are still busy, its note can be up to one reading late.
 - Each later beat is the score's next, unless a figure's next note would then be more than half a beat late. Then the band goes no further back than it has to.
 - The tracker keeps the rules in NOTES.md on wobbles, on gaps that are too short or too long, and on changes of tempo. A beat that comes exactly as predicted leaves the tempo as it was.

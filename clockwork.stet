@@ -159,7 +159,12 @@ pub fn Band.step(edit self, reading: Reading, edit audio: [i16]) -> Frame {
     }
   } else {
     every ago in 0..=samples.max_period - audio.size {
-      if (old @conductor).had_stopped(ago) { @conductor.had_stopped(ago + audio.size) }
+      // It keeps the time at which it began, so a beat that fell before it doesn't follow it.
+      if (old @conductor).had_stopped(ago) {
+        @conductor.had_stopped(ago + audio.size)
+      } else if @conductor.knows_tempo() {
+        not @conductor.had_stopped(ago + audio.size)
+      }
     }
   }
 

@@ -25,6 +25,7 @@ pub type Stillness {
   // How long it has been true.
   stopped_for: Rest = 0,
 }
+  claim @has_stopped or @stopped_for == 0
 
 pub fn Stillness.new() -> Stillness { Stillness {} }
 
