@@ -1,8 +1,7 @@
 # Notes
 
 ## Open questions
-- **Should a dropped arm be half of a count-in?** It is, since it feels like a beat. If the child starts again within 2.4 s of the drop, the band starts on her first beat, at the wrong tempo, and takes a few more to find hers.
-- **Can a wobble be the second of two early beats?** I kept the rule on wobbles, so it can't. A child who speeds up with one gap of 70% of a period, and then one of 55%, has that second beat ignored.
+None.
 
 ## Rules that must always hold
 1. No note is played twice, and each figure plays its notes in the order of the score.
@@ -13,6 +12,9 @@
 6. However I shake the baton, and for however long, the band doesn't crash, take more memory or need more work for a reading.
 7. Once I've stopped, one beat alone never releases a stroke.
 8. Among steady beats at 60 to 130 a minute, in any of the three styles, one that's up to 30% of a period early or late costs the tests' trio no beat.
+9. However I swing, no note is louder than it's written, and none has a loudness of 0.
+10. Once a stroke is released, nothing changes its force.
+11. With or without a full swing, the same readings land every note on the same sample.
 
 ## Other rules that a user would notice
 - The baton has a three-axis accelerometer, and only a down-and-up swing is meant to be a beat.
@@ -21,6 +23,7 @@
 - A count-in leads straight to the first unplayed note, so a rest for the whole band is left out at the start of the score, or if the baton stopped in it.
 - Slow figures release earlier, so at a stop they may have played further than quick ones. On resuming, they rest until the others catch up.
 - The baton has stopped once it has rested too long, or when no beat falls within one and a half periods of the filter's estimate of the last. After any stop it takes a count-in of two beats, and the first is never a wobble.
+- A dropped arm feels like a beat, so it's half of a count-in. If the child starts again within 2.4 s of the drop, the band starts on her first beat, at the wrong tempo, and takes a few more to find hers.
 - A beat that fell within one and a half periods, with no such rest before it, doesn't follow a stop, even if the band has begun to wait. The band goes on at once if it notices that beat within two periods. Any later, the beat begins a count-in.
 - If a child conducts faster than a figure can play, no note is dropped. That figure plays late, and the band waits for it by whole beats: it repeats a beat when a figure's next note would be more than half a beat late.
 - A new band spends 0.75 s learning which way is up, and misses a beat whose downswing is over by then. That's long enough for a hand that's already waving at up to 3.5 m/s.
@@ -32,5 +35,11 @@
 - A beat that comes before 60% of the period is ignored as a wobble, unless there was another in this beat or the last. One within 200 ms of the last is always ignored, and a gap over 2.4 s starts a new count-in. The 60% is measured from the filter's estimate of the last beat. The other two limits hold both from that estimate and from the beat as it was heard.
 - A beat that's more than a quarter of a period off moves the band's beat to where it fell, and leaves the tempo as it was. If the next is that far off in the same direction, its gap becomes the period, and counting starts afresh. Smaller errors are smoothed.
 - A wobble in this beat or the last counts as the first of two early beats, even if it has just helped to set a new tempo.
+- A wobble can't be the second of two early beats. A child who speeds up with one gap of 70% of a period, and then one of 55%, has that second beat ignored.
+- A swing's size is how high the baton rose between two reported beats, in whole millimetres, and never below 0. If the rise and the fall differ, it's about their mean. An ignored beat gives no size and doesn't split a swing, and the first beat of a count-in gives none.
+- For steady swings of 15 to 40 cm at 60 to 130 a minute, in any of the three styles, at 200 readings a second, a size is right to within 15% plus 15 mm.
+- The level is the latest size as a percentage of the full swing, rounded down, and at most 100. With no full swing, or no size yet, it's 100. The latest size is kept through a stop.
+- A full swing is from 50 to 1000 mm, and can be set, changed or removed between any two readings. A new band has none.
+- A stroke's force is the larger of its part's softest level (1 to 100, and 20 unless given) and the level reported for the reading that releases it. Its note's loudness and its arm's height are multiplied by the force, divided by 100 and rounded up.
 - Each figure rings eight notes at once, and a ninth cuts off the oldest. More than four loud notes together may clip.
 - A finished band stays finished. To play again, make a new one.
