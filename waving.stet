@@ -22,8 +22,8 @@ pub data Manner {
   tilt: F64 = 0.6,
 }
 
-// The hand takes `fall` to come down to its beat, and `rise` to go back up.
-type Swing { beat: F64, fall: F64, rise: F64 }
+// The hand takes `fall` to come down to its beat from one height, and `rise` to go up to another.
+type Swing { beat: F64, fall: F64, rise: F64, from: F64, to: F64 }
 
 pub type Hand { manner: Manner, rng: random.Rng, swings: List<Swing> = [] }
 
@@ -32,18 +32,24 @@ pub fn Hand.new(manner: Manner = Manner {}, seed: u64 = 1) -> Hand {
 }
 
 // Adds a beat at `start`, and another after each gap. The hand rests before and after them.
-pub fn Hand.add_phrase(edit self, start: F64, gaps: [F64]) {
+//
+// `heights` has one for each gap, in place of the manner's. The hand falls to the first beat from
+// the first of them, and rises from the last beat to the last.
+pub fn Hand.add_phrase(edit self, start: F64, gaps: [F64], heights: [F64] = []) {
   require gaps.size > 0, gaps.all(gap => gap > 0.0)
+  require heights.is_empty() or heights.size == gaps.size
   require @swings.all(swing => swing.beat + swing.rise <= start - gaps[0] / 2.0)
 
-  var beat = start, fall = gaps[0] / 2.0
-  for gap in gaps {
-    @swings.push(Swing { beat, fall, rise: gap / 2.0 })
+  var beat = start, fall = gaps[0] / 2.0, from = heights.first() else @manner.height
+  for i, gap in gaps {
+    to = if heights.is_empty() { @manner.height } else { heights[i] }
+    @swings.push(Swing { beat, fall, rise: gap / 2.0, from, to })
     beat += gap
     fall = gap / 2.0
+    from = to
   }
 
-  @swings.push(Swing { beat, fall, rise: fall })
+  @swings.push(Swing { beat, fall, rise: fall, from, to: from })
 }
 
 // The true time of each beat.
@@ -69,11 +75,11 @@ fn Hand.measure(edit self, value: F64) -> i16 {
 fn Hand.acceleration(self, time: F64) -> F64 {
   index = @swings.partition_point(swing => swing.beat + swing.rise <= time)
   swing = @swings.get(index) else return 0.0
-  half = if time < swing.beat { swing.fall } else { swing.rise }
+  (half, height) = if time < swing.beat { (swing.fall, swing.from) } else { (swing.rise, swing.to) }
   distance = (time - swing.beat).abs()
   if distance > half { return 0.0 }
 
-  @manner.height * match @manner.style {
+  height * match @manner.style {
     :smooth => pendulum(distance, half)
     :bouncing => ball(distance, half)
     :flicking => pendulum(distance, min(half, 0.13))
