@@ -57,6 +57,8 @@ pub data Frame {
   // While the band is following, the time until the beat that it expects. A beat is only noticed
   // after it has happened, so this goes a little below zero.
   next_beat_in: Int?,
+  // With each beat but the first of a count-in, how high the baton rose since the one before.
+  swing_mm: Int? = none,
 }
 
 // One figure, at the end of the latest step.
@@ -183,7 +185,7 @@ pub fn Band.step(edit self, reading: Reading, edit audio: [i16]) -> Frame {
   claim cost.steps() <= 5000 + 30_000 * @size()
 
   span = audio.size
-  beat_ago = @conductor.watch(reading, span, @figures)
+  beat = @conductor.watch(reading, span, @figures)
   plan = @conductor.plan()
   @conductor.advance(span)
   prove if plan is some(current) { current == @conductor.plan_before(span) }
@@ -200,12 +202,19 @@ pub fn Band.step(edit self, reading: Reading, edit audio: [i16]) -> Frame {
 
   for at, level in mix { audio[at] = i16(level.clamp(-32_768, 32_767)) }
 
+  frame = Frame {
+    state: :waiting,
+    beat_ago: beat?.ago,
+    next_beat_in: none,
+    swing_mm: beat?.swing_mm,
+  }
+
   if @figures.all(player => player.is_finished()) {
-    Frame { state: :finished, beat_ago, next_beat_in: none }
+    Frame { ..frame, state: :finished }
   } else if plan is some(current) {
-    Frame { state: :following, beat_ago, next_beat_in: current.period - current.age }
+    Frame { ..frame, state: :following, next_beat_in: current.period - current.age }
   } else {
-    Frame { state: :waiting, beat_ago, next_beat_in: none }
+    frame
   }
 }
 

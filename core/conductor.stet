@@ -7,20 +7,30 @@ import ./plan { Plan, ScoreBeat }
 import ./samples { Span, max_period, max_span }
 import ./stillness { Stillness }
 import ./tracker { Delay, Tracker }
+import ./trail { Trail }
 
 // A beat that's later than any note.
 const past_the_end = 10_000_000
+
+// A beat of the baton, and the size of the swing that led to it from the one before.
+pub data Beat { ago: Delay, swing_mm: Size? }
 
 pub type Conductor {
   detector: Detector,
   tracker: Tracker,
   stillness: Stillness,
+  trail: Trail,
   // The score's beat that goes with the tracker's latest.
   beat: ScoreBeat = 0,
 }
 
 pub fn Conductor.new() -> Conductor {
-  Conductor { detector: Detector.new(), tracker: Tracker.new(), stillness: Stillness.new() }
+  Conductor {
+    detector: Detector.new(),
+    tracker: Tracker.new(),
+    stillness: Stillness.new(),
+    trail: Trail.new(),
+  }
 }
 
 // Returns the plan that the figures should follow now, or none if they should wait.
@@ -40,12 +50,12 @@ fn Conductor.timing(self) -> Plan {
   Plan { beat: @beat, age: @tracker.age, period: @tracker.period }
 }
 
-// Takes a reading. If that reveals a beat, returns how long ago it was.
-pub fn Conductor.watch(edit self, reading: Reading, span: Span, figures: [Figure]) -> Delay? {
+// Takes a reading. Returns the beat that it reveals, if there is one.
+pub fn Conductor.watch(edit self, reading: Reading, span: Span, figures: [Figure]) -> Beat? {
   // Each beat that the detector finds is reported, unless it's a wobble or comes too soon.
   claim Detector.read.calls.size == 1
   claim every Detector.read returned heard {
-    result == if heard is some(ago) and not (old self).ignores(ago) { heard } else { none }
+    result?.ago == if heard is some(ago) and not (old self).ignores(ago) { heard } else { none }
   }
 
   // Only a beat starts the band, or lets it go on for longer.
@@ -58,15 +68,20 @@ pub fn Conductor.watch(edit self, reading: Reading, span: Span, figures: [Figure
 
   // Only a beat moves the plan, and it takes the score as far as the figures can go.
   claim if result is none { @timing() == (old self).timing() }
-  claim if result is some(ago) and @knows_tempo() { (old self).leads_to(@timing(), ago, figures) }
+  claim if result is some(beat) and @knows_tempo() {
+    (old self).leads_to(@timing(), beat.ago, figures)
+  }
 
   found = @detector.read(reading, span)
   had_rested = found is some(ago) and @stillness.had_stopped(ago)
   @stillness.observe(@detector.is_still(), span, @detector.is_sinking())
+  @trail.add(@detector.acceleration, span)
 
   delay = try found
   was_hurried = @tracker.is_hurried(delay)
-  match @tracker.hear(delay, had_rested) {
+  previous = @tracker.since_beat()
+  verdict = @tracker.hear(delay, had_rested)
+  match verdict {
     :ignored => return none
     :first => {}
     :locked => @beat = last_playable_beat(@timing(), figures, lateness: 0)
@@ -78,7 +93,10 @@ pub fn Conductor.watch(edit self, reading: Reading, span: Span, figures: [Figure
   }
 
   @stillness.start_beat(was_hurried)
-  delay
+  Beat {
+    ago: delay,
+    swing_mm: if verdict is :first { none } else { @trail.swing_mm(previous, delay) },
+  }
 }
 
 pub fn Conductor.advance(edit self, span: Span) {

@@ -20,6 +20,10 @@ const upside_down = -1800
 // Anything stronger is cut off here, so that a knock can't deafen the detector for long.
 const strongest = 8 * one_g
 
+// A swing's size needs all of a hard flick. This is more than a sensor of 16 g can feel, on all
+// three axes together.
+pub const hardest = 32 * one_g
+
 // A push counts only if it's over this soon after a dip. So lifting a resting baton isn't a beat.
 const patience = 1250 * per_ms
 
@@ -34,6 +38,8 @@ const strength_time = 1000 * per_ms
 
 // The filters keep fractions, or they'd stall when readings are close together.
 const unit = 1 << 16
+
+pub type Acceleration = Int where -hardest <= it <= hardest
 
 type Level = Int where -strongest <= it <= strongest
 type Smoothed = Int where -strongest * unit <= it <= strongest * unit
@@ -79,6 +85,8 @@ pub type Detector {
   gravity: [Filtered; 3] = [0; 3],
   // The time left until that estimate can be trusted.
   warming_for: WarmUp = warm_up,
+  // The latest reading's upward acceleration, before any smoothing.
+  pub readonly acceleration: Acceleration = 0,
   // Beats are found in the upward acceleration, and rests in the motion in any direction.
   rise: Smoother = Smoother {},
   motion: Smoother = Smoother {},
@@ -104,7 +112,8 @@ pub fn Detector.read(edit self, reading: Reading, span: Span) -> Int? {
   claim if result is some(delay) { 0 <= delay <= 1300 * per_ms }
 
   felt = @drop_glitch(reading)
-  upward = @upward(felt, span)
+  @acceleration = @upward(felt, span)
+  upward = @acceleration.clamp(-strongest, strongest)
   @motion.add(motion_in(felt, upward), span)
   @rise.add(upward, span)
   level = @rise.level()
@@ -155,7 +164,7 @@ fn median(a: i16, b: i16, c: i16) -> i16 {
 
 // Returns the upward acceleration. Up is the readings' slow average, so the baton can be held at
 // any angle.
-fn Detector.upward(edit self, reading: Reading, span: Span) -> Level {
+fn Detector.upward(edit self, reading: Reading, span: Span) -> Acceleration {
   @gravity[0] = approach(@gravity[0], Int(reading.x) * unit, span, gravity_time)
   @gravity[1] = approach(@gravity[1], Int(reading.y) * unit, span, gravity_time)
   @gravity[2] = approach(@gravity[2], Int(reading.z) * unit, span, gravity_time)
@@ -165,7 +174,7 @@ fn Detector.upward(edit self, reading: Reading, span: Span) -> Level {
   if length == 0 { return 0 }  // Nothing says which way is up yet.
 
   along = (x * reading.x + y * reading.y + z * reading.z) / length
-  (along - one_g).clamp(-strongest, strongest)
+  (along - one_g).clamp(-hardest, hardest)
 }
 
 // Returns how far a reading's size is from the 1 g that a resting baton feels at any angle. That

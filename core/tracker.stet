@@ -150,6 +150,9 @@ fn timing_of(error: Int, period: Period) -> Timing {
   if error < -period / 4 { :early } else if error > period / 4 { :late } else { :on_time }
 }
 
+// The time since the latest beat that counted, as it was heard.
+pub fn Tracker.since_beat(self) -> Int { @age - @correction }
+
 // Whether a beat that happened `delay` ago cut its swing short, by more than a steady hand would.
 pub fn Tracker.is_hurried(self, delay: Delay) -> Bool {
   @stage is :following and 8 * (@age - delay) < 7 * @period
@@ -157,9 +160,6 @@ pub fn Tracker.is_hurried(self, delay: Delay) -> Bool {
 
 // Whether the latest beat was on time, with no wobble before or after it.
 pub spec fn Tracker.is_steady(self) -> Bool { @latest is :on_time and @doubt == 0 }
-
-// The time since the latest beat that counted, as it was heard.
-pub spec fn Tracker.since_beat(self) -> Int { @age - @correction }
 
 // These say what a beat that happened `delay` ago is, with the numbers that NOTES.md gives.
 

@@ -28,13 +28,14 @@ pub fn trio(beats: Int) -> List<Part> {
 // For each part, `releases` has the start of the step in which each note was released, and
 // `landings` has when each sounded. `echoes` has a synthesizer of the stage's own for each part,
 // which plays the strikes that the band reports. `heard` has the time of each beat that it
-// reported.
+// reported, and `swings` has the size that came with it.
 pub data Stage {
   band: Band,
   parts: List<Part>,
   now: Int = 0,
   state: State = :waiting,
   heard: List<F64> = [],
+  swings: List<Int?> = [],
   // When the latest frame said that the next beat would be.
   expected: F64? = none,
   releases: List<List<F64>>,
@@ -56,7 +57,13 @@ pub fn Stage.step(edit self, reading: Reading, size: Size = span) {
   frame = @band.step(reading, edit audio[..size])
   @state = frame.state
   @expected = frame.next_beat_in.map(time => seconds(@now + time))
-  if frame.beat_ago is some(ago) { @heard.push(seconds(@now - ago)) }
+  if frame.beat_ago is some(ago) {
+    @heard.push(seconds(@now - ago))
+    @swings.push(frame.swing_mm)
+  } else {
+    expect frame.swing_mm is none
+  }
+
   for index, part in @parts {
     pose = @band.pose(index)
     while @releases[index].size < pose.released {
