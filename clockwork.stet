@@ -10,16 +10,19 @@ must not panic
 import cost
 import ./core/conductor { Conductor }
 import ./core/detector
+import ./core/dynamics { Dynamics }
 import ./core/figure { Figure }
 import ./core/samples
 import ./core/score
 import ./core/synth { Level }
 
+pub type FullSwingMm = dynamics.FullSwingMm
 pub type Instrument = score.Instrument
 pub type Lift = figure.Lift
 pub type Loudness = score.Loudness
 pub type Note = score.Note
 pub type Part = score.Part
+pub type Percent = dynamics.Percent
 pub type Pitch = score.Pitch
 pub type Reading = detector.Reading
 pub type Strike = figure.Strike
@@ -59,6 +62,8 @@ pub data Frame {
   next_beat_in: Int?,
   // With each beat but the first of a count-in, how high the baton rose since the one before.
   swing_mm: Int? = none,
+  // The latest such size as a percentage of the full swing. Without both, it's 100.
+  level: Percent = 100,
 }
 
 // One figure, at the end of the latest step.
@@ -72,7 +77,12 @@ pub data Pose {
   strikes: [Strike?; 2],
 }
 
-pub type Band { conductor: Conductor, figures: List<Figure>, mix: [Level; max_span] }
+pub type Band {
+  conductor: Conductor,
+  dynamics: Dynamics,
+  figures: List<Figure>,
+  mix: [Level; max_span],
+}
 
 // Makes a band with one figure for each part. This is the only call that allocates.
 pub fn Band.new(take parts: List<Part>) -> Band fails OutOfOrder {
@@ -92,10 +102,18 @@ pub fn Band.new(take parts: List<Part>) -> Band fails OutOfOrder {
 
   var figures = List<Figure>()
   for part in take parts { figures.push(Figure.new(part)) }
-  Band { conductor: Conductor.new(), figures, mix: [0; max_span] }
+  Band { conductor: Conductor.new(), dynamics: Dynamics {}, figures, mix: [0; max_span] }
 }
 
 pub fn Band.size(self) -> Size { @figures.size }
+
+// Sets the size of swing that plays the notes as they're written, from the next reading on. Smaller
+// swings play softer. With none, as in a new band, every swing plays them as written.
+pub fn Band.set_full_swing(edit self, mm: FullSwingMm?) {
+  claim never allocates
+
+  @dynamics.full_swing_mm = mm
+}
 
 // Takes one reading, and fills `audio` with the sound from then until the next. Its size is how the
 // band tells time, so pass 240 samples if there are 200 readings a second.
@@ -186,6 +204,9 @@ pub fn Band.step(edit self, reading: Reading, edit audio: [i16]) -> Frame {
 
   span = audio.size
   beat = @conductor.watch(reading, span, @figures)
+  swing_mm = beat?.swing_mm
+  if swing_mm is not none { @dynamics.latest_swing_mm = swing_mm }
+  level = @dynamics.level()
   plan = @conductor.plan()
   @conductor.advance(span)
   prove if plan is some(current) { current == @conductor.plan_before(span) }
@@ -200,14 +221,9 @@ pub fn Band.step(edit self, reading: Reading, edit audio: [i16]) -> Frame {
     player.render(edit mix)
   }
 
-  for at, level in mix { audio[at] = i16(level.clamp(-32_768, 32_767)) }
+  for at, sample in mix { audio[at] = i16(sample.clamp(-32_768, 32_767)) }
 
-  frame = Frame {
-    state: :waiting,
-    beat_ago: beat?.ago,
-    next_beat_in: none,
-    swing_mm: beat?.swing_mm,
-  }
+  frame = Frame { state: :waiting, beat_ago: beat?.ago, next_beat_in: none, swing_mm, level }
 
   if @figures.all(player => player.is_finished()) {
     Frame { ..frame, state: :finished }

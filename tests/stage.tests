@@ -1,8 +1,9 @@
 // Runs a band as a user would, and records what it did. Times are in seconds.
 
-import ../clockwork { Band, Note, Part, Reading, State, WindUpMs, sample_rate }
+import math { pi }
+import ../clockwork { Band, FullSwingMm, Note, Part, Reading, State, WindUpMs, sample_rate }
 import ../core/synth { Level, Synth }
-import ../waving { Hand }
+import ../waving { Hand, Manner }
 
 // The tests' usual rate of 200 readings a second.
 pub const span = 240
@@ -36,6 +37,8 @@ pub data Stage {
   state: State = :waiting,
   heard: List<F64> = [],
   swings: List<Int?> = [],
+  full_swing: FullSwingMm? = none,
+  level: Int = 100,
   // When the latest frame said that the next beat would be.
   expected: F64? = none,
   releases: List<List<F64>>,
@@ -48,6 +51,21 @@ pub fn Stage.new(parts: List<Part>) -> Stage {
   empty = List.filled(parts.size, List<F64>())
   echoes = parts.map(part => Synth.new(part.instrument))
   Stage { band: Band.new(parts), parts, releases: empty, landings: empty, echoes }
+}
+
+pub fn Stage.set_full_swing(edit self, mm: FullSwingMm?) {
+  @full_swing = mm
+  @band.set_full_swing(mm)
+}
+
+// The plain version of the level, from the sizes that the band has reported.
+fn Stage.plain_level(self) -> Int {
+  full = @full_swing else return 100
+  for swing in reverse @swings {
+    if swing is some(mm) { return min(100 * mm / full, 100) }
+  }
+
+  100
 }
 
 // Every step also checks the rules that hold whatever the baton does.
@@ -64,6 +82,8 @@ pub fn Stage.step(edit self, reading: Reading, size: Size = span) {
     expect frame.swing_mm is none
   }
 
+  @level = frame.level
+  expect @level == @plain_level()
   for index, part in @parts {
     pose = @band.pose(index)
     while @releases[index].size < pose.released {
@@ -97,6 +117,26 @@ pub fn Stage.step(edit self, reading: Reading, size: Size = span) {
 
 pub fn Stage.follow(edit self, edit hand: Hand, until: F64) {
   while seconds(@now) < until { @step(hand.reading(seconds(@now))) }
+}
+
+pub fn thousandths(g: F64) -> i16 { i16((1000.0 * g).to_int_clamped(-16_000, 16_000)) }
+
+// The hand's arm falls `height` metres along half a cosine, starting now.
+pub fn drop_arm(edit stage: Stage, edit hand: Hand, height: F64, length: F64) {
+  start = seconds(stage.now)
+  tilt = Manner {}.tilt
+  while seconds(stage.now) < start + length {
+    time = seconds(stage.now)
+    up = -height / 2.0 * (pi / length).powi(2) * (pi * (time - start) / length).cos() / 9.81
+    rest = hand.reading(time)
+    stage.step(Reading {
+      x: rest.x + thousandths(0.6 * up * tilt.sin()),
+      y: rest.y + thousandths(-0.8 * up * tilt.sin()),
+      z: rest.z + thousandths(up * tilt.cos()),
+    })
+
+    expect stage.state == :waiting
+  }
 }
 
 // Returns how far the worst of some notes was from its place between the baton's beats. `beats[0]`

@@ -1,7 +1,6 @@
-import math { pi }
 import ../clockwork { Band, Note, Part, Reading, State }
 import ../waving { Hand, Manner, Style }
-import ./stage { Stage, even_part, seconds, trio }
+import ./stage { Stage, drop_arm, even_part, seconds, thousandths, trio }
 
 fn last_release(stage: Stage) -> F64 {
   var last = 0.0
@@ -14,25 +13,6 @@ fn is_at_rest(stage: Stage) -> Bool {
 }
 
 fn upright(z: i16) -> Reading { Reading { x: 0, y: 0, z } }
-fn thousandths(g: F64) -> i16 { i16((1000.0 * g).to_int_clamped(-16_000, 16_000)) }
-
-// The hand's arm falls `height` metres along half a cosine, starting now.
-fn drop_arm(edit stage: Stage, edit hand: Hand, height: F64, length: F64) {
-  start = seconds(stage.now)
-  tilt = Manner {}.tilt
-  while seconds(stage.now) < start + length {
-    time = seconds(stage.now)
-    up = -height / 2.0 * (pi / length).powi(2) * (pi * (time - start) / length).cos() / 9.81
-    rest = hand.reading(time)
-    stage.step(Reading {
-      x: rest.x + thousandths(0.6 * up * tilt.sin()),
-      y: rest.y + thousandths(-0.8 * up * tilt.sin()),
-      z: rest.z + thousandths(up * tilt.cos()),
-    })
-
-    expect stage.state == :waiting
-  }
-}
 
 test "a baton that freezes in mid-swing releases nothing 0.35 s later" {
   period = each(0.4, 0.8)
