@@ -16,6 +16,7 @@ import ./core/samples
 import ./core/score
 import ./core/synth { Level }
 
+pub type Force = dynamics.Force
 pub type FullSwingMm = dynamics.FullSwingMm
 pub type Instrument = score.Instrument
 pub type Lift = figure.Lift
@@ -217,7 +218,7 @@ pub fn Band.step(edit self, reading: Reading, edit audio: [i16]) -> Frame {
     invariant every i in 0..done { @figures[i].obeys(old @figures[i], plan, span) }
     invariant every i in 0..done { @figures[i].has_rung(old @figures[i], span, rendered: span) }
 
-    player.step(plan, span)
+    player.step(plan, span, level)
     player.render(edit mix)
   }
 

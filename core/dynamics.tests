@@ -14,3 +14,12 @@ test level_of {
   10, none   => 100
   none, none => 100
 }
+
+test scaled {
+  100, 20  => 20
+  7, 20    => 2
+  1, 1     => 1
+  101, 60  => 61
+  127, 100 => 127
+  0, 50    => 0
+}

@@ -2,9 +2,10 @@
 // released a wind-up time before its note is due, and from then on only time moves it.
 
 import cost
+import ./dynamics { Force, Percent, scaled }
 import ./plan { Plan }
 import ./samples { Span, max_span }
-import ./score { Note, Part, is_in_order, max_wind_up }
+import ./score { Loudness, Note, Part, is_in_order, max_wind_up }
 import ./synth { Level, Synth, longest, voice_count }
 
 pub const arm_count = 2
@@ -17,12 +18,21 @@ pub const full_lift = 1000
 
 pub type Lift = Int where 0 <= it <= full_lift
 
-// A note that sounded `offset` samples after a reading. `index` is its position in its part.
-pub data Strike { index: Size, note: Note, offset: Int }
+// A note that sounded `offset` samples after a reading. `index` is its position in its part, and
+// `note` is as it's written there.
+pub data Strike { index: Size, note: Note, offset: Int, force: Force = 100 }
+
+// The loudness at which the note sounded.
+pub fn Strike.loudness(self) -> Loudness { @note.loudness_at(@force) }
 
 // The notes before `played` have sounded, and those from there to `released` are under way. Note n
 // belongs to arm n % arm_count.
-type Strokes { released: Size = 0, played: Size = 0, countdowns: [Countdown; arm_count] = [0, 0] }
+type Strokes {
+  released: Size = 0,
+  played: Size = 0,
+  countdowns: [Countdown; arm_count] = [0, 0],
+  forces: [Force; arm_count] = [100, 100],
+}
 
 pub type Figure {
   pub readonly part: Part,
@@ -77,7 +87,8 @@ pub fn Figure.arms(self) -> [Lift; arm_count] {
 
   var arms = [Lift(0); arm_count]
   for index in @played()..@released() {
-    arms[index % arm_count] = lift(@strokes.lands_in(index) * 1000 / @part.wind_up())
+    height = lift(@strokes.lands_in(index) * 1000 / @part.wind_up())
+    arms[index % arm_count] = scaled(height, @strokes.force(index))
   }
 
   arms
@@ -103,15 +114,15 @@ fn lift(left: Int) -> Lift {
 }
 
 // Moves on by one span. With no plan, the figure only finishes the strokes that are under way.
-pub fn Figure.step(edit self, plan: Plan?, span: Span) {
+pub fn Figure.step(edit self, plan: Plan?, span: Span, level: Percent = 100) {
   claim @continues(old self, span)
   claim @obeys(old self, plan, span)
   claim @has_rung(old self, span, rendered: 0)
 
   if plan is some(current) {
     // Each of these steps is taken once for each arm.
-    @strokes.release_if_due(@part, current, span)
-    @strokes.release_if_due(@part, current, span)
+    @strokes.release_if_due(@part, current, span, level)
+    @strokes.release_if_due(@part, current, span, level)
   }
 
   @strikes[0] = @strokes.strike_if_due(@part, edit @synth, span)
@@ -131,14 +142,16 @@ pub fn Figure.render(edit self, edit mix: [Level]) {
 
 fn Strokes.has_free_arm(self) -> Bool { @released - @played < arm_count }
 fn Strokes.lands_in(self, index: Size) -> Countdown { @countdowns[index % arm_count] }
+fn Strokes.force(self, index: Size) -> Force { @forces[index % arm_count] }
 
 // A note that's overdue is released as soon as an arm is free, and lands late.
-fn Strokes.release_if_due(edit self, part: Part, plan: Plan, span: Span) {
+fn Strokes.release_if_due(edit self, part: Part, plan: Plan, span: Span, level: Percent) {
   note = part.notes.get(@released) else return
   delay = max(plan.time_until(note.tick) - part.wind_up(), 0)
   if delay >= span or not @has_free_arm() { return }
 
   @countdowns[@released % arm_count] = delay + part.wind_up()
+  @forces[@released % arm_count] = max(part.softest_level, level)
   @released += 1
 }
 
@@ -150,9 +163,10 @@ fn Strokes.strike_if_due(edit self, part: Part, edit synth: Synth, span: Span) -
   if index >= @released or offset >= span { return none }
 
   note = part.notes[index]
-  synth.start(note, offset)
+  force = @force(index)
+  synth.start(note, offset, force)
   @played += 1
-  Strike { index, note, offset }
+  Strike { index, note, offset, force }
 }
 
 fn Strokes.count_down(edit self, span: Span) {
@@ -231,12 +245,14 @@ pub spec fn Figure.has_rung(self, before: Figure, span: Int, rendered: Int) -> B
   }
 }
 
-// Each stroke under way has its own arm at the cam's height for the time left. Other arms are down.
+// Each stroke under way has its own arm at the cam's height for the time left, scaled by its force.
+// Other arms are down.
 pub spec fn Figure.holds_arms_at(self, heights: [Lift; arm_count]) -> Bool {
   every index in @played()..@played() + arm_count {
     arm = index % arm_count
     if index < @released() {
-      heights[arm] == lift(@strokes.countdowns[arm] * 1000 / @part.wind_up())
+      heights[arm]
+        == scaled(lift(@strokes.countdowns[arm] * 1000 / @part.wind_up()), @strokes.forces[arm])
     } else {
       heights[arm] == 0
     }

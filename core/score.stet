@@ -1,5 +1,6 @@
 // What the band is asked to play.
 
+import ./dynamics { Force, scaled }
 import ./samples { per_ms, sample_rate }
 
 // This divides into halves, triplets and quintuplets, and is common in MIDI files.
@@ -18,8 +19,16 @@ pub type Instrument = bell | xylophone | bass | drum
 // Every instrument is struck and then rings by itself, so a note has a start but no length.
 pub data Note { tick: u32, pitch: Pitch, loudness: Loudness = 100 }
 
+pub fn Note.loudness_at(self, force: Force) -> Loudness { scaled(@loudness, force) }
+
 // One figure's notes, in order of tick, and the time from the release of its stroke to the sound.
-pub data Part { instrument: Instrument, wind_up_ms: WindUpMs, notes: List<Note> }
+pub data Part {
+  instrument: Instrument,
+  wind_up_ms: WindUpMs,
+  notes: List<Note>,
+  // Its strokes have at least this force, however small the swings are.
+  softest_level: Force = 20,
+}
 
 pub const max_wind_up = 65_535 * per_ms
 

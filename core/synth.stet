@@ -3,6 +3,7 @@
 // note can start anywhere in a span.
 
 import cost
+import ./dynamics { Force }
 import ./samples { max_span, per_ms, sample_rate }
 import ./score { Instrument, Note }
 
@@ -53,7 +54,7 @@ fn equal_temperament() -> [u32; 128]? {
 
 // A voice's age is negative until the sample at which its note starts.
 type Age = Int where -max_span < it <= longest
-type Voice { note: Note = Note { tick: 0, pitch: 0 }, age: Age = longest }
+type Voice { note: Note = Note { tick: 0, pitch: 0 }, force: Force = 100, age: Age = longest }
 
 pub type Synth {
   pub readonly instrument: Instrument,
@@ -73,13 +74,13 @@ pub fn Synth.new(instrument: Instrument) -> Synth {
 }
 
 // Starts a note `offset` samples into the next span that's rendered.
-pub fn Synth.start(edit self, note: Note, offset: Int) {
+pub fn Synth.start(edit self, note: Note, offset: Int, force: Force = 100) {
   require 0 <= offset < max_span
   claim @started == old @started + [note]
-  claim @voices[old @next] == Voice { note, age: -offset }
+  claim @voices[old @next] == Voice { note, force, age: -offset }
 
   @started = proof_only(@started + [note])
-  @voices[@next] = Voice { note, age: -offset }
+  @voices[@next] = Voice { note, force, age: -offset }
   @next = (@next + 1) % voice_count
 }
 
@@ -105,7 +106,7 @@ simd fn add_partial(edit mix: [Level], voice: Voice, partial: Partial) {
   step = Int(phase_steps[voice.note.pitch]) * partial.ratio / 100
   if step >= 1 << 31 { return }
 
-  peak = i32(partial.peak * voice.note.loudness / 127)
+  peak = i32(partial.peak * voice.note.loudness_at(voice.force) / 127)
   fade = u32((1 << 30) / partial.length)
   (from, to) = (max(-voice.age, 0), min(partial.length - voice.age, mix.size))
   if from >= to { return }

@@ -27,7 +27,8 @@ pub fn trio(beats: Int) -> List<Part> {
 }
 
 // For each part, `releases` has the start of the step in which each note was released, and
-// `landings` has when each sounded. `echoes` has a synthesizer of the stage's own for each part,
+// `landings` has when each sounded. `forces` has the force that each should have, and `loudnesses`
+// has how loud it was. `echoes` has a synthesizer of the stage's own for each part,
 // which plays the strikes that the band reports. `heard` has the time of each beat that it
 // reported, and `swings` has the size that came with it.
 pub data Stage {
@@ -43,6 +44,8 @@ pub data Stage {
   expected: F64? = none,
   releases: List<List<F64>>,
   landings: List<List<F64>>,
+  forces: List<List<Int>>,
+  loudnesses: List<List<Int>>,
   echoes: List<Synth>,
   sound: List<i16> = [],
 }
@@ -50,7 +53,16 @@ pub data Stage {
 pub fn Stage.new(parts: List<Part>) -> Stage {
   empty = List.filled(parts.size, List<F64>())
   echoes = parts.map(part => Synth.new(part.instrument))
-  Stage { band: Band.new(parts), parts, releases: empty, landings: empty, echoes }
+  forces = List.filled(parts.size, List<Int>())
+  Stage {
+    band: Band.new(parts),
+    parts,
+    releases: empty,
+    landings: empty,
+    forces,
+    loudnesses: forces,
+    echoes,
+  }
 }
 
 pub fn Stage.set_full_swing(edit self, mm: FullSwingMm?) {
@@ -89,6 +101,7 @@ pub fn Stage.step(edit self, reading: Reading, size: Size = span) {
     while @releases[index].size < pose.released {
       expect @state != :waiting
       @releases[index].push(seconds(@now))
+      @forces[index].push(max(part.softest_level, @level))
     }
 
     for slot in pose.strikes {
@@ -101,7 +114,13 @@ pub fn Stage.step(edit self, reading: Reading, size: Size = span) {
       expect -1e-9 < extra < 0.02
       expect @landings[index].last() is not some(previous) or previous <= landing
       @landings[index].push(landing)
-      @echoes[index].start(strike.note, strike.offset)
+
+      loudness = strike.loudness()
+      expect strike.force == @forces[index][strike.index]
+      expect loudness == (strike.note.loudness * strike.force).ceil_div(100)
+      expect 0 < loudness <= strike.note.loudness
+      @loudnesses[index].push(loudness)
+      @echoes[index].start(Note { ..strike.note, loudness }, strike.offset)
     }
 
     expect pose.played == @landings[index].size
