@@ -96,6 +96,9 @@ pub fn Band.new(take parts: List<Part>) -> Band fails OutOfOrder {
 
   // It has heard no beat, so it needs a whole count-in.
   claim if succeeds { result.conductor.since_beat() is none }
+  claim if succeeds {
+    result.dynamics == Dynamics { full_swing_mm: none, latest_swing_mm: none }
+  }
 
   for index, part in parts {
     if part.misplaced_note() is some(note) { fail OutOfOrder { part: index, note } }
@@ -111,6 +114,8 @@ pub fn Band.size(self) -> Size { @figures.size }
 // Sets the size of swing that plays the notes as they're written, from the next reading on. Smaller
 // swings play softer. With none, as in a new band, every swing plays them as written.
 pub fn Band.set_full_swing(edit self, mm: FullSwingMm?) {
+  claim @dynamics == Dynamics { ..old @dynamics, full_swing_mm: mm }
+  claim identical(self, Band { ..old self, dynamics: @dynamics })
   claim never allocates
 
   @dynamics.full_swing_mm = mm
@@ -198,6 +203,19 @@ pub fn Band.step(edit self, reading: Reading, edit audio: [i16]) -> Frame {
     result.state is not :waiting and @time_left() == max(old @time_left() - audio.size, 0)
   }
 
+  // Each beat but the first of a count-in has a size, which is kept until there's another.
+  claim (result.swing_mm is not none)
+    == (result.beat_ago is some(ago) and not (old @conductor).starts_over(ago))
+  claim if result.swing_mm is some(size) {
+    size >= 0 and @dynamics.latest_swing_mm == size
+  } else {
+    @dynamics.latest_swing_mm == old @dynamics.latest_swing_mm
+  }
+
+  // A stroke takes its force from the very level that the frame reports, and keeps it.
+  claim @dynamics.full_swing_mm == old @dynamics.full_swing_mm and result.level == @dynamics.level()
+  claim every i in 0..@size() { @figures[i].plays_at(old @figures[i], result.level) }
+
   // The memory is fixed, and the work doesn't depend on the score's length or on the past.
   claim never allocates
   claim never frees
@@ -216,6 +234,7 @@ pub fn Band.step(edit self, reading: Reading, edit audio: [i16]) -> Frame {
   mix.fill(0)
   for done, edit player in @figures {
     invariant every i in 0..done { @figures[i].obeys(old @figures[i], plan, span) }
+    invariant every i in 0..done { @figures[i].plays_at(old @figures[i], level) }
     invariant every i in 0..done { @figures[i].has_rung(old @figures[i], span, rendered: span) }
 
     player.step(plan, span, level)

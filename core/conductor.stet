@@ -58,6 +58,15 @@ pub fn Conductor.watch(edit self, reading: Reading, span: Span, figures: [Figure
     result?.ago == if heard is some(ago) and not (old self).ignores(ago) { heard } else { none }
   }
 
+  // Each but the first of a count-in has a size, which spans all the time since the last reported.
+  claim if result is some(beat) {
+    if (old self).starts_over(beat.ago) {
+      beat.swing_mm is none
+    } else {
+      old @since_beat() is some(start) and beat.swing_mm == @trail.swing_mm(start, beat.ago)
+    }
+  }
+
   // Only a beat starts the band, or lets it go on for longer.
   claim if result is none { @time_left() <= old @time_left() }
 

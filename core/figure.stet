@@ -23,7 +23,12 @@ pub type Lift = Int where 0 <= it <= full_lift
 pub data Strike { index: Size, note: Note, offset: Int, force: Force = 100 }
 
 // The loudness at which the note sounded.
-pub fn Strike.loudness(self) -> Loudness { @note.loudness_at(@force) }
+pub fn Strike.loudness(self) -> Loudness {
+  claim result == (@note.loudness * @force).ceil_div(100)
+  claim 0 < result <= @note.loudness
+
+  @note.loudness_at(@force)
+}
 
 // The notes before `played` have sounded, and those from there to `released` are under way. Note n
 // belongs to arm n % arm_count.
@@ -117,6 +122,7 @@ fn lift(left: Int) -> Lift {
 pub fn Figure.step(edit self, plan: Plan?, span: Span, level: Percent = 100) {
   claim @continues(old self, span)
   claim @obeys(old self, plan, span)
+  claim @plays_at(old self, level)
   claim @has_rung(old self, span, rendered: 0)
 
   if plan is some(current) {
@@ -183,6 +189,18 @@ pub spec fn Figure.landing(self, before: Figure, index: Int, span: Int) -> Int {
   if @strikes.get(index - before.played()) is some(some(strike)) { strike.offset } else { -1 }
 }
 
+// The force of a stroke that's under way, or that landed in the latest span.
+pub spec fn Figure.force(self, index: Int) -> Int { @strokes.forces[index.floor_mod(arm_count)] }
+
+// Each new stroke takes the level, unless its part's softest is more. The others keep their force.
+pub spec fn Figure.plays_at(self, before: Figure, level: Int) -> Bool {
+  opaque
+  (every index in before.played()..before.released() { @force(index) == before.force(index) })
+    and (every index in before.released()..@released() {
+      @force(index) == max(@part.softest_level, level)
+    })
+}
+
 // What holds from one span to the next, whatever the baton does.
 pub spec fn Figure.continues(self, before: Figure, span: Int) -> Bool {
   @part == before.part
@@ -209,6 +227,7 @@ pub spec fn Figure.reports_strikes_from(self, first: Int, span: Int) -> Bool {
           and strike.index < @played()
           and strike.note == @part.notes[first + slot]
           and 0 <= strike.offset < span
+          and strike.force == @force(first + slot)
       } else {
         first + slot >= @played()
       }
@@ -231,7 +250,7 @@ pub spec fn Figure.obeys(self, before: Figure, plan: Plan?, span: Int) -> Bool {
 }
 
 // Each of the latest notes has rung from the sample at which it landed, without a break, up to
-// `rendered` samples into the latest span.
+// `rendered` samples into the latest span. It has its stroke's force throughout.
 pub spec fn Figure.has_rung(self, before: Figure, span: Int, rendered: Int) -> Bool {
   opaque
   every index in max(@played() - voice_count, 0)..@played() {
@@ -241,7 +260,8 @@ pub spec fn Figure.has_rung(self, before: Figure, span: Int, rendered: Int) -> B
       -@landing(before, index, span)
     }
 
-    @synth.age(index) == min(age + rendered, longest)
+    force = if index < before.played() { before.synth.force(index) } else { @force(index) }
+    @synth.age(index) == min(age + rendered, longest) and @synth.force(index) == force
   }
 }
 

@@ -19,7 +19,12 @@ pub type Instrument = bell | xylophone | bass | drum
 // Every instrument is struck and then rings by itself, so a note has a start but no length.
 pub data Note { tick: u32, pitch: Pitch, loudness: Loudness = 100 }
 
-pub fn Note.loudness_at(self, force: Force) -> Loudness { scaled(@loudness, force) }
+pub fn Note.loudness_at(self, force: Force) -> Loudness {
+  // No note is louder than it's written, or silent.
+  claim 0 < result <= @loudness
+
+  scaled(@loudness, force)
+}
 
 // One figure's notes, in order of tick, and the time from the release of its stroke to the sound.
 pub data Part {

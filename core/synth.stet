@@ -153,10 +153,13 @@ inline fn mixed(level: Level, wave: Wave, left: u32, peak: i32) -> Level {
 // How much of one of the latest notes has been rendered, by its position in `started`.
 pub spec fn Synth.age(self, index: Int) -> Int { @voices[index.floor_mod(voice_count)].age }
 
-// Each voice has the note that it had, and has rung for one more span.
+pub spec fn Synth.force(self, index: Int) -> Int { @voices[index.floor_mod(voice_count)].force }
+
+// Each voice has the note and the force that it had, and has rung for one more span.
 pub spec fn Synth.is_older_than(self, before: Synth, span: Int) -> Bool {
   @instrument == before.instrument and every i in 0..voice_count {
     @voices[i].note == before.voices[i].note
+      and @voices[i].force == before.voices[i].force
       and @voices[i].age == min(before.voices[i].age + span, longest)
   }
 }

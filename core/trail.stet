@@ -58,7 +58,7 @@ pub fn Trail.swing_mm(self, start: Int, end: Int) -> Size {
   var heights = [Height(0); most_slices + 1], speed = 0
   for i in 0..last {
     invariant speed.abs() <= i * hardest * slice
-    invariant heights[i].abs() <= i * hardest * slice * most_slices
+    invariant every j in 0..=i { heights[j].abs() <= j * hardest * slice * most_slices }
 
     speed += @boosts[(@next - 1 - first + i).floor_mod(slice_count)]
     heights[i + 1] = heights[i] + speed
@@ -67,7 +67,12 @@ pub fn Trail.swing_mm(self, start: Int, end: Int) -> Size {
   // The sensor can't feel the speed that the swing began with, so heights are measured from the
   // line between the two beats. Halfway along, that gives the mean of the rise and the fall.
   drift = heights[last]
-  for i in 0..=last { heights[i] -= drift * i / last }
+  for i in 0..=last {
+    invariant every j in i..=last { heights[j].abs() <= highest }
+
+    prove (drift * i / last).abs() <= drift.abs()
+    heights[i] -= drift * i / last
+  }
 
   // A thousandth of g is 9.81 mm per second squared.
   max(top_of(heights[..=last]), 0) * slice * 981 / (100 * sample_rate * sample_rate)
