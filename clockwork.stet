@@ -216,6 +216,13 @@ pub fn Band.step(edit self, reading: Reading, edit audio: [i16]) -> Frame {
   claim @dynamics.full_swing_mm == old @dynamics.full_swing_mm and result.level == @dynamics.level()
   claim every i in 0..@size() { @figures[i].plays_at(old @figures[i], result.level) }
 
+  // The plan comes from the conductor alone, which never sees the level.
+  spec watched = (old @conductor).watched(reading, audio.size, old @figures)
+  claim identical(@conductor, watched.advanced(audio.size))
+  claim every i in 0..@size() {
+    @figures[i].obeys(old @figures[i], watched.plan(), audio.size)
+  }
+
   // The memory is fixed, and the work doesn't depend on the score's length or on the past.
   claim never allocates
   claim never frees
@@ -277,4 +284,47 @@ pub spec fn Band.time_left(self) -> Int { @conductor.time_left() }
 pub spec fn Band.released_nothing_since(self, before: Band) -> Bool {
   @size() == before.size()
     and every i in 0..@size() { @figures[i].released() == before.figures[i].released() }
+}
+
+// Whether two bands differ only in their full swings, and in how loud they are.
+spec fn Band.keeps_time_with(self, other: Band) -> Bool {
+  identical(@conductor, other.conductor) and conductor.keep_time(@figures, other.figures)
+}
+
+// Nothing calls this. It proves that two such bands land every note on the same sample, and are
+// still such a pair afterward, whichever full swing each is given before a reading.
+fn prove_same_samples(
+  edit a: Band,
+  edit b: Band,
+  swings: (FullSwingMm?, FullSwingMm?),
+  reading: Reading,
+  edit audio: [i16],
+) {
+  require 1 <= audio.size <= max_span
+  proved require a.keeps_time_with(b)
+  claim a.keeps_time_with(b)
+  claim every i in 0..a.size() { a.figures[i].strikes_with(b.figures[i]) }
+
+  a.set_full_swing(swings.0)
+  b.set_full_swing(swings.1)
+  spec (first, second) = (a, b)
+  _ = a.step(reading, edit audio)
+  _ = b.step(reading, edit audio)
+
+  proof conductor.ignores_forces(
+    first.conductor, reading, audio.size, first.figures, second.figures,
+  )
+  spec plan = first.conductor.watched(reading, audio.size, first.figures).plan()
+  prove every i in 0..a.size() {
+    a.figures[i].keeps_time_with(b.figures[i]) and a.figures[i].strikes_with(b.figures[i])
+  } by {
+    figure.plan_decides_time(
+      first.figures[i],
+      second.figures[i],
+      a.figures[i],
+      b.figures[i],
+      plan,
+      audio.size,
+    )
+  }
 }

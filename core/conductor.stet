@@ -121,6 +121,12 @@ fn last_playable_beat(plan: Plan, figures: [Figure], lateness: Int) -> ScoreBeat
   claim every figure in figures { has_time(figure, Plan { ..plan, beat: result }, lateness) }
   claim is_furthest(Plan { ..plan, beat: result }, figures, lateness)
 
+  // It's the least of the figures' limits, so it depends on nothing else about them.
+  claim result <= past_the_end
+    and every figure in figures { result <= last_beat_for(figure, plan, lateness) }
+  claim result == past_the_end
+    or any figure in figures { result == last_beat_for(figure, plan, lateness) }
+
   var beat = past_the_end
   for figure in figures {
     invariant -1000 <= beat <= past_the_end
@@ -205,8 +211,60 @@ spec fn is_furthest(plan: Plan, figures: [Figure], lateness: Int) -> Bool {
     or (any figure in figures { not has_time(figure, plan, lateness - plan.period) })
 }
 
+spec fn last_beat_for(figure: Figure, plan: Plan, lateness: Int) -> Int {
+  require 0 <= lateness <= plan.period
+
+  note = figure.next_note() else return past_the_end
+  plan.last_beat_allowing(note.tick, figure.time_needed() - lateness)
+}
+
 spec fn has_time(figure: Figure, plan: Plan, lateness: Int) -> Bool {
   if figure.next_note() is some(note) {
     plan.time_until(note.tick) + lateness >= figure.time_needed()
   }
+}
+
+// These give the conductor as `watch` and `advance` leave it.
+
+pub spec fn Conductor.watched(self, reading: Reading, span: Span, figures: [Figure]) -> Conductor {
+  var next = self
+  _ = next.watch(reading, span, figures)
+  next
+}
+
+pub spec fn Conductor.advanced(self, span: Span) -> Conductor {
+  var next = self
+  next.advance(span)
+  next
+}
+
+pub spec fn keep_time(a: [Figure], b: [Figure]) -> Bool {
+  a.size == b.size and every i in 0..a.size { a[i].keeps_time_with(b[i]) }
+}
+
+proof fn same_last_beat(plan: Plan, a: [Figure], b: [Figure], lateness: Int) {
+  require keep_time(a, b), 0 <= lateness <= plan.period
+  claim last_playable_beat(plan, a, lateness) == last_playable_beat(plan, b, lateness)
+
+  prove every i in 0..a.size {
+    last_beat_for(a[i], plan, lateness) == last_beat_for(b[i], plan, lateness)
+  }
+}
+
+// The conductor makes the same of a reading, however loud the figures are playing.
+pub proof fn ignores_forces(
+  conductor: Conductor,
+  reading: Reading,
+  span: Span,
+  a: [Figure],
+  b: [Figure],
+) {
+  require keep_time(a, b)
+  claim identical(conductor.watched(reading, span, a), conductor.watched(reading, span, b))
+
+  unfold Conductor.watch
+  next = conductor.watched(reading, span, a)
+  plan = Plan { ..next.timing(), beat: conductor.beat }
+  same_last_beat(plan, a, b, 0)
+  same_last_beat(plan, a, b, plan.period / 2)
 }

@@ -206,6 +206,7 @@ pub spec fn Figure.continues(self, before: Figure, span: Int) -> Bool {
   @part == before.part
     and before.released() <= @released()
     and before.played() <= @played()
+    and @released() <= before.played() + arm_count
     and @reports_strikes_from(before.played(), span)
     // A released stroke is never recalled, hurried or held up.
     and (every index in before.played()..before.released() {
@@ -284,4 +285,54 @@ spec fn Strokes.fits(self, part: Part) -> Bool {
   @played <= @released <= min(@played + arm_count, part.notes.size)
     and (every index in @played..@released { @lands_in(index) < part.wind_up() })
     and (@has_free_arm() or @lands_in(@played) <= @lands_in(@played + 1))
+}
+
+// Whether two figures are at the same point of the same part, whatever their strokes' forces.
+pub spec fn Figure.keeps_time_with(self, other: Figure) -> Bool {
+  @part == other.part
+    and @released() == other.released()
+    and @played() == other.played()
+    and (every index in @played()..@released() {
+      @strokes.lands_in(index) == other.strokes.lands_in(index)
+    })
+}
+
+// Whether the same notes sounded on the same samples in the latest span.
+pub spec fn Figure.strikes_with(self, other: Figure) -> Bool {
+  every slot in 0..arm_count {
+    @strikes[slot]?.index == other.strikes[slot]?.index
+      and @strikes[slot]?.offset == other.strikes[slot]?.offset
+  }
+}
+
+// Figures that keep time, and then follow the same plan, still keep time.
+pub proof fn plan_decides_time(
+  a: Figure,
+  b: Figure,
+  next_a: Figure,
+  next_b: Figure,
+  plan: Plan?,
+  span: Span,
+) {
+  require a.keeps_time_with(b)
+  require next_a.continues(a, span) and next_a.obeys(a, plan, span)
+  require next_b.continues(b, span) and next_b.obeys(b, plan, span)
+  claim next_a.keeps_time_with(next_b) and next_a.strikes_with(next_b)
+
+  unfold next_a.obeys(a, plan, span)
+  unfold next_b.obeys(b, plan, span)
+  prove if next_a.released() < next_b.released() {
+    next_b.landing(b, next_a.released(), span) < a.part.wind_up() + span
+  }
+
+  prove if next_b.released() < next_a.released() {
+    next_a.landing(a, next_b.released(), span) < a.part.wind_up() + span
+  }
+
+  prove next_a.released() == next_b.released()
+  prove every index in a.played()..next_a.released() {
+    next_a.landing(a, index, span) == next_b.landing(b, index, span)
+  }
+
+  prove next_a.played() == next_b.played()
 }
