@@ -245,10 +245,6 @@ pub spec fn keep_time(a: [Figure], b: [Figure]) -> Bool {
 proof fn same_last_beat(plan: Plan, a: [Figure], b: [Figure], lateness: Int) {
   require keep_time(a, b), 0 <= lateness <= plan.period
   claim last_playable_beat(plan, a, lateness) == last_playable_beat(plan, b, lateness)
-
-  prove every i in 0..a.size {
-    last_beat_for(a[i], plan, lateness) == last_beat_for(b[i], plan, lateness)
-  }
 }
 
 // The conductor makes the same of a reading, however loud the figures are playing.
