@@ -1,5 +1,6 @@
-// A simulated child conducts a round. She speeds up, wanders off, and comes back to end it slowly.
-// This prints what each figure did, and saves the sound if it's given a file's name.
+// A simulated child conducts a round. She speeds up through a soft passage, wanders off, and comes
+// back to end it slowly. This prints what each figure did, and saves the sound if it's given a
+// file's name.
 
 import clockwork { Band, sample_rate }
 import io
@@ -14,9 +15,13 @@ const column_ms = 50
 const column = sample_rate * column_ms / 1000
 const length = 32 * sample_rate
 
+// Her usual swings are a little bigger than this, and her soft ones about half of it.
+const full_swing_mm = 170
+
 fn child() -> Hand {
   var hand = Hand.new(Manner { style: :bouncing, noise: 60.0 })
-  hand.add_phrase(1.0, List.filled_by(21, beat => 0.6 - 0.008 * F64(beat)))
+  heights = List.filled_by(21, beat => if 7 <= beat < 13 { 0.09 } else { 0.2 })
+  hand.add_phrase(1.0, List.filled_by(21, beat => 0.6 - 0.008 * F64(beat)), heights)
   hand.add_phrase(15.5, List.filled_by(22, beat => 0.56 + 0.006 * F64(beat)))
   hand
 }
@@ -31,6 +36,7 @@ fn perform() -> Performance {
     Row { name: "{part.instrument.name} {part.wind_up_ms} ms", cells: baton.cells }
   })
 
+  band.set_full_swing(full_swing_mm)
   for now in 0..length by span {
     reading = hand.reading(F64(now) / F64(sample_rate))
     frame = band.step(reading, edit sound[now..now + span])
