@@ -251,7 +251,6 @@ pub fn Band.step(edit self, reading: Reading, edit audio: [i16]) -> Frame {
   for at, sample in mix { audio[at] = i16(sample.clamp(-32_768, 32_767)) }
 
   frame = Frame { state: :waiting, beat_ago: beat?.ago, next_beat_in: none, swing_mm, level }
-
   if @figures.all(player => player.is_finished()) {
     Frame { ..frame, state: :finished }
   } else if plan is some(current) {

@@ -20,6 +20,8 @@ pub type Instrument = bell | xylophone | bass | drum
 pub data Note { tick: u32, pitch: Pitch, loudness: Loudness = 100 }
 
 pub fn Note.loudness_at(self, force: Force) -> Loudness {
+  claim result == (@loudness * force).ceil_div(100)
+
   // No note is louder than it's written, or silent.
   claim 0 < result <= @loudness
 
