@@ -36,7 +36,7 @@ None.
 - A beat that's more than a quarter of a period off moves the band's beat to where it fell, and leaves the tempo as it was. If the next is that far off in the same direction, its gap becomes the period, and counting starts afresh. Smaller errors are smoothed.
 - A wobble in this beat or the last counts as the first of two early beats, even if it has just helped to set a new tempo.
 - A wobble can't be the second of two early beats. A child who speeds up with one gap of 70% of a period, and then one of 55%, has that second beat ignored.
-- A swing's size is how high the baton rose between two reported beats, in whole millimetres, and never below 0. If the rise and the fall differ, it's about their mean. An ignored beat gives no size and doesn't split a swing, and the first beat of a count-in gives none.
+- A swing's size is how high the baton rose between two reported beats, in whole millimetres, and never below 0. If the rise and the fall differ, it's about their mean, and leans toward whichever took less time. An ignored beat gives no size and doesn't split a swing, and the first beat of a count-in gives none.
 - For steady swings of 15 to 40 cm at 60 to 130 a minute, in any of the three styles, at 200 readings a second, a size is right to within 15% plus 15 mm.
 - The level is the latest size as a percentage of the full swing, rounded down, and at most 100. With no full swing, or no size yet, it's 100. The latest size is kept through a stop.
 - A full swing is from 50 to 1000 mm, and can be set, changed or removed between any two readings. A new band has none.

@@ -1,5 +1,5 @@
 # clockwork
-A toy band of mechanical figures that follows a waved baton. Give it a score and an accelerometer's readings. It finds the beats, predicts the next with an integer filter, and releases each figure's stroke early enough to land on it. It returns arm positions and sound, and uses no ports.
+A toy band of mechanical figures that follows a waved baton. Give it a score and an accelerometer's readings. It finds the beats, predicts the next with an integer filter, and releases each figure's stroke early enough to land on it. Big swings can play loud, and small ones soft. It returns arm positions and sound, and uses no ports.
 
 Add it with `stet add PATH/TO/THIS/FOLDER toys/clockwork`.
 
@@ -35,8 +35,9 @@ It prints four notes, at 2.0, 2.5, 3.0 and 3.5 s. The first two beats count the 
 
 | Call | What it does |
 |-|-|
-| `Band.new(parts)` | Makes a figure for each part. A part has an instrument (`bell`, `xylophone`, `bass` or `drum`), a wind-up time and notes. It fails with `OutOfOrder` unless the notes are in order of tick. |
-| `band.step(reading, edit audio)` | Takes a `Reading { x, y, z }` in thousandths of g, gravity included, and fills `audio` with 48 kHz mono sound. It returns the band's state, any beat that it found, and the time until the next. |
+| `Band.new(parts)` | Makes a figure for each part. A part has an instrument (`bell`, `xylophone`, `bass` or `drum`), a wind-up time, notes and a softest level. It fails with `OutOfOrder` unless the notes are in order of tick. |
+| `band.step(reading, edit audio)` | Takes a `Reading { x, y, z }` in thousandths of g, gravity included, and fills `audio` with 48 kHz mono sound. It returns the band's state, any beat that it found and the size of its swing, the time until the next, and the level. |
+| `band.set_full_swing(mm)` | Sets the size of swing that plays the notes as they're written, from 50 to 1000 mm, or removes it with `none`. Call it between any two readings. |
 | `band.pose(part)` | Returns a figure's two arm heights, from 0 to `full_lift`, and the notes that it has just struck. |
 
 The size of `audio` is the time until the next reading. It may vary, but has to be from 1 to 960 samples (20 ms). If a reading is lost, pass the last one again. The last notes ring for up to 2 s after `:finished`, so keep stepping to hear them out.
@@ -53,16 +54,65 @@ A figure's two arms take its notes in turn, and an arm is free from the reading 
 - Beat twice to start again, at any tempo. The band goes on from its first unplayed note, and takes more beats if a slow figure needs them. That holds after any stop, however short, so an arm that drops while the band waits plays nothing. It does count as the first of the two beats, if another comes within 2.4 s.
 - An arm that drops before the band can tell of a stop may still pass for a beat, and then the band plays on until it can tell.
 
+## Loud and soft
+A new band plays every note as it's written. Give it a *full swing* to suit the child's arm, and smaller swings play softer.
+
+```stet
+import toys/clockwork { Band, Note, Part, sample_rate, ticks_per_beat }
+import toys/clockwork/waving { Hand }
+
+fn main() {
+  notes = List.filled_by(6, beat => Note { tick: u32(beat * ticks_per_beat), pitch: 48 })
+  var band = Band.new([Part { instrument: :bass, wind_up_ms: 300, notes, softest_level: 40 }])
+  band.set_full_swing(300)
+
+  // Three swings of 35 cm, and then four of 10 cm.
+  var hand = Hand.new()
+  hand.add_phrase(1.0, List.filled(7, 0.5), List.filled(3, 0.35) + List.filled(4, 0.1))
+
+  var audio = [i16(0); 240]
+  for now in 0..5 * sample_rate by audio.size {
+    frame = band.step(hand.reading(F64(now) / F64(sample_rate)), edit audio)
+    if frame.swing_mm is some(mm) { Console.print("{mm} mm makes the level {frame.level}") }
+    for slot in band.pose(0).strikes {
+      if slot is some(strike) { Console.print("a note at loudness {strike.loudness()}") }
+    }
+  }
+}
+```
+It prints three notes at loudness 100, and then three at 40, since the level has fallen below the bass's softest.
+
+- `frame.swing_mm` comes with each beat but the first of a count-in, with or without a full swing. It's how high the baton rose since the last beat that was reported, or about the mean of the rise and the fall if they differ.
+- `frame.level` is the latest size as a percentage of the full swing, rounded down, and at most 100. It's kept through a stop. With no full swing, or no size yet, it's 100.
+- A stroke's *force* is the level as it's released, or its part's `softest_level` if that's more. That's from 1 to 100, and 20 unless given. The force is the percentage of the note's loudness and of the arm's height that's played, rounded up.
+- A strike has the `note` as it's written, its `force`, and the `loudness()` at which it sounded.
+
+**How soon a change is heard.** A swing is measured once the beat that ends it is noticed. That takes under 0.1 s for a bouncing or a flicking hand, and for a smooth one about 0.16 s at 100 a minute, or 0.25 s at 60. Strokes that are already released keep their force, so each figure follows one wind-up after that. At 100 a minute, a figure of 100 ms plays the next beat at the new level, and one of 650 ms the beat after. A new full swing applies from the next reading, so it takes just the wind-up.
+
+**The smallest swing that's heard.** Below these sizes the band can miss beats, and then waits as it does at a stop. So choose a full swing that's well above them. Straight after much bigger swings, allow 2 cm more, or 3 cm more for a flick.
+
+| Beats a minute | Smooth | Bouncing | Flicking |
+|-|-|-|-|
+| 60 | 9 cm | 12 cm | 1 cm |
+| 100 | 4 cm | 5 cm | 1 cm |
+
+**A sensor that reads a few percent off** misjudges gravity, so calibrate it to read 1000 at rest.
+- One that reads high makes swings seem smaller, and one that reads low makes them seem bigger. For each 1%, a 20 cm swing is off by about 10 mm at 60 a minute, or 2.5 mm at 100. The error grows with the square of the gap, so at 60 a minute and 5% it measures about 15 or 25 cm.
+- Up to 3%, a stop is noticed about as soon on average, though now and then nearly 0.2 s later. At 5% it takes up to about 50 ms longer on average, and now and then a third of a second longer. At 10% a resting baton hardly looks still, so the band plays on until its beat is half a period overdue.
+- One that reads high also loses gentle beats. At 5%, a bouncing hand at 60 a minute needs more than 15 cm.
+
+Turning the baton in the hand upsets the sizes for a few seconds, until the band has learned which way is up again.
+
 ## The demo
-`stet build demo/main.stet -o tmp/demo && tmp/demo tmp/band.wav` has a simulated child conduct "Broder Jakob", with a pause in the middle. It saves the sound, and prints a chart in which `v` is a beat, `*` is a note, and the bars are arms winding up:
+`stet build demo/main.stet -o tmp/demo && tmp/demo tmp/band.wav` has a simulated child conduct "Broder Jakob", with a soft passage and then a pause. It saves the sound, and prints a chart in which `v` is a beat, `*` is a note, and the bars are arms winding up. They drop to half their height as the soft passage begins:
 
 ```text
 4 s
   baton                     v          v          v          v         v          v         v
-  bell 300 ms          ▁▃▆▇▆*     ▁▃▅▇▇*     ▁▃▆▇▆*     ▁▄▆▇▅*     ▂▅▇▇▁*    ▁▄▆▇▄*    ▁▃▆▇▆*    ▁▃
-  xylophone 120 ms                                                              ▃▇*       ▂▇*
-  bass 650 ms      ▂▃▄▆▆▇▇▇▅▁*▂▃▄▅▆▇▇▇▅▂*▂▃▄▆▇▇▇▇▅▁*▂▄▅▆▇▇▇▆▄▁*▃▄▅▆▇▇▇▆▂*▂▄▅▆▇▇▇▆▄▁*▃▅▆▇▇█▇▄▁*▃▄▆▇▇
-  drum 200 ms            ▂▆▇* ▁▄▇▄* ▂▅█*       ▂▆▇*       ▃▇▆*      ▁▅▇▂*▁▅▇▂* ▃▇▆*      ▂▆▇*
+  bell 300 ms          ▁▃▆▇▆*     ▁▃▅▇▇*     ▁▄▆▇▅*      ▁▂▃▂*     ▁▂▃▃ *     ▂▃▃▂*     ▁▂▃▂*     ▁
+  xylophone 120 ms                                                              ▁▃*        ▃*
+  bass 650 ms      ▂▃▄▆▆▇▇▇▅▁*▂▃▄▅▆▇▇▇▅▂*▂▃▄▆▇▇▇▇▅▁*▃▄▅▆▇▇▇▆▃* ▁▁▂▂▃▃▃▂▁*▁▁▂▃▃▃▃▃▂ *▁▂▂▃▃▃▃▂ *▁▂▂▃▃
+  drum 200 ms            ▂▆▇* ▁▄▇▄* ▂▅█*       ▃▆▇*       ▁▃▂*       ▂▃▁* ▂▃▁* ▁▃▂*      ▁▂▃*
 ```
 
 bench/main.stet times an hour of conducting. On one x86-64 core, a 5 ms reading takes about 3 µs for four figures, and 33 µs for sixteen with every voice ringing.
@@ -77,6 +127,13 @@ These hold for every score and every series of readings. In them, a *beat* is on
 - A note lands on the very sample that the band predicted as it was released, or if that's too soon, after one wind-up. For a note on the next beat, that's the frame's `next_beat_in`, and other ticks are in proportion.
 - The prediction changes only at a beat. So notes of the same tick that are released in time, between the same two beats, land on the same sample. A slow figure that released before the latest beat is off by as much as that beat changed the prediction.
 
+**Loud and soft**
+- No note is louder than it's written, and none has a loudness of 0. A strike's loudness is the written one times its force, divided by 100 and rounded up.
+- A stroke's force is the larger of its part's softest level and the level in the frame that released it. Nothing changes it afterward, and its arm, its strike and its voice all have it.
+- Whatever full swings are set, changed or removed, the same readings land every note on the same sample.
+- Each beat but the first of a count-in comes with a size, which is never below 0. That it's the right number of millimetres is only tested.
+- The level follows from the latest size and the full swing as this page says. Only a new size replaces that one, and only `set_full_swing` changes the full swing.
+
 **Starting and stopping**
 - A waiting band releases nothing, and only a beat wakes it. With no more beats, it's waiting by the time that the expected one is half a period overdue, and no sooner unless the detector says that the baton is still.
 - A new band, or one that has lost the tempo, isn't woken by one beat. A second, 0.2 to 2.4 s later, wakes it, with the gap between them as its period, provided that the beat is noticed before another such gap has passed.
@@ -88,15 +145,15 @@ These hold for every score and every series of readings. In them, a *beat* is on
 - The band is finished exactly when every note has been struck, and then stays so.
 
 **Arms and sound**
-- In a pose, an arm with no stroke under way is at 0. One with a stroke is at the cam's height for the time that's left.
+- In a pose, an arm with no stroke under way is at 0. One with a stroke is at the cam's height for the time that's left, scaled by its force and rounded up.
 - Each of a figure's latest eight notes has a voice in a synthesizer for its part's instrument. The voice starts at the sample where the note landed, and every step plays it on, whatever the band's state. The samples that it makes, and their way into `audio`, are only tested.
 
 **Memory and time**
-- `step` and `pose` never allocate, and never panic if the audio's size and the part's number are in range. Allocation is checked for this package's native build, and not for JavaScript.
+- `step`, `pose` and `set_full_swing` never allocate, and never panic if the audio's size, the part's number and the full swing are in range. Allocation is checked for this package's native build, and not for JavaScript.
 - The work of `step` has a limit that depends only on the number of figures. That counts steps in Stet's model of cost, and not seconds.
 
 ## What's checked at run time
-A call panics if the audio's size or the part's number is out of range, and so does making a note or a part with a pitch, a loudness or a wind-up that's out of range. `Band.new` checks the order of the notes, and is proved to refuse just the scores that are out of order.
+A call panics if the audio's size, the part's number or a full swing is out of range, and so does making a note or a part with a pitch, a loudness, a wind-up or a softest level that's out of range. To test a number first, use `FullSwingMm.of` or `Force.of`. `Band.new` checks the order of the notes, and is proved to refuse just the scores that are out of order.
 
 ## What's only tested
 These use the simulated hand in waving.stet, in three styles, and made-up pulses. Nothing has been tried with a real sensor.
@@ -104,6 +161,8 @@ These use the simulated hand in waving.stet, in three styles, and made-up pulses
 - Noticing a still baton before its beat is overdue, however it's held, and not taking a hand's usual rests for a stop. A swing that's barely strong enough to be heard can still be taken for one now and then, and then the band waits for a count-in.
 - The quality of the prediction. With 200 readings a second and 0.04 g of noise, notes land within about 25 ms of a steady beat at 60 to 240 a minute, with wind-ups of up to 2.6 s, and for quick figures within 100 ms at 30. While the tempo changes by 2% a beat, they land within 90 ms, with wind-ups of up to 650 ms.
 - That among steady beats at 60 to 130 a minute, one that's up to 30% of a period early or late costs no beat. That's with 20 cm swings and wind-ups of 60, 220 and 650 ms, and for any beat after the count-in's two.
+- The size of a swing. For steady swings of 15 to 40 cm at 60 to 130 a minute, with 200 readings a second, it's right to within 15% plus 15 mm. The bouncing hand comes nearest to that limit, since it really rises up to 13% less than its `height`.
+- The smallest swing that's heard, and what a sensor that reads off does to sizes and to noticing a stop.
 - That steady beats get a whole score played, and that the band stays together at a tempo that's too fast for one figure.
 - The shape of the cam and the sound of a note, which are compared with plain versions in floats.
-- That `audio` is exactly the clipped sum of the strikes that were reported. This is compared at every step of the tests that use tests/stage.tests.
+- That `audio` is exactly the clipped sum of the strikes that were reported, each at its reported loudness. This is compared at every step of the tests that use tests/stage.tests.

@@ -214,3 +214,11 @@ test "however the hand and the full swing change, only the notes' loudness and t
   expect stage.releases == plain.releases and stage.landings == plain.landings
   expect stage.swings == plain.swings and not stage.releases[2].is_empty()
 }
+
+test "the example of loud and soft in README.md plays the loudnesses that it says" {
+  var stage = Stage.new([Part { ..even_part(300, 480, 6), softest_level: 40 }]), hand = Hand.new()
+  stage.set_full_swing(300)
+  hand.add_phrase(1.0, List.filled(7, 0.5), List.filled(3, 0.35) + List.filled(4, 0.1))
+  stage.follow(edit hand, 5.0)
+  expect stage.loudnesses[0] == [100, 100, 100, 40, 40, 40]
+}

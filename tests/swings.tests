@@ -1,5 +1,6 @@
+import ../clockwork { Reading }
 import ../waving { Hand, Manner, Style }
-import ./stage { Stage }
+import ./stage { Stage, even_part, seconds }
 
 // Returns what a band reports with each of a hand's beats.
 fn swings_of(take hand: Hand) -> List<Int?> {
@@ -74,4 +75,55 @@ test "the first beat after a stop has no size, however short the stop" {
   hand.add_phrase(2.0, [0.6, 0.6])
   hand.add_phrase(each(4.2, 5.0, 9.0), [0.6, 0.6])
   expect swings_of(hand).map(swing => swing is none) == [true, false, false, true, false, false]
+}
+
+test "the smallest swings that README.md gives are heard, and half of one isn't, unless it's a flick" {
+  (style, period, height) = each(
+    (Style.smooth, 1.0, 0.09),
+    (:bouncing, 1.0, 0.12),
+    (:flicking, 1.0, 0.01),
+    (:smooth, 0.6, 0.04),
+    (:bouncing, 0.6, 0.05),
+    (:flicking, 0.6, 0.01),
+  )
+
+  for (size, is_heard) in [(height, true), (height / 2.0, false)] {
+    if style is :flicking and not is_heard { continue }
+    var hand = Hand.new(Manner { style, height: size })
+    hand.add_phrase(2.0, List.filled(8, period))
+    expect (swings_of(hand).count(swing => swing is not none) == 8) == is_heard
+  }
+}
+
+// Follows an upright hand through a sensor that reads `percent` of what it should.
+fn follow_misread(edit stage: Stage, edit hand: Hand, percent: Int, until: F64) {
+  while seconds(stage.now) < until {
+    reading = hand.reading(seconds(stage.now))
+    stage.step(Reading { ..reading, z: i16(Int(reading.z) * percent / 100) })
+  }
+}
+
+test "a sensor that reads high makes swings smaller, and one that reads low makes them bigger" {
+  (period, percent, expected) =
+    each((1.0, 105, 150), (1.0, 95, 250), (0.6, 105, 187), (0.6, 95, 212))
+  var stage = Stage.new([]), hand = Hand.new(Manner { tilt: 0.0 })
+  hand.add_phrase(2.0, List.filled(8, period))
+  follow_misread(edit stage, edit hand, percent, 11.0)
+  expect stage.swings.size == 9
+  for swing in stage.swings[1..] { expect swing is some(mm) and (mm - expected).abs() <= 12 }
+}
+
+test "a stop is noticed as soon by a sensor that's 3% off, but only when it's overdue at 10%" {
+  (percent, is_soon) = each((97, true), (103, true), (90, false), (110, false))
+  manner = Manner { tilt: 0.0 }
+  var stage = Stage.new([even_part(100, 480, 16)])
+  var hand = Hand.new(manner)
+  var resting = Hand.new(manner)
+  hand.add_phrase(2.0, List.filled(8, 0.6))
+  follow_misread(edit stage, edit hand, percent, 5.25)
+  follow_misread(edit stage, edit resting, percent, 5.6)
+  expect stage.state == if is_soon { :waiting } else { :following }
+
+  follow_misread(edit stage, edit resting, percent, 5.95)
+  expect stage.state == :waiting
 }
