@@ -7,7 +7,7 @@ None.
 1. No note is played twice, and each figure plays its notes in the order of the score.
 2. When I stop the baton, the figures finish the strokes that they've released, and then wait.
 3. When I start again, no note is skipped.
-4. A stroke takes its figure's whole wind-up time, and nothing recalls or moves it once it's released.
+4. A stroke takes the whole wind-up that its figure had as it was released, and nothing recalls or moves it afterward.
 5. When I keep a beat, slow and quick figures all land on it together.
 6. However I shake the baton, and for however long, the band doesn't crash, take more memory or need more work for a reading.
 7. Once I've stopped, one beat alone never releases a stroke.
@@ -15,11 +15,17 @@ None.
 9. However I swing, no note is louder than it's written, and none has a loudness of 0.
 10. Once a stroke is released, nothing changes its force.
 11. With or without a full swing, the same readings land every note on the same sample.
+12. Giving a figure the wind-up that it already has changes nothing.
+13. A band whose wind-ups are changed before its first reading plays exactly as one that was made with them.
 
 ## Other rules that a user would notice
 - The baton has a three-axis accelerometer, and only a down-and-up swing is meant to be a beat.
 - No program can know of a stop at the instant that it happens, so a stroke that's released before the band can tell is still played.
 - Each figure has two arms, which take its notes in turn. An arm is free from the reading after its stroke lands.
+- Any one figure can be given a new wind-up, of 1 to 65,535 ms, between any two readings. It counts from the next reading, and the latest that was given can be read back. A stroke that's under way keeps its own, and its arm moves as it would have.
+- If a longer wind-up leaves too little time for a note, that note sounds late, as for any figure that can't keep up.
+- A shorter wind-up never lets a note overtake the one before it (rule 1). Such a note is released later, so that it takes the new wind-up and lands on the same sample as that one. The band allows for this delay as for any other, in a count-in and when it repeats a beat.
+- A count-in allows for the wind-ups that the figures have when its second beat is noticed.
 - A count-in leads straight to the first unplayed note, so a rest for the whole band is left out at the start of the score, or if the baton stopped in it.
 - Slow figures release earlier, so at a stop they may have played further than quick ones. On resuming, they rest until the others catch up.
 - The baton has stopped once it has rested too long, or when no beat falls within one and a half periods of the filter's estimate of the last. After any stop it takes a count-in of two beats, and the first is never a wobble.
