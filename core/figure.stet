@@ -5,13 +5,16 @@ import cost
 import ./dynamics { Force, Percent, scaled }
 import ./plan { Plan }
 import ./samples { Span, max_span }
-import ./score { Loudness, Note, Part, is_in_order, max_wind_up }
+import ./score { Loudness, Note, Part, WindUpMs, is_in_order, max_wind_up }
 import ./synth { Level, Synth, longest, voice_count }
 
 pub const arm_count = 2
 
 // The time until a stroke lands.
 type Countdown = Int where 0 <= it < max_wind_up + max_span
+
+// The time from a stroke's release until it lands.
+type WindUp = Int where 1 <= it <= max_wind_up
 
 // An arm's height, from 0 where it touches its instrument to full_lift.
 pub const full_lift = 1000
@@ -31,11 +34,12 @@ pub fn Strike.loudness(self) -> Loudness {
 }
 
 // The notes before `played` have sounded, and those from there to `released` are under way. Note n
-// belongs to arm n % arm_count.
+// belongs to arm n % arm_count. A stroke keeps the wind-up and the force that it was released with.
 type Strokes {
   released: Size = 0,
   played: Size = 0,
   countdowns: [Countdown; arm_count] = [0, 0],
+  wind_ups: [WindUp; arm_count] = [1, 1],
   forces: [Force; arm_count] = [100, 100],
 }
 
@@ -59,6 +63,9 @@ pub fn Figure.new(take part: Part) -> Figure {
   Figure { synth: Synth.new(part.instrument), part }
 }
 
+// Sets the wind-up of the strokes that haven't been released.
+pub fn Figure.set_wind_up(edit self, ms: WindUpMs) { @part.wind_up_ms = ms }
+
 pub fn Figure.released(self) -> Size { @strokes.released }
 pub fn Figure.played(self) -> Size { @strokes.played }
 
@@ -78,12 +85,14 @@ pub fn Figure.next_note(self) -> Note? {
 
 // Returns the least time in which that note could sound.
 pub fn Figure.time_needed(self) -> Int {
-  // That's a whole wind-up, which can't begin until that arm's last stroke has landed.
+  // That's a whole wind-up, which can't begin until that arm's last stroke has landed. Nor can the
+  // note sound before the one ahead of it.
   spec is_busy = @released() - arm_count >= @played()
-  claim result
-    == @part.wind_up() + if is_busy { @strokes.countdowns[@released() % arm_count] } else { 0 }
+  spec wait = if is_busy { @strokes.countdowns[@released() % arm_count] } else { 0 }
+  claim result == max(wait + @part.wind_up(), @held_until())
 
-  @part.wind_up() + if @strokes.has_free_arm() { 0 } else { @strokes.lands_in(@played()) }
+  arm_free_in = if @strokes.has_free_arm() { 0 } else { @strokes.lands_in(@played()) }
+  max(arm_free_in + @part.wind_up(), @strokes.last_lands_in())
 }
 
 // Returns each arm's height. An arm with no stroke under way lies on its instrument.
@@ -92,7 +101,7 @@ pub fn Figure.arms(self) -> [Lift; arm_count] {
 
   var arms = [Lift(0); arm_count]
   for index in @played()..@released() {
-    height = lift(@strokes.lands_in(index) * 1000 / @part.wind_up())
+    height = lift(@strokes.lands_in(index) * 1000 / @strokes.wind_up(index))
     arms[index % arm_count] = scaled(height, @strokes.force(index))
   }
 
@@ -148,15 +157,24 @@ pub fn Figure.render(edit self, edit mix: [Level]) {
 
 fn Strokes.has_free_arm(self) -> Bool { @released - @played < arm_count }
 fn Strokes.lands_in(self, index: Size) -> Countdown { @countdowns[index % arm_count] }
+fn Strokes.wind_up(self, index: Size) -> WindUp { @wind_ups[index % arm_count] }
 fn Strokes.force(self, index: Size) -> Force { @forces[index % arm_count] }
 
-// A note that's overdue is released as soon as an arm is free, and lands late.
+// The time until every stroke that's under way has landed.
+fn Strokes.last_lands_in(self) -> Countdown {
+  if @played < @released { @lands_in(@released - 1) } else { 0 }
+}
+
+// A note that's overdue is released as soon as an arm is free, and lands late. So does one that has
+// to wait, lest it overtake a stroke with a longer wind-up.
 fn Strokes.release_if_due(edit self, part: Part, plan: Plan, span: Span, level: Percent) {
   note = part.notes.get(@released) else return
-  delay = max(plan.time_until(note.tick) - part.wind_up(), 0)
+  due = max(plan.time_until(note.tick), @last_lands_in())
+  delay = max(due - part.wind_up(), 0)
   if delay >= span or not @has_free_arm() { return }
 
   @countdowns[@released % arm_count] = delay + part.wind_up()
+  @wind_ups[@released % arm_count] = part.wind_up()
   @forces[@released % arm_count] = max(part.softest_level, level)
   @released += 1
 }
@@ -189,6 +207,14 @@ pub spec fn Figure.landing(self, before: Figure, index: Int, span: Int) -> Int {
   if @strikes.get(index - before.played()) is some(some(strike)) { strike.offset } else { -1 }
 }
 
+// If the latest stroke has a longer wind-up than the figure now does, the time until it lands.
+// Otherwise it holds no note back.
+spec fn Figure.held_until(self) -> Int {
+  arm = (@released() - 1).floor_mod(arm_count)
+  is_slower = @played() < @released() and @strokes.wind_ups[arm] > @part.wind_up()
+  if is_slower { @strokes.countdowns[arm] } else { 0 }
+}
+
 // The force of a stroke that's under way, or that landed in the latest span.
 pub spec fn Figure.force(self, index: Int) -> Int { @strokes.forces[index.floor_mod(arm_count)] }
 
@@ -211,11 +237,14 @@ pub spec fn Figure.continues(self, before: Figure, span: Int) -> Bool {
     // A released stroke is never recalled, hurried or held up.
     and (every index in before.played()..before.released() {
       due = before.strokes.countdowns[index % arm_count]
-      @landing(before, index, span) == due and (index < @played()) == (due < span)
+      @landing(before, index, span) == due
+        and (index < @played()) == (due < span)
+        and @strokes.wind_ups[index % arm_count] == before.strokes.wind_ups[index % arm_count]
     })
-    // A new stroke takes the whole wind-up.
+    // A new stroke takes the whole wind-up that the figure has now.
     and (every index in before.released()..@released() {
       @landing(before, index, span) >= @part.wind_up()
+        and @strokes.wind_ups[index % arm_count] == @part.wind_up()
     })
 }
 
@@ -243,10 +272,10 @@ pub spec fn Figure.obeys(self, before: Figure, plan: Plan?, span: Int) -> Bool {
   current = plan else return @released() == before.released()
   (every index in before.released()..@released() {
     due = current.time_until(@part.notes[index].tick)
-    @landing(before, index, span) == max(due, @part.wind_up())
+    @landing(before, index, span) == max(max(due, before.held_until()), @part.wind_up())
   })
     and (if @next_note() is some(note) and @released() < before.played() + arm_count {
-      current.time_until(note.tick) - @part.wind_up() >= span
+      max(current.time_until(note.tick), before.held_until()) - @part.wind_up() >= span
     })
 }
 
@@ -266,14 +295,14 @@ pub spec fn Figure.has_rung(self, before: Figure, span: Int, rendered: Int) -> B
   }
 }
 
-// Each stroke under way has its own arm at the cam's height for the time left, scaled by its force.
-// Other arms are down.
+// Each stroke under way has its own arm at the cam's height for what's left of its own wind-up,
+// scaled by its force. Other arms are down.
 pub spec fn Figure.holds_arms_at(self, heights: [Lift; arm_count]) -> Bool {
   every index in @played()..@played() + arm_count {
     arm = index % arm_count
     if index < @released() {
-      heights[arm]
-        == scaled(lift(@strokes.countdowns[arm] * 1000 / @part.wind_up()), @strokes.forces[arm])
+      left = @strokes.countdowns[arm] * 1000 / @strokes.wind_ups[arm]
+      heights[arm] == scaled(lift(left), @strokes.forces[arm])
     } else {
       heights[arm] == 0
     }
@@ -283,7 +312,7 @@ pub spec fn Figure.holds_arms_at(self, heights: [Lift; arm_count]) -> Bool {
 // Between spans, the strokes under way have begun to wind up, and will land in order.
 spec fn Strokes.fits(self, part: Part) -> Bool {
   @played <= @released <= min(@played + arm_count, part.notes.size)
-    and (every index in @played..@released { @lands_in(index) < part.wind_up() })
+    and (every index in @played..@released { @lands_in(index) < @wind_up(index) })
     and (@has_free_arm() or @lands_in(@played) <= @lands_in(@played + 1))
 }
 

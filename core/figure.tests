@@ -72,3 +72,56 @@ test "the arms take turns, and each is at the top a quarter of a wind-up before 
   expect arms_at.get(22_800) == [full_lift, 0] and arms_at.get(34_800) == [0, full_lift]
   for now in [0, 19_200, 24_000, 36_000, 47_760] { expect arms_at.get(now) == [0, 0] }
 }
+
+// The same plan, with new wind-ups given at some times. For each note, this returns the start of
+// the span in which it was released, and when it sounded.
+fn strokes_with(edit figure: Figure, changes: [(Int, WindUpMs)]) -> List<(Int, Int)> {
+  var releases = List<Int>(), strokes = List<(Int, Int)>()
+  for now in 0..96_000 by 240 {
+    for (time, ms) in changes {
+      if time == now { figure.set_wind_up(ms) }
+    }
+
+    figure.step(Plan { beat: -1, age: now, period: 24_000 }, 240)
+    releases.grow_to(figure.released(), now)
+    for slot in figure.strikes {
+      if slot is some(strike) { strokes.push((releases[strike.index], now + strike.offset)) }
+    }
+  }
+
+  strokes
+}
+
+test "a new wind-up is for the next stroke, and not for the one under way" {
+  var figure = figure_with(200, [0, 480])
+  (ms, release) = each((1, 47_760), (100, 43_200), (500, 24_000))
+  expect strokes_with(edit figure, [(19_200, ms)]) == [(14_400, 24_000), (release, 48_000)]
+}
+
+test "a shorter wind-up doesn't let a note overtake a late one" {
+  // The third note is due at 48,000, and has a free arm from 24,240.
+  var figure = figure_with(400, [0, 240, 480])
+  expect strokes_with(edit figure, [(9600, 1500), (12_000, 100)])
+    == [(4800, 24_000), (9600, 81_600), (76_800, 81_600)]
+}
+
+test "the time that a note needs allows for a slower stroke ahead of it" {
+  var figure = figure_with(1500, [0, 4800])
+  figure.step(Plan { beat: -1, age: 0, period: 24_000 }, 240)
+  (ms, needed) = each((100, 71_760), (1495, 71_760), (1500, 72_000), (2000, 96_000))
+  figure.set_wind_up(ms)
+  expect figure.time_needed() == needed
+}
+
+test "an arm that's under way goes on as it would have, whatever wind-up is given" {
+  var figure = figure_with(400, [0]), plain = figure_with(400, [0])
+  ms = each(1, 100, 65_535)
+  for now in 0..24_240 by 240 {
+    if now == 9600 { figure.set_wind_up(ms) }
+    expect figure.arms() == plain.arms()
+    figure.step(Plan { beat: -1, age: now, period: 24_000 }, 240)
+    plain.step(Plan { beat: -1, age: now, period: 24_000 }, 240)
+  }
+
+  expect figure.is_finished()
+}
