@@ -121,6 +121,21 @@ pub fn Band.set_full_swing(edit self, mm: FullSwingMm?) {
   @dynamics.full_swing_mm = mm
 }
 
+// Gives the figure that plays a part a new wind-up, from the next reading on. The strokes that it
+// has already released keep theirs.
+pub fn Band.set_wind_up(edit self, part: Size, ms: WindUpMs) {
+  require part < @size()
+
+  @figures[part].set_wind_up(ms)
+}
+
+// Returns the wind-up that the figure was last given, by its part or by `set_wind_up`.
+pub fn Band.wind_up_ms(self, part: Size) -> WindUpMs {
+  require part < @size()
+
+  @figures[part].part.wind_up_ms
+}
+
 // Takes one reading, and fills `audio` with the sound from then until the next. Its size is how the
 // band tells time, so pass 240 samples if there are 200 readings a second.
 pub fn Band.step(edit self, reading: Reading, edit audio: [i16]) -> Frame {

@@ -27,10 +27,10 @@ pub fn trio(beats: Int) -> List<Part> {
 }
 
 // For each part, `releases` has the start of the step in which each note was released, and
-// `landings` has when each sounded. `forces` has the force that each should have, and `loudnesses`
-// has how loud it was. `echoes` has a synthesizer of the stage's own for each part,
-// which plays the strikes that the band reports. `heard` has the time of each beat that it
-// reported, and `swings` has the size that came with it.
+// `landings` has when each sounded. `wind_ups` and `forces` have the wind-up and the force that
+// each should have, and `loudnesses` has how loud it was. `echoes` has a synthesizer of the stage's
+// own for each part, which plays the strikes that the band reports. `heard` has the time of each
+// beat that it reported, and `swings` has the size that came with it.
 pub data Stage {
   band: Band,
   parts: List<Part>,
@@ -44,6 +44,7 @@ pub data Stage {
   expected: F64? = none,
   releases: List<List<F64>>,
   landings: List<List<F64>>,
+  wind_ups: List<List<F64>>,
   forces: List<List<Int>>,
   loudnesses: List<List<Int>>,
   echoes: List<Synth>,
@@ -59,6 +60,7 @@ pub fn Stage.new(parts: List<Part>) -> Stage {
     parts,
     releases: empty,
     landings: empty,
+    wind_ups: empty,
     forces,
     loudnesses: forces,
     echoes,
@@ -68,6 +70,11 @@ pub fn Stage.new(parts: List<Part>) -> Stage {
 pub fn Stage.set_full_swing(edit self, mm: FullSwingMm?) {
   @full_swing = mm
   @band.set_full_swing(mm)
+}
+
+pub fn Stage.set_wind_up(edit self, part: Size, ms: WindUpMs) {
+  @parts[part].wind_up_ms = ms
+  @band.set_wind_up(part, ms)
 }
 
 // The plain version of the level, from the sizes that the band has reported.
@@ -97,10 +104,12 @@ pub fn Stage.step(edit self, reading: Reading, size: Size = span) {
   @level = frame.level
   expect @level == @plain_level()
   for index, part in @parts {
+    expect @band.wind_up_ms(index) == part.wind_up_ms
     pose = @band.pose(index)
     while @releases[index].size < pose.released {
       expect @state != :waiting
       @releases[index].push(seconds(@now))
+      @wind_ups[index].push(F64(part.wind_up_ms) / 1000.0)
       @forces[index].push(max(part.softest_level, @level))
     }
 
@@ -110,7 +119,7 @@ pub fn Stage.step(edit self, reading: Reading, size: Size = span) {
       expect 0 <= strike.offset < size
 
       landing = seconds(@now + strike.offset)
-      extra = landing - @releases[index][strike.index] - F64(part.wind_up_ms) / 1000.0
+      extra = landing - @releases[index][strike.index] - @wind_ups[index][strike.index]
       expect -1e-9 < extra < 0.02
       expect @landings[index].last() is not some(previous) or previous <= landing
       @landings[index].push(landing)

@@ -1,0 +1,156 @@
+// The stage checks that notes land in order, and that each stroke takes the wind-up that its figure
+// had as it was released.
+
+import sim
+import tasks
+import ../clockwork { Band, WindUpMs }
+import ../waving { Hand }
+import ./stage { Stage, even_part, seconds, trio }
+
+// A smooth hand that beats every 0.6 s from 2 s.
+fn steady_hand() -> Hand {
+  var hand = Hand.new()
+  hand.add_phrase(2.0, List.filled(30, 0.6))
+  hand
+}
+
+// `count` beats of such a hand.
+fn beats_from(start: F64, count: Size) -> List<F64> {
+  List.filled_by(count, i => start + 0.6 * F64(i))
+}
+
+fn expect_near(times: [F64], expected: [F64], tolerance: F64 = 0.07) {
+  expect times.size == expected.size
+  for i, time in times { expect (time - expected[i]).abs() <= tolerance }
+}
+
+// The first three of a part's eight strokes take one time, and the other five take another.
+fn expect_strokes(stage: Stage, part: Size, first: F64, rest: F64) {
+  lengths = List.filled_by(8, i => stage.landings[part][i] - stage.releases[part][i])
+  expect_near(lengths, List.filled(3, first) + List.filled(5, rest), 0.005)
+}
+
+// Plays eight notes on a figure that's given a new wind-up at 4.5 s.
+fn changed_midway(from: WindUpMs, to: WindUpMs, full_swing: Int? = none) -> Stage {
+  var stage = Stage.new([even_part(from, 480, 8)]), hand = steady_hand()
+  if full_swing is some(mm) { stage.set_full_swing(mm) }
+  stage.follow(edit hand, 4.5)
+  stage.set_wind_up(0, to)
+  stage.follow(edit hand, 9.0)
+  stage
+}
+
+// Steps both bands with one reading, and expects the same frame, poses and sound.
+fn step_alike(edit a: Band, edit b: Band, edit hand: Hand, now: Int) {
+  var audio = [i16(0); 240], other = [i16(0); 240]
+  reading = hand.reading(seconds(now))
+  expect a.step(reading, edit audio) == b.step(reading, edit other) and audio == other
+  for part in 0..a.size() { expect a.pose(part) == b.pose(part) }
+}
+
+test "a band that's given its wind-ups before its first reading plays as one made with them" {
+  var parts = trio(8)
+  for edit part in parts { part.wind_up_ms = 300 }
+
+  var band = Band.new(parts), made = Band.new(trio(8)), hand = steady_hand()
+  for part, ms in [60, 220, 650] { band.set_wind_up(part, ms) }
+  for now in 0..480_000 by 240 { step_alike(edit band, edit made, edit hand, now) }
+  expect band.pose(0).played == 32 and band.pose(2).played == 8
+}
+
+test "giving a figure the wind-up that it has, or one that's then taken back, changes nothing" {
+  var band = Band.new(trio(8)), plain = Band.new(trio(8)), hand = steady_hand()
+  detour = each(none, some(1), some(65_535))
+  for now in 0..480_000 by 240 {
+    for part, ms in [60, 220, 650] {
+      if detour is some(other) { band.set_wind_up(part, other) }
+      expect band.pose(part) == plain.pose(part)
+      band.set_wind_up(part, ms)
+    }
+
+    step_alike(edit band, edit plain, edit hand, now)
+  }
+
+  expect band.pose(0).played == 32 and band.pose(2).played == 8
+}
+
+test "a figure that's given a longer wind-up releases earlier, and stays on the beat" {
+  stage = changed_midway(100, 300)
+  expect_near(stage.landings[0], beats_from(3.2, 8))
+  expect_strokes(stage, 0, 0.1, 0.3)
+}
+
+test "a figure that's given a shorter wind-up releases later, and still lifts its arm fully" {
+  var stage = Stage.new([even_part(300, 480, 8)]), hand = steady_hand(), highest = [0; 8]
+  while seconds(stage.now) < 9.0 {
+    if seconds(stage.now) == 4.5 { stage.set_wind_up(0, 100) }
+    stage.step(hand.reading(seconds(stage.now)))
+    pose = stage.band.pose(0)
+    for note in pose.played..pose.released {
+      highest[note] = max(highest[note], pose.arms[note % 2])
+    }
+  }
+
+  expect_near(stage.landings[0], beats_from(3.2, 8))
+  expect_strokes(stage, 0, 0.3, 0.1)
+  expect highest.all(height => height > 950)
+}
+
+test "only the later of two wind-ups counts, and only for the figure that it's given to" {
+  var stage = Stage.new(List.filled(2, even_part(200, 480, 8))), hand = steady_hand()
+  stage.follow(edit hand, 4.5)
+  stage.set_wind_up(0, 50)
+  stage.set_wind_up(0, 300)
+  expect stage.band.wind_up_ms(0) == 300 and stage.band.wind_up_ms(1) == 200
+
+  stage.follow(edit hand, 9.0)
+  expect_strokes(stage, 0, 0.2, 0.3)
+  expect_strokes(stage, 1, 0.2, 0.2)
+  for times in stage.landings { expect_near(times, beats_from(3.2, 8)) }
+}
+
+test "a note sounds late if a longer wind-up leaves too little time for it" {
+  expect_near(changed_midway(100, 700).landings[0], [3.2, 3.8, 4.4, 5.2, 5.6, 6.2, 6.8, 7.4])
+}
+
+test "a wind-up doesn't wake a waiting band, and the next count-in allows for it" {
+  (is_changed, restart) = each((true, 10.8), (false, 10.2))
+  var stage = Stage.new([even_part(100, 480, 12)]), hand = Hand.new()
+  hand.add_phrase(2.0, List.filled(5, 0.6))
+  hand.add_phrase(9.0, List.filled(14, 0.6))
+  stage.follow(edit hand, 7.0)
+  played = stage.landings[0].size
+  if is_changed { stage.set_wind_up(0, 650) }
+  while seconds(stage.now) < 9.6 {
+    stage.step(hand.reading(seconds(stage.now)))
+    expect stage.state == :waiting
+  }
+
+  stage.follow(edit hand, 17.0)
+  expect 0 < played < 12
+  expect_near(stage.landings[0][played..], beats_from(restart, 12 - played))
+}
+
+test "a wind-up leaves the level and the full swing as they were" {
+  soft = changed_midway(100, 300, full_swing: 400)
+  expect soft.loudnesses[0].all(loudness => 46 <= loudness <= 53)
+  expect soft.state == :finished and soft.landings == changed_midway(100, 300).landings
+}
+
+// Gives a figure of a new trio a wind-up, and reads it back.
+fn read_back(part: Size, ms: Int) -> Int {
+  var band = Band.new(trio(8))
+  band.set_wind_up(part, ms)
+  band.wind_up_ms(part)
+}
+
+test "a wind-up is from 1 to 65,535 ms" {
+  ms = each(1, 65_535)
+  expect read_back(each(0..3), ms) == ms
+}
+
+test "a wind-up that's out of range, or is for a figure that the band doesn't have, is refused" {
+  sim.allow_panics(1)
+  (part, ms) = each((0, 0), (0, 65_536), (3, 300))
+  expect tasks.isolated(() => read_back(part, ms)) fails tasks.StopReport { reason: :panic, .. }
+}
