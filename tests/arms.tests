@@ -11,6 +11,22 @@ fn plain_height(done: F64) -> F64 {
   3.0 * risen.powi(2) - 2.0 * risen.powi(3)
 }
 
+// Takes every figure's arms at some times, from a stage that has finished.
+pub fn expect_cams(stage: Stage, poses: [(F64, List<[Lift; 2]>)]) {
+  for index in 0..stage.parts.size {
+    for (time, arms) in poses {
+      var heights = [0.0, 0.0]
+      for i, landing in stage.landings[index] {
+        wind_up = stage.wind_ups[index][i]
+        heights[i % 2] += plain_height(1.0 - (landing - time) / wind_up) * F64(full_lift)
+      }
+
+      // The band's cam moves in thousandths of a stroke, and falls by up to 8 in each.
+      for arm in 0..2 { expect (F64(arms[index][arm]) - heights[arm]).abs() < 9.0 }
+    }
+  }
+}
+
 test "each arm rises and falls in the wind-up before its own notes, through a stop and a restart" {
   // The last part has chords, so both of its arms move together.
   var chords = even_part(300, 480, 12)
@@ -26,16 +42,5 @@ test "each arm rises and falls in the wind-up before its own notes, through a st
   }
 
   expect stage.state == :finished
-  for index, part in stage.parts {
-    wind_up = F64(part.wind_up_ms) / 1000.0
-    for (time, arms) in poses {
-      var heights = [0.0, 0.0]
-      for i, landing in stage.landings[index] {
-        heights[i % 2] += plain_height(1.0 - (landing - time) / wind_up) * F64(full_lift)
-      }
-
-      // The band's cam moves in thousandths of a stroke, and falls by up to 8 in each.
-      for arm in 0..2 { expect (F64(arms[index][arm]) - heights[arm]).abs() < 9.0 }
-    }
-  }
+  expect_cams(stage, poses)
 }

@@ -3,8 +3,9 @@
 
 import sim
 import tasks
-import ../clockwork { Band, WindUpMs }
+import ../clockwork { Band, Lift, WindUpMs }
 import ../waving { Hand }
+import ./arms { expect_cams }
 import ./stage { Stage, even_part, seconds, trio }
 
 // A smooth hand that beats every 0.6 s from 2 s.
@@ -129,6 +130,91 @@ test "a wind-up doesn't wake a waiting band, and the next count-in allows for it
   stage.follow(edit hand, 17.0)
   expect 0 < played < 12
   expect_near(stage.landings[0][played..], beats_from(restart, 12 - played))
+}
+
+test "a count-in allows for a wind-up that's given before its second beat is noticed, and no later" {
+  var rehearsal = Stage.new([]), twin = steady_hand()
+  while rehearsal.heard.size < 2 { rehearsal.step(twin.reading(seconds(rehearsal.now))) }
+
+  // The rehearsal has just taken the reading that reveals the beat.
+  (change, first) = each((rehearsal.now - 240, 3.8), (rehearsal.now, 3.2))
+  var stage = Stage.new([even_part(100, 480, 8), even_part(100, 480, 8)]), hand = steady_hand()
+  stage.follow(edit hand, seconds(change))
+  stage.set_wind_up(1, 650)
+  stage.follow(edit hand, 9.0)
+  expect_near(stage.landings[0], beats_from(first, 8))
+  expect_near(stage.landings[1][..1], [max(first, seconds(change) + 0.65)])
+  expect_near(stage.landings[1][1..], beats_from(first + 0.6, 7))
+}
+
+// The second of two figures releases its fourth note at 4.35 s with a wind-up that's far too long,
+// and is corrected before it has an arm free for the fifth.
+fn with_slow_stroke(edit hand: Hand, ms: WindUpMs) -> Stage {
+  var stage = Stage.new(List.filled(2, even_part(100, 480, 8)))
+  stage.follow(edit hand, 4.35)
+  stage.set_wind_up(1, ms)
+  stage.step(hand.reading(4.35))
+  stage.set_wind_up(1, 100)
+  stage
+}
+
+test "notes wait behind a slow stroke, and the band waits for them by whole beats" {
+  var hand = steady_hand(), stage = with_slow_stroke(edit hand, 2550)
+  stage.follow(edit hand, 10.0)
+  expect_near(stage.landings[0], [3.2, 3.8, 4.4, 6.2, 6.8, 7.4, 8.0, 8.6])
+  expect_near(stage.landings[1], [3.2, 3.8, 4.4, 6.9, 6.9, 7.4, 8.0, 8.6])
+  expect stage.landings[1][3] == stage.landings[1][4]
+}
+
+test "a note that waits behind a slow stroke isn't played in a stop, and a count-in allows for it" {
+  (restart, first) = each((7.0, 10.0), (12.0, 13.8))
+  var hand = Hand.new()
+  hand.add_phrase(2.0, List.filled(5, 0.6))
+  hand.add_phrase(restart, List.filled(12, 0.6))
+  var stage = with_slow_stroke(edit hand, 5150)
+  stage.follow(edit hand, 17.0)
+  expect_near(stage.landings[1], [3.2, 3.8, 4.4, 9.5] + beats_from(first, 4))
+  expect_near(stage.landings[0][3..], beats_from(first - 0.6, 5))
+}
+
+type Figure = Int where 0 <= it < 3
+type WindUp = Int where 1 <= it <= 2500
+type Readings = Int where 0 <= it <= 30
+type GapMs = Int where 250 <= it <= 1500
+
+// A wind-up, and how many readings come before it's given.
+data Change { after: Readings, part: Figure, ms: WindUp }
+
+test "however the wind-ups change, each note is played in order, and each arm follows its stroke" (
+  gaps_ms: [GapMs; 6],
+  changes: [Change; 16],
+) {
+  var stage = Stage.new(trio(6)), plain = Stage.new(trio(600)), hand = Hand.new(), next = 0
+  hand.add_phrase(1.2, [0.6] + gaps_ms.map(ms => F64(ms) / 1000.0) + List.filled(150, 0.5))
+
+  var readings = -90, poses = List<(F64, List<[Lift; 2]>)>()
+  while stage.state != :finished {
+    while changes.get(next) is some(change) and change.after <= readings {
+      stage.set_wind_up(change.part, change.ms)
+      next += 1
+      readings = 0
+    }
+
+    expect seconds(stage.now) < 70.0
+    reading = hand.reading(seconds(stage.now))
+    stage.step(reading, 960)
+    readings += 1
+    poses.push((seconds(stage.now), List.filled_by(3, part => stage.band.pose(part).arms)))
+
+    // The changes don't start or stop the band, or move its beat.
+    plain.step(reading, 960)
+    if stage.state != :finished {
+      expect stage.state == plain.state and stage.expected == plain.expected
+    }
+  }
+
+  expect stage.landings.map(times => times.size) == [24, 12, 6]
+  expect_cams(stage, poses)
 }
 
 test "a wind-up leaves the level and the full swing as they were" {
