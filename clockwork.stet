@@ -100,6 +100,13 @@ pub fn Band.new(take parts: List<Part>) -> Band fails OutOfOrder {
     result.dynamics == Dynamics { full_swing_mm: none, latest_swing_mm: none }
   }
 
+  // It depends on nothing but its parts, and each figure on nothing but its own.
+  claim if succeeds {
+    identical(result.conductor, Conductor.new())
+      and result.mix == [Level(0); max_span]
+      and every i, part in old parts { identical(result.figures[i], Figure.new(part)) }
+  }
+
   for index, part in parts {
     if part.misplaced_note() is some(note) { fail OutOfOrder { part: index, note } }
   }
@@ -125,6 +132,16 @@ pub fn Band.set_full_swing(edit self, mm: FullSwingMm?) {
 // has already released keep theirs.
 pub fn Band.set_wind_up(edit self, part: Size, ms: WindUpMs) {
   require part < @size()
+  claim @size() == old @size() and @wind_up_ms(part) == ms
+  claim @figures[part].is_rewound(old @figures[part], ms)
+
+  // The other figures, the tempo, the level and the full swing are as they were.
+  claim every i in 0..@size() { i == part or identical(@figures[i], old @figures[i]) }
+  claim identical(self, Band { ..old self, figures: @figures })
+
+  // The wind-up that it already has changes nothing.
+  claim if ms == old @wind_up_ms(part) { identical(self, old self) }
+  claim never allocates
 
   @figures[part].set_wind_up(ms)
 }
@@ -132,6 +149,8 @@ pub fn Band.set_wind_up(edit self, part: Size, ms: WindUpMs) {
 // Returns the wind-up that the figure was last given, by its part or by `set_wind_up`.
 pub fn Band.wind_up_ms(self, part: Size) -> WindUpMs {
   require part < @size()
+  claim result == @figures[part].part.wind_up_ms
+  claim never allocates
 
   @figures[part].part.wind_up_ms
 }
@@ -341,4 +360,40 @@ fn prove_same_samples(
       audio.size,
     )
   }
+}
+
+// Nor does anything call these. This one proves that such a pair is still one after both are given
+// the same wind-up.
+fn prove_still_in_time(edit a: Band, edit b: Band, part: Size, ms: WindUpMs) {
+  require part < a.size()
+  proved require a.keeps_time_with(b)
+  claim a.keeps_time_with(b)
+
+  a.set_wind_up(part, ms)
+  b.set_wind_up(part, ms)
+}
+
+// A new band that's given a wind-up is the very band that would have been made with it. So the same
+// goes for any number of them.
+fn prove_as_if_made(parts: List<Part>, part: Size, ms: WindUpMs) -> ProofOnly<Bool>
+    fails OutOfOrder {
+  require part < parts.size
+  claim if succeeds { result }
+
+  var changed = Band.new(parts), new_parts = parts
+  changed.set_wind_up(part, ms)
+  new_parts[part].wind_up_ms = ms
+  made = Band.new(new_parts)
+  proof_only(identical(changed, made))
+}
+
+// Of two wind-ups with no reading between, the earlier leaves no trace.
+fn prove_later_counts(edit a: Band, edit b: Band, part: Size, earlier: WindUpMs, later: WindUpMs) {
+  require part < a.size()
+  proved require identical(a, b)
+  claim identical(a, b)
+
+  a.set_wind_up(part, earlier)
+  a.set_wind_up(part, later)
+  b.set_wind_up(part, later)
 }

@@ -64,7 +64,11 @@ pub fn Figure.new(take part: Part) -> Figure {
 }
 
 // Sets the wind-up of the strokes that haven't been released.
-pub fn Figure.set_wind_up(edit self, ms: WindUpMs) { @part.wind_up_ms = ms }
+pub fn Figure.set_wind_up(edit self, ms: WindUpMs) {
+  claim @is_rewound(old self, ms)
+
+  @part.wind_up_ms = ms
+}
 
 pub fn Figure.released(self) -> Size { @strokes.released }
 pub fn Figure.played(self) -> Size { @strokes.played }
@@ -225,6 +229,12 @@ pub spec fn Figure.plays_at(self, before: Figure, level: Int) -> Bool {
     and (every index in before.released()..@released() {
       @force(index) == max(@part.softest_level, level)
     })
+}
+
+// The figure has a new wind-up, and nothing else about it or its strokes has changed.
+pub spec fn Figure.is_rewound(self, before: Figure, ms: WindUpMs) -> Bool {
+  identical(@part, Part { ..before.part, wind_up_ms: ms })
+    and identical(self, Figure { ..before, part: @part })
 }
 
 // What holds from one span to the next, whatever the baton does.
