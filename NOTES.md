@@ -25,6 +25,7 @@ None.
 - Any one figure can be given a new wind-up, of 1 to 65,535 ms, between any two readings. It counts from the next reading, and the latest that was given can be read back. A stroke that's under way keeps its own, and its arm moves as it would have.
 - If a longer wind-up leaves too little time for a note, that note sounds late, as for any figure that can't keep up.
 - A shorter wind-up never lets a note overtake the one before it (rule 1). Such a note is released later, so that it takes the new wind-up and lands on the same sample as that one. The band allows for this delay as for any other, in a count-in and when it repeats a beat.
+- A shorter wind-up doesn't win back beats that the band has already added to a count-in, or chosen to repeat. Only a new count-in does.
 - A count-in allows for the wind-ups that the figures have when its second beat is noticed.
 - A count-in leads straight to the first unplayed note, so a rest for the whole band is left out at the start of the score, or if the baton stopped in it.
 - Slow figures release earlier, so at a stop they may have played further than quick ones. On resuming, they rest until the others catch up.

@@ -38,6 +38,8 @@ It prints four notes, at 2.0, 2.5, 3.0 and 3.5 s. The first two beats count the 
 | `Band.new(parts)` | Makes a figure for each part. A part has an instrument (`bell`, `xylophone`, `bass` or `drum`), a wind-up time, notes and a softest level. It fails with `OutOfOrder` unless the notes are in order of tick. |
 | `band.step(reading, edit audio)` | Takes a `Reading { x, y, z }` in thousandths of g, gravity included, and fills `audio` with 48 kHz mono sound. It returns the band's state, any beat that it found and the size of its swing, the time until the next, and the level. |
 | `band.set_full_swing(mm)` | Sets the size of swing that plays the notes as they're written, from 50 to 1000 mm, or removes it with `none`. Call it between any two readings. |
+| `band.set_wind_up(part, ms)` | Gives one figure a new wind-up, from 1 to 65,535 ms. Call it between any two readings. |
+| `band.wind_up_ms(part)` | Returns the wind-up that a figure was last given, by its part or by `set_wind_up`. |
 | `band.pose(part)` | Returns a figure's two arm heights, from 0 to `full_lift`, and the notes that it has just struck. |
 
 The size of `audio` is the time until the next reading. It may vary, but has to be from 1 to 960 samples (20 ms). If a reading is lost, pass the last one again. The last notes ring for up to 2 s after `:finished`, so keep stepping to hear them out.
@@ -103,6 +105,41 @@ It prints three notes at loudness 100, and then three at 40, since the level has
 
 Turning the baton in the hand upsets the sizes for a few seconds, until the band has learned which way is up again.
 
+## Changing a wind-up
+A real figure slows as its spring runs down. Measure it, and tell the band, which carries on with the song.
+
+```stet
+import toys/clockwork { Band, Note, Part, sample_rate, ticks_per_beat }
+import toys/clockwork/waving { Hand }
+
+fn main() {
+  notes = List.filled_by(4, beat => Note { tick: u32(beat * ticks_per_beat), pitch: 72 })
+  var band = Band.new([Part { instrument: :bell, wind_up_ms: 100, notes }]), hand = Hand.new()
+  hand.add_phrase(1.0, List.filled(5, 0.5))
+
+  var audio = [i16(0); 240], released = 0
+  for now in 0..5 * sample_rate by audio.size {
+    // At 2.6 s, the bell turns out to take 300 ms.
+    if now == 2600 * sample_rate / 1000 { band.set_wind_up(0, 300) }
+
+    time = F64(now) / F64(sample_rate)
+    _ = band.step(hand.reading(time), edit audio)
+    if band.pose(0).released > released {
+      Console.print("released at {time.to_fixed(1)} s, to take {band.wind_up_ms(0)} ms")
+      released = band.pose(0).released
+    }
+  }
+}
+```
+It prints releases at 1.9 and 2.4 s that take 100 ms, and at 2.7 and 3.2 s that take 300 ms. So the notes still sound at 2.0, 2.5, 3.0 and 3.5 s.
+
+- A wind-up counts from the next reading. If it's set twice before then, only the later counts. A stroke that's already released keeps its own wind-up, and its arm moves as it would have.
+- If a longer wind-up leaves too little time for a note, that note sounds late. If it would be over half a beat late, the band may repeat beats, as it does for any figure that can't keep up.
+- A shorter wind-up never lets a note overtake a slower stroke that's under way. The note is released later, and lands together with that stroke.
+- Nor does it win back beats that the band has already chosen to repeat. So a wind-up that's far too long can hold the band up for about twice that time, even if it's soon corrected. A stop and a new count-in cut that short, though released strokes still have to land.
+- A count-in allows for the wind-ups that the figures have when its second beat is noticed.
+- A change doesn't start or stop the band, and leaves the tempo, the level and the full swing as they were.
+
 ## The demo
 `stet build demo/main.stet -o tmp/demo && tmp/demo tmp/band.wav` has a simulated child conduct "Broder Jakob", with a soft passage and then a pause. It saves the sound, and prints a chart in which `v` is a beat, `*` is a note, and the bars are arms winding up. They drop to half their height as the soft passage begins:
 
@@ -118,42 +155,47 @@ Turning the baton in the hand upsets the sizes for a few seconds, until the band
 bench/main.stet times an hour of conducting. On one x86-64 core, a 5 ms reading takes about 3 µs for four figures, and 33 µs for sixteen with every voice ringing.
 
 ## What's proved
-These hold for every score and every series of readings. In them, a *beat* is one that the detector found, at the time that it gave. Whether that's a beat of the child's hand is only tested, and a detector that found none would satisfy them all.
+These hold for every score and every series of readings, however the wind-ups are changed between them. In them, a *beat* is one that the detector found, at the time that it gave. Whether that's a beat of the child's hand is only tested, and a detector that found none would satisfy them all.
 
 **Notes**
 - The notes that a figure has started in its synthesizer, or reported as strikes, are exactly the first so many of its part. None is repeated, out of order or skipped, whatever stops there were.
-- A stroke takes at least its figure's wind-up time. Once it's released, it lands on the sample that was set then.
-- Unless the band is waiting, each note that's due is released if its arm is free. An arm is free from the step after its stroke lands.
-- A note lands on the very sample that the band predicted as it was released, or if that's too soon, after one wind-up. For a note on the next beat, that's the frame's `next_beat_in`, and other ticks are in proportion.
+- A stroke takes at least the wind-up that its figure had as it was released. Once it's released, it lands on the sample that was set then.
+- Unless the band is waiting, each note that's due is released if its arm is free, and it wouldn't overtake a stroke with a longer wind-up. An arm is free from the step after its stroke lands.
+- A note lands on the very sample that the band predicted as it was released, or if that's too soon, after one wind-up, or with a slower stroke that it would have overtaken. For a note on the next beat, that's the frame's `next_beat_in`, and other ticks are in proportion.
 - The prediction changes only at a beat. So notes of the same tick that are released in time, between the same two beats, land on the same sample. A slow figure that released before the latest beat is off by as much as that beat changed the prediction.
 
 **Loud and soft**
 - No note is louder than it's written, and none has a loudness of 0. A strike's loudness is the written one times its force, divided by 100 and rounded up.
 - A stroke's force is the larger of its part's softest level and the level in the frame that released it. Nothing changes it afterward, and its arm, its strike and its voice all have it.
-- Whatever full swings are set, changed or removed, the same readings land every note on the same sample.
+- Whatever full swings are set, changed or removed, the same readings and wind-ups land every note on the same sample.
 - Each beat but the first of a count-in comes with a size, which is never below 0. That it's the right number of millimetres is only tested.
 - The level follows from the latest size and the full swing as this page says. Only a new size replaces that one, and only `set_full_swing` changes the full swing.
+
+**Changing a wind-up**
+- `set_wind_up` changes that one figure's wind-up, and nothing else in the band or in the strokes under way. `wind_up_ms` reads it back, and no reading changes it.
+- Giving a figure the wind-up that it already has changes nothing, and the earlier of two with no reading between leaves no trace.
+- A band whose wind-ups are changed before its first reading is identical to one that was made with them.
 
 **Starting and stopping**
 - A waiting band releases nothing, and only a beat wakes it. With no more beats, it's waiting by the time that the expected one is half a period overdue, and no sooner unless the detector says that the baton is still.
 - A new band, or one that has lost the tempo, isn't woken by one beat. A second, 0.2 to 2.4 s later, wakes it, with the gap between them as its period, provided that the beat is noticed before another such gap has passed.
 - Once the band has taken the baton to have stopped, the next beat to fall releases nothing, and only begins a count-in. A beat that fell before that has the band go on at once, if it's noticed within two periods, and before its own gap has passed again. The rules on wobbles and the limits on a gap still apply to it.
-- A count-in leaves every figure time to wind up for its next note, and goes no more beats back in the score than that needs. If both of a figure's arms are still busy, its note can be up to one reading late.
+- A count-in leaves every figure time to wind up for its next note, and to land the one before it. It goes no more beats back in the score than that needs. If both of a figure's arms are still busy, its note can be up to one reading late.
 - Each later beat is the score's next, unless a figure's next note would then be more than half a beat late. Then the band goes no further back than it has to.
 - The tracker keeps the rules in NOTES.md on wobbles, on gaps that are too short or too long, and on changes of tempo. A beat that comes exactly as predicted leaves the tempo as it was.
 - After a count-in or a beat within a quarter of a period, with no wobble in that beat or since, the next beat that the band follows changes the period by less than a tenth, however far off it is.
 - The band is finished exactly when every note has been struck, and then stays so.
 
 **Arms and sound**
-- In a pose, an arm with no stroke under way is at 0. One with a stroke is at the cam's height for the time that's left, scaled by its force and rounded up.
+- In a pose, an arm with no stroke under way is at 0. One with a stroke is at the cam's height for the share of its own wind-up that's left, scaled by its force and rounded up.
 - Each of a figure's latest eight notes has a voice in a synthesizer for its part's instrument. The voice starts at the sample where the note landed, and every step plays it on, whatever the band's state. The samples that it makes, and their way into `audio`, are only tested.
 
 **Memory and time**
-- `step`, `pose` and `set_full_swing` never allocate, and never panic if the audio's size, the part's number and the full swing are in range. Allocation is checked for this package's native build, and not for JavaScript.
+- `step`, `pose`, `set_full_swing`, `set_wind_up` and `wind_up_ms` never allocate, and never panic if the audio's size, the part's number, the full swing and the wind-up are in range. Allocation is checked for this package's native build, and not for JavaScript.
 - The work of `step` has a limit that depends only on the number of figures. That counts steps in Stet's model of cost, and not seconds.
 
 ## What's checked at run time
-A call panics if the audio's size, the part's number or a full swing is out of range, and so does making a note or a part with a pitch, a loudness, a wind-up or a softest level that's out of range. To test a number first, use `FullSwingMm.of` or `Force.of`. `Band.new` checks the order of the notes, and is proved to refuse just the scores that are out of order.
+A call panics if the audio's size, the part's number, a full swing or a wind-up is out of range, and so does making a note or a part with a pitch, a loudness, a wind-up or a softest level that's out of range. To test a number first, use `FullSwingMm.of`, `WindUpMs.of` or `Force.of`. `Band.new` checks the order of the notes, and is proved to refuse just the scores that are out of order.
 
 ## What's only tested
 These use the simulated hand in waving.stet, in three styles, and made-up pulses. Nothing has been tried with a real sensor.
@@ -163,6 +205,6 @@ These use the simulated hand in waving.stet, in three styles, and made-up pulses
 - That among steady beats at 60 to 130 a minute, one that's up to 30% of a period early or late costs no beat. That's with 20 cm swings and wind-ups of 60, 220 and 650 ms, and for any beat after the count-in's two.
 - The size of a swing. For steady swings of 15 to 40 cm at 60 to 130 a minute, with 200 readings a second, it's right to within 15% plus 15 mm. The bouncing hand comes nearest to that limit, since it really rises up to 13% less than its `height`.
 - The smallest swing that's heard, and what a sensor that reads off does to sizes and to noticing a stop.
-- That steady beats get a whole score played, and that the band stays together at a tempo that's too fast for one figure.
+- That steady beats get a whole score played, even after the wind-ups have changed, and that the band stays together at a tempo that's too fast for one figure.
 - The shape of the cam and the sound of a note, which are compared with plain versions in floats.
 - That `audio` is exactly the clipped sum of the strikes that were reported, each at its reported loudness. This is compared at every step of the tests that use tests/stage.tests.

@@ -240,3 +240,31 @@ test "a wind-up that's out of range, or is for a figure that the band doesn't ha
   (part, ms) = each((0, 0), (0, 65_536), (3, 300))
   expect tasks.isolated(() => read_back(part, ms)) fails tasks.StopReport { reason: :panic, .. }
 }
+
+test "the beats that are repeated for the longest wind-up are only won back by a count-in" {
+  // Two strokes land at about 69.25 s. The band leaves time for a third, unless it's stopped.
+  (stops, next) = each((false, 134.75), (true, 69.5))
+  var stage = Stage.new(List.filled(2, even_part(100, 480, 12))), hand = Hand.new()
+  hand.add_phrase(2.0, List.filled(if stops { 12 } else { 540 }, 0.25))
+  if stops { hand.add_phrase(9.0, List.filled(250, 0.25)) }
+
+  stage.follow(edit hand, 3.7)
+  stage.set_wind_up(1, 65_535)
+  stage.follow(edit hand, 4.7)
+  stage.set_wind_up(1, 1)
+  stage.follow(edit hand, next + 1.5)
+  expect stage.state == :finished
+  expect_near(stage.landings[1][6..8], [69.235, 69.285], 0.005)
+  expect_near(stage.landings[0][8..], List.filled_by(4, i => next + 0.25 * F64(i)))
+  expect_near(stage.landings[1][8..], stage.landings[0][8..])
+}
+
+test "the example of a wind-up in README.md releases at the times that it says" {
+  var stage = Stage.new([even_part(100, 480, 4)]), hand = Hand.new()
+  hand.add_phrase(1.0, List.filled(5, 0.5))
+  stage.follow(edit hand, 2.6)
+  stage.set_wind_up(0, 300)
+  stage.follow(edit hand, 5.0)
+  expect stage.releases[0].map(time => time.to_fixed(1)) == ["1.9", "2.4", "2.7", "3.2"]
+  expect stage.landings[0].map(time => time.to_fixed(1)) == ["2.0", "2.5", "3.0", "3.5"]
+}
