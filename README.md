@@ -46,7 +46,7 @@ The size of `audio` is the time until the next reading. It may vary, but has to 
 
 Set the sensor's range to 16 g, since one that clips can lose quick beats, or add false ones. Its noise should have a standard deviation of at most 0.08 g. More than that can start a resting band, and the fewer readings there are a second, the less it takes.
 
-A figure's two arms take its notes in turn, and an arm is free from the reading after its stroke lands. So leave at least the wind-up plus the time between readings from each note to the next but one, at the fastest tempo that you expect. With a 500 ms wind-up, even notes can be 260 ms apart at 50 readings a second, or 253 ms at 200. Closer ones sound late, and the band repeats a beat whenever one would be over half a beat late.
+A figure's two arms take its notes in turn, and an arm is free from the reading after its stroke lands. So leave at least the wind-up plus the time between readings from each note to the next but one, at the fastest tempo that you expect. With a 500 ms wind-up, even notes can be 260 ms apart at 50 readings a second, or 253 ms at 200. Closer ones sound late, so one figure can't play a chord of three notes. The band repeats a beat if, as it notices one, a figure's next note would be over half a beat late. Other notes can be later than that.
 
 ## Conducting
 - Wave up and down at 30 to 240 beats a minute, holding the baton at any angle. The beat is the bottom of the swing. Slow beats need a wide swing or a flick, since a beat takes 0.1 g on the way down, and then a push of 0.15 g. The first beat can be missed if the band is brand new, or the baton has just been turned.
@@ -155,44 +155,51 @@ It prints releases at 1.9 and 2.4 s that take 100 ms, and at 2.7 and 3.2 s that 
 bench/main.stet times an hour of conducting. On one x86-64 core, a 5 ms reading takes about 3 µs for four figures, and 33 µs for sixteen with every voice ringing.
 
 ## What's proved
-These hold for every score and every series of readings, however the wind-ups are changed between them. In them, a *beat* is one that the detector found, at the time that it gave. Whether that's a beat of the child's hand is only tested, and a detector that found none would satisfy them all.
+These hold for every score and every series of readings, however the wind-ups are changed between them.
+
+A *beat* here is one that the band heard, at the time that it heard it fall. Hearing the child's beats, and telling that her baton is at rest, are only tested. A swing can be missed, mistimed or heard as two beats, and a band that heard none would keep every rule below. So it isn't proved that notes land on *her* beat.
+
+A *period* is the time that the band expects from one beat to the next. A *count-in* is the two beats that start it.
 
 **Notes**
-- The notes that a figure has started in its synthesizer, or reported as strikes, are exactly the first so many of its part. None is repeated, out of order or skipped, whatever stops there were.
-- A stroke takes at least the wind-up that its figure had as it was released. Once it's released, it lands on the sample that was set then.
-- Unless the band is waiting, each note that's due is released if its arm is free, and it wouldn't overtake a stroke with a longer wind-up. An arm is free from the step after its stroke lands.
-- A note lands on the very sample that the band predicted as it was released, or if that's too soon, after one wind-up, or with a slower stroke that it would have overtaken. For a note on the next beat, that's the frame's `next_beat_in`, and other ticks are in proportion.
-- The prediction changes only at a beat. So notes of the same tick that are released in time, between the same two beats, land on the same sample. A slow figure that released before the latest beat is off by as much as that beat changed the prediction.
+- Each figure plays its notes in the order of its part, and never repeats or skips one, whatever stops there were. The strikes that it reports are exactly those notes.
+- A stroke takes at least the wind-up that its figure had as it was released. Nothing moves or recalls it afterward.
+- Unless the band is waiting, each note that's due is released, as long as its arm is free and it wouldn't overtake a slower stroke. An arm is free from the reading after its stroke lands.
+- A note lands on the very sample that the band predicted for it as it was released. For a note on the next beat, that's the frame's `next_beat_in`, and other ticks are in proportion. A note that can't land so soon lands as soon as its wind-up, and the stroke before it, allow.
+- The prediction changes only at a beat. So notes of the same tick land on the same sample, if they're released in time and with no beat between them. A note that was released before a beat is off by as much as that beat changed the prediction, which can be whole beats if the band goes back for a slow figure.
 
 **Loud and soft**
 - No note is louder than it's written, and none has a loudness of 0. A strike's loudness is the written one times its force, divided by 100 and rounded up.
-- A stroke's force is the larger of its part's softest level and the level in the frame that released it. Nothing changes it afterward, and its arm, its strike and its voice all have it.
+- A stroke's force is the larger of its part's softest level and the level in the frame that released it. Nothing changes it afterward, and the arm, the strike and the ringing note all have that force.
 - Whatever full swings are set, changed or removed, the same readings and wind-ups land every note on the same sample.
 - Each beat but the first of a count-in comes with a size, which is never below 0. That it's the right number of millimetres is only tested.
-- The level follows from the latest size and the full swing as this page says. Only a new size replaces that one, and only `set_full_swing` changes the full swing.
+- The level is the latest size as a percentage of the full swing, rounded down, and at most 100. Without both, it's 100. Only a new size or `set_full_swing` changes it.
 
 **Changing a wind-up**
 - `set_wind_up` changes that one figure's wind-up, and nothing else in the band or in the strokes under way. `wind_up_ms` reads it back, and no reading changes it.
-- Giving a figure the wind-up that it already has changes nothing, and the earlier of two with no reading between leaves no trace.
+- Giving a figure the wind-up that it already has changes nothing. If it's given two with no reading between, only the later counts.
 - A band whose wind-ups are changed before its first reading is identical to one that was made with them.
 
 **Starting and stopping**
-- A waiting band releases nothing, and only a beat wakes it. With no more beats, it's waiting by the time that the expected one is half a period overdue, and no sooner unless the detector says that the baton is still.
-- A new band, or one that has lost the tempo, isn't woken by one beat. A second, 0.2 to 2.4 s later, wakes it, with the gap between them as its period, provided that the beat is noticed before another such gap has passed.
-- Once the band has taken the baton to have stopped, the next beat to fall releases nothing, and only begins a count-in. A beat that fell before that has the band go on at once, if it's noticed within two periods, and before its own gap has passed again. The rules on wobbles and the limits on a gap still apply to it.
-- A count-in leaves every figure time to wind up for its next note, and to land the one before it. It goes no more beats back in the score than that needs. If both of a figure's arms are still busy, its note can be up to one reading late.
-- Each later beat is the score's next, unless a figure's next note would then be more than half a beat late. Then the band goes no further back than it has to.
-- The tracker keeps the rules in NOTES.md on wobbles, on gaps that are too short or too long, and on changes of tempo. A beat that comes exactly as predicted leaves the tempo as it was.
-- After a count-in or a beat within a quarter of a period, with no wobble in that beat or since, the next beat that the band follows changes the period by less than a tenth, however far off it is.
+
+A beat is noticed a little after it falls. Where a rule says that a beat starts the band, that delay has to be no longer than the gap since the beat before.
+- A waiting band releases nothing, and only a beat starts it.
+- With no more beats, the band waits once the next is half a period overdue. It waits sooner only if the baton seems still.
+- In a new band, or after a stop, the first beat to fall releases nothing. A second, 0.2 to 2.4 s later, starts the band, and the gap between them becomes the period.
+- A beat that fell before the stop, but is noticed after it, starts the band again at once. It has to be noticed within two periods of the last, and the next rule still applies to it.
+- Beats that come too soon are ignored, a gap over 2.4 s begins a new count-in, and the tempo changes, by the rules in NOTES.md. A beat that comes exactly as predicted leaves the tempo as it was.
+- Among steady beats, one odd beat changes the period by less than a tenth, unless it begins a new count-in. Beats are steady if the last one ended a count-in or was within a quarter of a period, and no beat was ignored just before it or since.
+- A count-in leaves every figure time for its next note, with the wind-ups that they have when its second beat is noticed. It adds no more beats than that needs. If both of a figure's arms are still busy, its note can be up to one reading late.
+- Each later beat moves the score on by one, unless a figure's next note would then be more than half a beat late. Then the band goes no further back than it has to. It looks only at each figure's next unreleased note, and only at a beat, so other notes can be later than that.
 - The band is finished exactly when every note has been struck, and then stays so.
 
 **Arms and sound**
-- In a pose, an arm with no stroke under way is at 0. One with a stroke is at the cam's height for the share of its own wind-up that's left, scaled by its force and rounded up.
-- Each of a figure's latest eight notes has a voice in a synthesizer for its part's instrument. The voice starts at the sample where the note landed, and every step plays it on, whatever the band's state. The samples that it makes, and their way into `audio`, are only tested.
+- An arm with no stroke under way is at 0. Any other arm's height follows one curve, the *cam*, stretched over its stroke's own wind-up, scaled by its force and rounded up. The cam's shape is only tested.
+- Each of a figure's latest eight notes rings on its part's instrument, from the sample where it landed, whatever the band's state. What it sounds like, and that the sound reaches `audio`, are only tested.
 
 **Memory and time**
 - `step`, `pose`, `set_full_swing`, `set_wind_up` and `wind_up_ms` never allocate, and never panic if the audio's size, the part's number, the full swing and the wind-up are in range. Allocation is checked for this package's native build, and not for JavaScript.
-- The work of `step` has a limit that depends only on the number of figures. That counts steps in Stet's model of cost, and not seconds.
+- The work of `step` has a limit that depends only on the number of figures. That's a count of operations, and not of seconds.
 
 ## What's checked at run time
 A call panics if the audio's size, the part's number, a full swing or a wind-up is out of range, and so does making a note or a part with a pitch, a loudness, a wind-up or a softest level that's out of range. To test a number first, use `FullSwingMm.of`, `WindUpMs.of` or `Force.of`. `Band.new` checks the order of the notes, and is proved to refuse just the scores that are out of order.
