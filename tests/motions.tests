@@ -1,0 +1,57 @@
+// Motions that waving.stet's hand can't make. Times are in seconds, and accelerations in g.
+
+import math { tau }
+import random
+import ../clockwork { Reading }
+import ./stage { Stage, seconds, thousandths }
+
+// What a baton feels along its own x and z, with gravity left in.
+pub data Felt { x: F64, z: F64 }
+
+// `noise` is in thousandths of g, and `turn` is the sensor's angle about its y axis, in degrees.
+pub data Sensor { noise: F64 = 0.0, turn: F64 = 0.0, rng: random.Rng = random.new(1) }
+
+pub fn Sensor.new(noise: Int, turn: Int, seed: u64) -> Sensor {
+  Sensor { noise: F64(noise), turn: F64(turn), rng: random.new(seed) }
+}
+
+fn Sensor.read(edit self, felt: Felt) -> Reading {
+  (sin, cos) = (@turn.to_radians().sin(), @turn.to_radians().cos())
+  Reading {
+    x: @measure(felt.x * cos + felt.z * sin),
+    y: @measure(0.0),
+    z: @measure(felt.z * cos - felt.x * sin),
+  }
+}
+
+fn Sensor.measure(edit self, g: F64) -> i16 { thousandths(g + @rng.normal() * @noise / 1000.0) }
+
+// Steps a band through a motion, until a time.
+pub fn Sensor.play(edit self, edit stage: Stage, until: F64, motion: fn(F64) -> Felt) {
+  while seconds(stage.now) < until { stage.step(@read(motion(seconds(stage.now)))) }
+}
+
+const forearm_length = 0.3
+
+// The end of a forearm that's `angle` above level, with that angle's first two derivatives.
+fn on_forearm(angle: F64, speed: F64, acceleration: F64) -> Felt {
+  Felt {
+    x: angle.sin() - forearm_length * speed * speed / 9.81,
+    z: angle.cos() + forearm_length * acceleration / 9.81,
+  }
+}
+
+// Swings through `arc` metres about `centre` degrees above level, and first beats at 2 s.
+pub data Forearm { centre: F64, arc: F64, period: F64 }
+
+pub fn Forearm.at(self, time: F64) -> Felt {
+  (centre, reach, rate) = (@centre.to_radians(), @arc / 2.0 / forearm_length, tau / @period)
+  if time < 2.0 - @period / 2.0 { return on_forearm(centre + reach, 0.0, 0.0) }
+
+  (sin, cos) = ((rate * (time - 2.0)).sin(), (rate * (time - 2.0)).cos())
+  on_forearm(centre - reach * cos, reach * rate * sin, reach * rate * rate * cos)
+}
+
+pub fn Forearm.rise_mm(self) -> F64 {
+  2000.0 * forearm_length * @centre.to_radians().cos() * (@arc / 2.0 / forearm_length).sin()
+}
