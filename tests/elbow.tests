@@ -29,3 +29,37 @@ test "a level forearm's quick, wide swing measures half its rise, and more than 
   narrow = from_fifth_size(soloist_following(Forearm { centre: 0.0, arc: 0.2, period }))
   for mm in wide { expect mm >= 186 and narrow.all(smaller => smaller < mm) }
 }
+
+type Centre = Int where -30 <= it <= 30
+type NarrowMm = Int where 100 <= it <= 200
+type Tempo = Int where 60 <= it <= 130
+type Noise = Int where 0 <= it <= 40
+type Degrees = Int where 0 <= it < 360
+
+// Takes the narrower of two arcs, and tries the other at twice its width.
+fn expect_wider_is_louder(centre: Centre, arc: NarrowMm, tempo: Tempo, sensor: Sensor) {
+  narrow = Forearm { centre: F64(centre), arc: F64(arc) / 1000.0, period: 60.0 / F64(tempo) }
+  wide = Forearm { ..narrow, arc: 2.0 * narrow.arc }
+  (soft, loud) = (soloist_following(narrow, sensor), soloist_following(wide, sensor))
+  for (arm, stage) in [(narrow, soft), (wide, loud)] {
+    for mm in from_fifth_size(stage) { expect 0.5 <= F64(mm) / arm.rise_mm() <= 1.8 }
+  }
+
+  for mm in from_fifth_size(loud) { expect from_fifth_size(soft).all(smaller => smaller < mm) }
+  for note, loudness in soft.loudnesses[0] { expect loud.loudnesses[0][note] >= loudness }
+}
+
+test "from the elbow, a size is 0.5 to 1.8 of the rise, and twice as wide never plays softer" (
+  centre: Centre,
+  arc: NarrowMm,
+  tempo: Tempo,
+  noise: Noise,
+  turn: Degrees,
+  seed: u8,
+) {
+  expect_wider_is_louder(centre, arc, tempo, Sensor.new(noise, turn, seed))
+}
+
+test "that holds at the limits of the angle, the arc and the tempo too" {
+  expect_wider_is_louder(each(-30, 0, 30), each(100, 200), each(60, 130), Sensor.new(40, 0, 1))
+}
