@@ -17,6 +17,7 @@ None.
 11. With or without a full swing, the same readings land every note on the same sample.
 12. Giving a figure the wind-up that it already has changes nothing.
 13. A band whose wind-ups are changed before its first reading plays exactly as one that was made with them.
+14. From the elbow too, swinging twice as wide never plays softer.
 
 ## Other rules that a user would notice
 - The baton has a three-axis accelerometer, and only a down-and-up swing is meant to be a beat.
@@ -45,6 +46,7 @@ None.
 - A wobble can't be the second of two early beats. A child who speeds up with one gap of 70% of a period, and then one of 55%, has that second beat ignored.
 - A swing's size is how high the baton rose between two reported beats, in whole millimetres, and never below 0. If the rise and the fall differ, it's about their mean, and leans toward whichever took less time. An ignored beat gives no size and doesn't split a swing, and the first beat of a count-in gives none.
 - For steady swings of 15 to 40 cm at 60 to 130 a minute, in any of the three styles, at 200 readings a second, a size is right to within 15% plus 15 mm.
+- Any steady acceleration over a swing and the one before it is taken to be false, and all but 0.06 g of it is left out of the size. The first size after a count-in has no swing before it, and isn't corrected.
 - The level is the latest size as a percentage of the full swing, rounded down, and at most 100. With no full swing, or no size yet, it's 100. The latest size is kept through a stop.
 - A full swing is from 50 to 1000 mm, and can be set, changed or removed between any two readings. A new band has none.
 - A stroke's force is the larger of its part's softest level (1 to 100, and 20 unless given) and the level reported for the reading that releases it. Its note's loudness and its arm's height are multiplied by the force, divided by 100 and rounded up.

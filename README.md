@@ -103,6 +103,8 @@ It prints three notes at loudness 100, and then three at 40, since the level has
 - Up to 3%, a stop is noticed about as soon on average, though now and then nearly 0.2 s later. At 5% it takes up to about 50 ms longer on average, and now and then a third of a second longer. At 10% a resting baton hardly looks still, so the band plays on until its beat is half a period overdue.
 - One that reads high also loses gentle beats. At 5%, a bouncing hand at 60 a minute needs more than 15 cm.
 
+**A swing from the elbow** turns the sensor as it goes, so the readings can't say exactly how high it rose. For steady arcs of 10 to 40 cm at 60 to 130 a minute, with a 30 cm forearm centred within 30° of level, each size from the fifth on is 0.5 to 1.8 times the true rise. Wide arcs are furthest off: quick ones below level measure least, and slow ones above it most. An arc twice as wide always measures more.
+
 Turning the baton in the hand upsets the sizes for a few seconds, until the band has learned which way is up again.
 
 ## Changing a wind-up
@@ -211,6 +213,7 @@ These use the simulated hand in waving.stet, in three styles, and made-up pulses
 - The quality of the prediction. With 200 readings a second and 0.04 g of noise, notes land within about 25 ms of a steady beat at 60 to 240 a minute, with wind-ups of up to 2.6 s, and for quick figures within 100 ms at 30. While the tempo changes by 2% a beat, they land within 90 ms, with wind-ups of up to 650 ms.
 - That among steady beats at 60 to 130 a minute, one that's up to 30% of a period early or late costs no beat. That's with 20 cm swings and wind-ups of 60, 220 and 650 ms, and for any beat after the count-in's two.
 - The size of a swing. For steady swings of 15 to 40 cm at 60 to 130 a minute, with 200 readings a second, it's right to within 15% plus 15 mm. The bouncing hand comes nearest to that limit, since it really rises up to 13% less than its `height`.
+- The sizes of swings from the elbow, and that one twice as wide never plays softer.
 - The smallest swing that's heard, and what a sensor that reads off does to sizes and to noticing a stop.
 - That steady beats get a whole score played, even after the wind-ups have changed, and that the band stays together at a tempo that's too fast for one figure.
 - The shape of the cam and the sound of a note, which are compared with plain versions in floats.

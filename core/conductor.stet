@@ -4,7 +4,7 @@
 import ./detector { Detector, Reading }
 import ./figure { Figure }
 import ./plan { Plan, ScoreBeat }
-import ./samples { Span, max_period, max_span }
+import ./samples { Period, Span, max_period, max_span }
 import ./stillness { Stillness }
 import ./tracker { Delay, Tracker }
 import ./trail { Trail }
@@ -22,6 +22,8 @@ pub type Conductor {
   trail: Trail,
   // The score's beat that goes with the tracker's latest.
   beat: ScoreBeat = 0,
+  // The time between the latest two beats, unless the later began a count-in.
+  last_gap: Period? = none,
 }
 
 pub fn Conductor.new() -> Conductor {
@@ -61,9 +63,11 @@ pub fn Conductor.watch(edit self, reading: Reading, span: Span, figures: [Figure
   // Each but the first of a count-in has a size, which spans all the time since the last reported.
   claim if result is some(beat) {
     if (old self).starts_over(beat.ago) {
-      beat.swing_mm is none
+      beat.swing_mm is none and @last_gap is none
     } else {
-      old @since_beat() is some(start) and beat.swing_mm == @trail.swing_mm(start, beat.ago)
+      old @since_beat() is some(start)
+        and beat.swing_mm == @trail.swing_mm(start, beat.ago, old @last_gap)
+        and @last_gap == start - beat.ago
     }
   }
 
@@ -102,10 +106,14 @@ pub fn Conductor.watch(edit self, reading: Reading, span: Span, figures: [Figure
   }
 
   @stillness.start_beat(was_hurried)
-  Beat {
-    ago: delay,
-    swing_mm: if verdict is :first { none } else { @trail.swing_mm(previous, delay) },
+  if verdict is :first {
+    @last_gap = none
+    return Beat { ago: delay, swing_mm: none }
   }
+
+  swing_mm = @trail.swing_mm(previous, delay, @last_gap)
+  @last_gap = previous - delay
+  Beat { ago: delay, swing_mm }
 }
 
 pub fn Conductor.advance(edit self, span: Span) {

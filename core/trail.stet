@@ -3,21 +3,24 @@
 
 import cost
 import ./detector { Acceleration, hardest }
-import ./samples { Span, max_period, max_span, min_period, sample_rate }
+import ./samples { Period, Span, max_period, max_span, min_period, sample_rate }
 
 // Time is cut into slices, and a reading is part of at most two.
 const slice = max_span
 
-// The longest swing, and the longest that it can take to notice its end.
-const reach = 2 * max_period
+// The longest two swings, and the longest that it can take to notice their end.
+const reach = 3 * max_period
 const slice_count = reach / slice + 1
 const most_slices = max_period / slice + 1
 
 // The change of speed in a slice, in thousandths of g times samples.
 type Boost = Int where -hardest * slice <= it <= hardest * slice
 
+// This much bias, in thousandths of g, may be only beats at different heights, so it's left alone.
+const doubtful_bias = 60
+
 // In boosts times slices.
-const highest = hardest * slice * most_slices * most_slices
+const highest = 2 * hardest * slice * most_slices * most_slices
 
 type Height = Int where -2 * highest <= it <= 2 * highest
 
@@ -48,19 +51,25 @@ pub fn Trail.add(edit self, upward: Acceleration, span: Span) {
 }
 
 // Returns the size of the swing between beats that were `start` and `end` ago, in millimetres.
-pub fn Trail.swing_mm(self, start: Int, end: Int) -> Size {
+// `last_gap` is how long the swing before it took, if there was one.
+pub fn Trail.swing_mm(self, start: Int, end: Int, last_gap: Period? = none) -> Size {
   require 0 <= end <= max_period, min_period <= start - end <= max_period
   claim cost.steps() <= 2000
 
   first = (start - @filled) / slice
   last = first - (end - @filled) / slice
+  bias = if last_gap is some(gap) {
+    @bias(first, (start + gap - @filled) / slice - first, last)
+  } else {
+    0
+  }
 
   var heights = [Height(0); most_slices + 1], speed = 0
   for i in 0..last {
-    invariant speed.abs() <= i * hardest * slice
-    invariant every j in 0..=i { heights[j].abs() <= j * hardest * slice * most_slices }
+    invariant speed.abs() <= i * 2 * hardest * slice
+    invariant every j in 0..=i { heights[j].abs() <= j * 2 * hardest * slice * most_slices }
 
-    speed += @boosts[(@next - 1 - first + i).floor_mod(slice_count)]
+    speed += @boost_at(first - i) - bias
     heights[i + 1] = heights[i] + speed
   }
 
@@ -76,6 +85,35 @@ pub fn Trail.swing_mm(self, start: Int, end: Int) -> Size {
 
   // A thousandth of g is 9.81 mm per second squared.
   max(top_of(heights[..=last]), 0) * slice * 981 / (100 * sample_rate * sample_rate)
+}
+
+// Returns the boost of a finished slice, where the latest is 0 slices back.
+fn Trail.boost_at(self, back: Int) -> Boost {
+  require -slice_count <= back <= slice_count
+
+  @boosts[(@next - 1 - back).floor_mod(slice_count)]
+}
+
+// Returns how much of each boost is false, over two swings that last `before` and `after` slices,
+// and meet `back` slices ago. An arm that pivots feels a pull toward its elbow, which can pass for
+// 1 g of steady lift. The baton really goes nowhere over two swings, so that's their mean boost.
+fn Trail.bias(self, back: Int, before: Int, after: Int) -> Boost {
+  require 0 <= back <= 2 * max_period / slice, 0 < before <= most_slices, 0 < after <= most_slices
+
+  // The weights fade toward the outer beats, where a small error in time would cut a push short.
+  var total = 0, weights = 0
+  for i in 0..before + after {
+    invariant 0 <= weights <= i * most_slices * most_slices
+      and total.abs() <= weights * hardest * slice
+    invariant i < 2 or weights > 0
+
+    weight = if i < before { i * after } else { (before + after - i) * before }
+    total += weight * @boost_at(back + before - i)
+    weights += weight
+  }
+
+  mean = total / weights
+  mean - mean.clamp(-doubtful_bias * slice, doubtful_bias * slice)
 }
 
 // Returns the height in the middle of the time that a swing spends at its top. If a hand rests

@@ -64,3 +64,24 @@ test "a baton that only rests or sinks between two beats measures 0" {
   expect size_of([move(0.0, 600)]) == 0
   expect size_of([move(-0.2, 300), move(0.2, 300)]) == 0
 }
+
+// Measures the second of two swings of 30 cm, with `bias` added to every reading.
+fn biased_size(first_ms: Int, second_ms: Int, bias: Int) -> Int {
+  swings = [first_ms, second_ms].flat_map(ms => [move(0.3, ms / 2), move(-0.3, ms / 2)])
+  all = [move(-0.3, 300)] + swings + [move(0.3, 300)]
+  var trail = Trail.new(), now = 0
+  while now < (400 + first_ms + second_ms) * 48 {
+    upward = (speed_at(all, now + 240) - speed_at(all, now)) * 200.0 / 0.00981
+    trail.add((upward.round().to_int(-16_000, 16_000) else panic("too hard")) + bias, 240)
+    now += 240
+  }
+
+  trail.swing_mm((100 + second_ms) * 48, 100 * 48, first_ms * 48)
+}
+
+test "of a steady false acceleration, no more than 0.06 g counts toward a size" {
+  (first, second, sign) = (each(400, 2400), each(460, 1000), each(-1, 1))
+  limit = biased_size(first, second, sign * 60)
+  expect (biased_size(first, second, sign * each(200, 1000)) - limit).abs() <= 1
+  expect (biased_size(first, second, 0) - 300).abs() <= 9
+}
