@@ -183,3 +183,12 @@ pub fn Stage.worst_error(self, beats: [F64], first: Int = 0, since: F64 = 0.0) -
 
   errors.max() else panic("no note was compared, so the test would show nothing")
 }
+
+// Expects the whole score to have been played, one of its beats to each of the hand's, with no note
+// 50 ms off.
+pub fn Stage.expect_on_beats(self, beats: [F64]) {
+  expect @state == :finished
+
+  first = beats.find_min_by(time => (time - @landings[0][0]).abs()) else panic("no beats")
+  expect 2 <= first <= 4 and @worst_error(beats[first..]) < 0.05
+}
