@@ -8,7 +8,7 @@ None.
 2. When I stop the baton, the figures finish the strokes that they've released, and then wait.
 3. When I start again, no note is skipped.
 4. A stroke takes the whole wind-up that its figure had as it was released, and nothing recalls or moves it afterward.
-5. When I keep a beat, slow and quick figures all land on it together.
+5. When I keep a beat, slow and quick figures all land on it together, whether I swing big or small.
 6. However I shake the baton, and for however long, the band doesn't crash, take more memory or need more work for a reading.
 7. Once I've stopped, one beat alone never releases a stroke.
 8. Among steady beats at 60 to 130 a minute, in any of the three styles, one that's up to 30% of a period early or late costs the tests' trio no beat.
@@ -39,6 +39,7 @@ None.
 - A rest is a stop once it's 150 ms longer than both twice the longest rest in the beat before and all of that beat's rests together. A beat that came more than an eighth of a period early doesn't lower that limit.
 - The baton also has to feel at least 0.94 g for over 120 ms of that rest, since a hand that floats between slow bounces can look still.
 - One wild reading between ordinary ones is dropped.
+- A beat's time is the centre of its push. If the push is more lopsided than the sensor's noise could explain, as it is between a big swing and a small one, the beat is moved toward the moment that the baton turned.
 - A push is ignored as ringing if it's under a quarter as strong as the last beat, whose memory fades to about a third each second.
 - A beat that comes before 60% of the period is ignored as a wobble, unless there was another in this beat or the last. One within 200 ms of the last is always ignored, and a gap over 2.4 s starts a new count-in. The 60% is measured from the filter's estimate of the last beat. The other two limits hold both from that estimate and from the beat as it was heard.
 - A beat that's more than a quarter of a period off moves the band's beat to where it fell, and leaves the tempo as it was. If the next is that far off in the same direction, its gap becomes the period, and counting starts afresh. Smaller errors are smoothed.

@@ -91,6 +91,11 @@ It prints three notes at loudness 100, and then three at 40, since the level has
 
 **How soon a change is heard.** A swing is measured once the beat that ends it is noticed. That takes under 0.1 s for a bouncing or a flicking hand, and for a smooth one about 0.16 s at 100 a minute, or 0.25 s at 60. Strokes that are already released keep their force, so each figure follows one wind-up after that. At 100 a minute, a figure of 100 ms plays the next beat at the new level, and one of 650 ms the beat after. A new full swing applies from the next reading, so it takes just the wind-up.
 
+**Accents.** Swings of 15 to 30 cm can be mixed in any order and any style. At a steady 60 to 130 a minute, notes still land within 50 ms of the beat, with wind-ups of up to 650 ms.
+- Noise can hide a slight accent in a smooth hand's count-in. At worst, with swings near 15 cm, under 75 a minute and 0.04 g of noise, about one start in 500 has a note up to 80 ms off.
+- With swings of 15 to 40 cm, notes land within about 60 ms. With 10 to 40 cm, a smooth hand's can be 0.25 s off, though a bouncing or a flicking hand's stay within 50 ms.
+- A smooth hand's accents need 200 readings a second, and a sensor that's within 1%. Notes can be 90 ms off at 3%, and 160 ms at 50 readings a second.
+
 **The smallest swing that's heard.** Below these sizes the band can miss beats, and then waits as it does at a stop. So choose a full swing that's well above them. Straight after much bigger swings, allow 2 cm more, or 3 cm more for a flick.
 
 | Beats a minute | Smooth | Bouncing | Flicking |
@@ -213,6 +218,7 @@ These use the simulated hand in waving.stet, in three styles, and made-up pulses
 - The quality of the prediction. With 200 readings a second and 0.04 g of noise, notes land within about 25 ms of a steady beat at 60 to 240 a minute, with wind-ups of up to 2.6 s, and for quick figures within 100 ms at 30. While the tempo changes by 2% a beat, they land within 90 ms, with wind-ups of up to 650 ms.
 - That among steady beats at 60 to 130 a minute, one that's up to 30% of a period early or late costs no beat. That's with 20 cm swings and wind-ups of 60, 220 and 650 ms, and for any beat after the count-in's two.
 - The size of a swing. For steady swings of 15 to 40 cm at 60 to 130 a minute, with 200 readings a second, it's right to within 15% plus 15 mm. The bouncing hand comes nearest to that limit, since it really rises up to 13% less than its `height`.
+- That notes stay on a steady beat when big and small swings are mixed.
 - The sizes of swings from the elbow, and that one twice as wide never plays softer.
 - The smallest swing that's heard, and what a sensor that reads off does to sizes and to noticing a stop.
 - That steady beats get a whole score played, even after the wind-ups have changed, and that the band stays together at a tempo that's too fast for one figure.

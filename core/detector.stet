@@ -1,8 +1,9 @@
 // Finds beats in an accelerometer's readings. A beat is the bottom of a swing, which the sensor
 // feels as a dip as the baton starts down, and then a push as it turns back up. The beat's time is
-// the centre of the push, which noise moves far less than it does the push's highest point.
+// found from the centre of the push, which noise moves far less than it does the highest point.
 
 import ./samples { Span, per_ms }
+import ./timing { Timing }
 
 // Acceleration along the sensor's axes in thousandths of g, with gravity left in.
 pub data Reading { x: i16, y: i16, z: i16 }
@@ -35,19 +36,25 @@ const warm_up = 750 * per_ms
 const gravity_time = 1500 * per_ms
 const smoothing_time = 12 * per_ms
 const strength_time = 1000 * per_ms
+const noise_time = 1000 * per_ms
 
 // The filters keep fractions, or they'd stall when readings are close together.
 const unit = 1 << 16
 
 pub type Acceleration = Int where -hardest <= it <= hardest
+pub type Level = Int where -strongest <= it <= strongest
 
-type Level = Int where -strongest <= it <= strongest
 type Smoothed = Int where -strongest * unit <= it <= strongest * unit
 type WarmUp = Int where 0 <= it <= warm_up
 type Filtered = Int where -32_768 * unit <= it <= 32_768 * unit
 
 // A push that's in progress. `moment` is the sum of each reading's weight times its age.
-type Push { peak: Level = 0, age: Int = 0, weight: Int = 0, moment: Int = 0 }
+pub type Push {
+  pub readonly peak: Level = 0,
+  pub readonly age: Int = 0,
+  pub readonly weight: Int = 0,
+  moment: Int = 0,
+}
   claim @peak >= 0 and 0 <= @age <= patience
   claim 0 <= @weight <= @age * (strongest * strongest / 16)
   claim 0 <= @moment <= @weight * @age
@@ -63,7 +70,7 @@ fn Push.add(edit self, level: Level, span: Span) {
 }
 
 // Returns how long ago the centre was.
-fn Push.centre(self) -> Int {
+pub fn Push.centre(self) -> Int {
   require @weight > 0
   claim 0 <= result <= patience
 
@@ -95,10 +102,13 @@ pub type Detector {
   // The time left in which a push would count.
   armed_for: Int = 0,
   push: Push = Push {},
+  timing: Timing,
+  // The sensor's noise, as a standard deviation.
+  noise: Smoothed = 0,
 }
   claim 0 <= @armed_for <= patience - @push.age
 
-pub fn Detector.new() -> Detector { Detector {} }
+pub fn Detector.new() -> Detector { Detector { timing: Timing.new() } }
 
 // Whether the latest readings show no more than a hand's tremble.
 pub fn Detector.is_still(self) -> Bool { @motion.level().abs() <= tremble }
@@ -106,17 +116,19 @@ pub fn Detector.is_still(self) -> Bool { @motion.level().abs() <= tremble }
 // Whether the baton feels light, as it does all through a fall that's too gentle to show as motion.
 pub fn Detector.is_sinking(self) -> Bool { @motion.level() < sinking_level }
 
-// Takes a reading, and the time until the next. If a beat has just ended, returns how long ago its
-// centre was.
+// Takes a reading, and the time until the next. If a beat has just ended, returns how long ago it
+// fell.
 pub fn Detector.read(edit self, reading: Reading, span: Span) -> Int? {
   claim if result is some(delay) { 0 <= delay <= 1300 * per_ms }
 
+  @measure_noise(reading, span)
   felt = @drop_glitch(reading)
   @acceleration = @upward(felt, span)
   upward = @acceleration.clamp(-strongest, strongest)
   @motion.add(motion_in(felt, upward), span)
   @rise.add(upward, span)
   level = @rise.level()
+  @timing.add(level, span)
   @strength = approach(@strength, 0, span, strength_time)
 
   if 4 * level <= @push.peak {
@@ -126,7 +138,7 @@ pub fn Detector.read(edit self, reading: Reading, span: Span) -> Int? {
       @armed_for = 0
 
       // The median delays the signal by one reading, and each smoothing stage by its time constant.
-      return push.centre() + span + 2 * smoothing_time
+      return @timing.place_beat(push, @noise / unit, span) + span + 2 * smoothing_time
     }
   }
 
@@ -143,6 +155,16 @@ pub fn Detector.read(edit self, reading: Reading, span: Span) -> Int? {
 
   none
 }
+
+// A hand's acceleration hardly bends from one reading to the next, so the bend is nearly all noise.
+// On each axis, it averages about twice the noise's standard deviation.
+fn Detector.measure_noise(edit self, reading: Reading, span: Span) {
+  (a, b) = (@recent[0], @recent[1])
+  total = bend(a.x, b.x, reading.x) + bend(a.y, b.y, reading.y) + bend(a.z, b.z, reading.z)
+  @noise = approach(@noise, min(total / 6, strongest) * unit, span, noise_time)
+}
+
+fn bend(a: i16, b: i16, c: i16) -> Int { (Int(a) - 2 * Int(b) + c).abs() }
 
 // A median of three drops a single wild reading. This comes first, or that reading would tilt the
 // estimate of gravity for a second or more.

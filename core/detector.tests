@@ -248,3 +248,33 @@ test "a sensor that reads nothing, as in free fall, gives no beats" {
 type Square = Int where 0 <= it < 1 << 48
 
 test "the square root agrees with the library's" (n: Square) { expect square_root(n) == n.isqrt() }
+
+test "a beat between swings that differ in size, or in time, is found within 15 ms" {
+  (gaps, heights) = each(
+    ([1.0, 1.0, 1.0, 1.0], [0.15, 0.3, 0.15, 0.2]),
+    ([1.0, 0.8, 1.1, 0.9], [0.2, 0.2, 0.2, 0.2]),
+    ([0.6, 0.5, 0.7, 0.6], [0.3, 0.15, 0.2, 0.3]),
+  )
+
+  var hand = Hand.new(Manner { style: each(Style.all), noise: each(0.0, 40.0) })
+  hand.add_phrase(2.0, gaps, heights)
+  found = beats_found(7.0, 240, time => hand.reading(time))
+  expect found.size == 5
+  for i, beat in hand.beats() { expect (found[i] - beat).abs() < 0.015 }
+}
+
+test "so is the first beat to be heard, with no earlier one to give the baton's speed" {
+  var hand = Hand.new()
+  hand.add_phrase(0.4, [1.0, 1.0], each([0.15, 0.3], [0.3, 0.15]))
+  found = beats_found(2.0, 240, time => hand.reading(time))
+  expect found.size == 1 and (found[0] - 1.4).abs() < 0.015
+}
+
+test "a sensor that reads 5% off upsets the baton's speed, but doesn't move a steady beat" {
+  var hand = Hand.new(Manner { tilt: 0.0 })
+  percent = each(95, 105)
+  hand.add_phrase(2.0, List.filled(11, 1.0))
+  found = beats_found(14.0, 240, time => upright(i16(Int(hand.reading(time).z) * percent / 100)))
+  expect found.size == 12
+  for i, beat in hand.beats() { expect (found[i] - beat).abs() < 0.015 }
+}

@@ -116,6 +116,38 @@ fn Trail.bias(self, back: Int, before: Int, after: Int) -> Boost {
   mean - mean.clamp(-doubtful_bias * slice, doubtful_bias * slice)
 }
 
+// Returns the upward speed `end` ago, in thousandths of g times samples, if the baton was then as
+// high as it had been `start` ago.
+pub fn Trail.speed_at_end(self, start: Int, end: Int) -> Int {
+  require 0 <= end, min_period <= start - end, start <= max_period + slice
+
+  first = (start - @filled) / slice
+  length = @filled + (first + 1) * slice - end
+  var moment = 0
+  for i in 0..=length / slice {
+    invariant moment.abs() <= i * hardest * slice * 2 * max_period
+
+    part = min(length - i * slice, slice)
+    moment += @boost_at(first - i) * part / slice * (i * slice + part / 2)
+  }
+
+  moment / length
+}
+
+// Returns how long ago the acceleration rose past `level`, to stay above it until `until` ago.
+pub fn Trail.time_above(self, level: Acceleration, until: Int) -> Int {
+  require 0 <= until <= max_period
+  claim 0 <= result <= max_period + 4 * slice
+
+  edge = level * slice
+  var back = max(until - @filled, 0) / slice
+  while back < most_slices and @boost_at(back + 1) > edge { back += 1 }
+
+  (inside, outside) = (@boost_at(back), @boost_at(back + 1))
+  part = if inside > edge >= outside { (inside - edge) * slice / (inside - outside) } else { 0 }
+  @filled + back * slice + slice / 2 + part
+}
+
 // Returns the height in the middle of the time that a swing spends at its top. If a hand rests
 // there between a rise and a fall that differ, the highest point alone would give nearly the
 // larger.

@@ -41,3 +41,15 @@ test "that holds for the greatest contrast, and for one that's barely felt, in t
   heights: List<Int> = each([small, big], [small, big, big])
   expect_on_beat(Manner { style: each(Style.all) }, each(60, 70, 130), heights)
 }
+
+test "a contrast of 15 to 40 cm is followed as well" {
+  heights: List<Int> = each([400, 150, 150], [150, 400])
+  expect_on_beat(Manner { style: each(Style.all) }, each(60, 70, 130), heights)
+}
+
+test "a smooth hand's contrast of 10 to 40 cm puts notes up to 0.25 s off, as README.md warns" {
+  var stage = Stage.new(trio(16)), hand = Hand.new()
+  hand.add_phrase(2.0, List.filled(20, 1.0), List.filled_by(20, i => [0.4, 0.1, 0.1, 0.1][i % 4]))
+  stage.follow(edit hand, 22.0)
+  expect stage.state == :finished and 0.05 < stage.worst_error(hand.beats()[2..]) < 0.25
+}
