@@ -1,8 +1,9 @@
 // Motions that waving.stet's hand can't make. Times are in seconds, and accelerations in g.
 
-import math { tau }
+import math { pi, tau }
 import random
 import ../clockwork { Reading }
+import ../waving { Hand, Manner, Style }
 import ./stage { Stage, seconds, thousandths }
 
 // What a baton feels along its own x and z, with gravity left in.
@@ -54,4 +55,27 @@ pub fn Forearm.at(self, time: F64) -> Felt {
 
 pub fn Forearm.rise_mm(self) -> F64 {
   2000.0 * forearm_length * @centre.to_radians().cos() * (@arc / 2.0 / forearm_length).sin()
+}
+
+// Accelerates at `g` along a line that's `slant` degrees from upright.
+pub fn along_line(g: F64, slant: F64 = 0.0) -> Felt {
+  Felt { x: g * slant.to_radians().sin(), z: 1.0 + g * slant.to_radians().cos() }
+}
+
+// The acceleration of a hand that was made with `exact`.
+pub fn acceleration_of(edit hand: Hand, time: F64) -> F64 {
+  F64(hand.reading(time).z) / 1000.0 - 1.0
+}
+
+// A hand that leaves the noise and the grip to a Sensor.
+pub fn exact(style: Style, height: F64 = 0.2) -> Hand {
+  Hand.new(Manner { style, height, noise: 0.0, tilt: 0.0 })
+}
+
+// Raises the hand `height` metres along half a cosine, and leaves it there.
+pub data Lift { start: F64, height: F64 = 0.15, length: F64 = 0.5 }
+
+pub fn Lift.acceleration(self, time: F64) -> F64 {
+  done = (time - @start) / @length
+  if 0.0 <= done < 1.0 { @height / 2.0 * (pi / @length).powi(2) * (pi * done).cos() / 9.81 } else { 0.0 }
 }
