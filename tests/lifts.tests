@@ -1,5 +1,7 @@
+import ../clockwork { Reading }
+import ../waving { Style }
 import ./motions { Lift, Sensor, acceleration_of, along_line, exact }
-import ./stage { Stage, trio }
+import ./stage { Stage, seconds, trio }
 
 test "after a stop, a lift and one swing are one beat, and release nothing" {
   var stage = Stage.new(trio(16)), hand = exact(:smooth), sensor = Sensor.new(each(0, 40), 0, 1)
@@ -25,4 +27,91 @@ test "three lifts don't start a new band" {
   lifts = [2.0, 3.0, 4.0].map(start => Lift { start })
   sensor.play(edit stage, 8.0, time => along_line(lifts.map(lift => lift.acceleration(time)).sum()))
   expect stage.heard.is_empty() and stage.releases.all(times => times.is_empty())
+}
+
+type PeriodMs = Int where 400 <= it <= 1000
+type HeightCm = Int where 5 <= it <= 50
+type Percent = Int where 0 <= it < 100
+type Degrees = Int where 0 <= it <= 180
+type Spell = Int where 1 <= it <= 60
+type RestMs = Int where 300 <= it <= 1500
+type LiftMs = Int where 250 <= it <= 1500
+type Noise = Int where 0 <= it <= 40
+
+// What the baton does before it rests. A swing is cut off that far through its second beat.
+type Before =
+  | nothing
+  | swing(Style, PeriodMs, HeightCm, Percent)
+  | jolt(Reading, Spell)
+  | turn(Degrees)
+
+data Raise { before: Before, rest_ms: RestMs, height: HeightCm, ms: LiftMs, is_pivoted: Bool }
+
+fn act(edit stage: Stage, edit sensor: Sensor, before: Before) {
+  now = seconds(stage.now)
+  match before {
+    :nothing => {}
+    :swing(style, period_ms, height, percent) => {
+      period = F64(period_ms) / 1000.0
+      var hand = exact(style, F64(height) / 100.0)
+      hand.add_phrase(now + period / 2.0, [period, period])
+      end = now + period * (1.0 + F64(percent) / 100.0)
+      sensor.play(edit stage, end, time => along_line(acceleration_of(edit hand, time)))
+    }
+    :jolt(reading, readings) => for _ in 0..readings { stage.step(reading) }
+    :turn(degrees) => sensor.turn += F64(degrees)
+  }
+}
+
+test "raising a baton that has rested for 0.3 s is never a beat, whatever came before" (
+  raises: [Raise; 4],
+  noise: Noise,
+  seed: u8,
+) {
+  var stage = Stage.new([]), sensor = Sensor.new(noise, 0, seed)
+  sensor.play(edit stage, 1.0, _ => along_line(0.0))
+  for raise in raises {
+    act(edit stage, edit sensor, raise.before)
+    start = seconds(stage.now) + F64(raise.rest_ms) / 1000.0
+    sensor.play(edit stage, start, _ => along_line(0.0))
+
+    beats = stage.heard.size
+    lift = Lift { start, height: F64(raise.height) / 100.0, length: F64(raise.ms) / 1000.0 }
+    sensor.play(edit stage, start + lift.length + 0.1, time => {
+      if raise.is_pivoted { lift.pivoted(time) } else { along_line(lift.acceleration(time)) }
+    })
+
+    // The baton stays at the angle where it ended.
+    end = lift.pivoted(start + lift.length + 0.1)
+    if raise.is_pivoted { sensor.turn += end.x.atan2(end.z).to_degrees() }
+    expect stage.heard.size == beats
+  }
+}
+
+test "after a stop, a lift and one swing release nothing, however soon the swing follows" (
+  style: Style,
+  period_ms: PeriodMs,
+  rest_ms: RestMs,
+  height: HeightCm,
+  lift_ms: LiftMs,
+  pause: Percent,
+  noise: Noise,
+) {
+  period = F64(period_ms) / 1000.0
+  var stage = Stage.new(trio(16)), hand = exact(style), sensor = Sensor.new(noise, 0, 1)
+  hand.add_phrase(2.0, List.filled(3, period))
+  start = 2.0 + 3.5 * period + F64(rest_ms) / 1000.0
+  lift = Lift { start, height: F64(height) / 100.0, length: F64(lift_ms) / 1000.0 }
+  beat = start + lift.length + F64(pause) / 100.0 + period / 2.0
+  hand.add_phrase(beat, [period])
+
+  sensor.play(edit stage, beat, time => {
+    along_line(lift.acceleration(time) + acceleration_of(edit hand, time))
+  })
+
+  expect stage.state == :waiting
+  releases = stage.releases
+  sensor.play(edit stage, beat + period / 2.0, time => along_line(acceleration_of(edit hand, time)))
+  sensor.play(edit stage, beat + 2.0, _ => along_line(0.0))
+  expect stage.heard.size == 5 and stage.releases == releases
 }

@@ -79,3 +79,11 @@ pub fn Lift.acceleration(self, time: F64) -> F64 {
   done = (time - @start) / @length
   if 0.0 <= done < 1.0 { @height / 2.0 * (pi / @length).powi(2) * (pi * done).cos() / 9.81 } else { 0.0 }
 }
+
+// The same lift from the elbow, by a forearm that begins level.
+pub fn Lift.pivoted(self, time: F64) -> Felt {
+  phase = pi * ((time - @start) / @length).clamp(0.0, 1.0)
+  reach = @height / 2.0 / forearm_length
+  acceleration = @acceleration(time) * 9.81 / forearm_length
+  on_forearm(reach * (1.0 - phase.cos()), reach * pi / @length * phase.sin(), acceleration)
+}
