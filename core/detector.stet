@@ -2,6 +2,7 @@
 // feels as a dip as the baton starts down, and then a push as it turns back up. The beat's time is
 // found from the centre of the push, which noise moves far less than it does the highest point.
 
+import arrays
 import ./samples { Span, per_ms }
 import ./timing { Timing }
 
@@ -15,6 +16,12 @@ const weakest_push = 150
 const tremble = 100
 const sinking_level = -60
 
+// Noise seldom takes a resting baton further than this from 1 g.
+const calm = 50
+
+// Below this, a reading of 1 g is about 78° or more from what has been up.
+const turned_away = -800
+
 // Below this, the sensor feels gravity as if it came from above.
 const upside_down = -1800
 
@@ -25,8 +32,15 @@ const strongest = 8 * one_g
 // three axes together.
 pub const hardest = 32 * one_g
 
-// A push counts only if it's over this soon after a dip. So lifting a resting baton isn't a beat.
+// A push counts only if it's over this soon after a dip.
 const patience = 1250 * per_ms
+
+// A push that comes straight after a rest is the baton being lifted. This is what's left of a rest
+// of 300 ms, once the smoothing has settled from the hardest motion.
+const least_rest = 205 * per_ms
+
+// Rests are timed no further, so that even a gentle fall soon outweighs one.
+const longest_rest = 400 * per_ms
 
 // The first readings may come from a hard downswing, and then their average points down. By this
 // time gravity has outweighed any hand that moves at up to 3.5 m/s.
@@ -45,6 +59,7 @@ pub type Acceleration = Int where -hardest <= it <= hardest
 pub type Level = Int where -strongest <= it <= strongest
 
 type Smoothed = Int where -strongest * unit <= it <= strongest * unit
+type RestTime = Int where 0 <= it <= longest_rest
 type WarmUp = Int where 0 <= it <= warm_up
 type Filtered = Int where -32_768 * unit <= it <= 32_768 * unit
 
@@ -54,15 +69,18 @@ pub type Push {
   pub readonly age: Int = 0,
   pub readonly weight: Int = 0,
   moment: Int = 0,
+  // How long the baton had rested as the push began.
+  rested_for: RestTime = 0,
 }
   claim @peak >= 0 and 0 <= @age <= patience
   claim 0 <= @weight <= @age * (strongest * strongest / 16)
   claim 0 <= @moment <= @weight * @age
 
 // Squaring the level lets the strong middle of a push outweigh its noisy edges.
-fn Push.add(edit self, level: Level, span: Span) {
+fn Push.add(edit self, level: Level, span: Span, rested_for: RestTime) {
   require @age + span <= patience
 
+  @rested_for = max(@rested_for, rested_for)
   @peak = max(@peak, level)
   @age += span
   @weight += level * level / 16 * span
@@ -77,6 +95,9 @@ pub fn Push.centre(self) -> Int {
   @moment / @weight
 }
 
+// A slow swing passes through 1 g on its way down, but for under a third as long as its push lasts.
+fn Push.is_lift(self) -> Bool { @rested_for >= max(least_rest, @age / 3) }
+
 // Two low-pass stages, which calm the noise.
 type Smoother { stages: [Smoothed; 2] = [0; 2] }
 
@@ -86,6 +107,44 @@ fn Smoother.add(edit self, level: Level, span: Span) {
 }
 
 fn Smoother.level(self) -> Level { @stages[1] / unit }
+
+// Times the rest that the baton has had since it last went down, and keeps that time through a
+// lift. It doesn't use the estimate of gravity, which is wrong for seconds after a turn.
+type Rest {
+  axes: [Smoother; 3] = [Smoother {}; 3],
+  // How far the smoothed reading's size is above 1 g.
+  excess: Int = 0,
+  // What the baton felt when it was last calm.
+  up: [Level; 3] = [0; 3],
+  time: RestTime = 0,
+}
+
+fn Rest.add(edit self, reading: Reading, span: Span) {
+  // Scaling hard motion down to 1.25 g lets the smoothing settle sooner.
+  (x, y, z) = (Int(reading.x), Int(reading.y), Int(reading.z))
+  scale = max(max(max(x.abs(), y.abs()), z.abs()), 1250)
+  for i, axis in [x, y, z] { @axes[i].add(axis * 1250 / scale, span) }
+
+  felt = arrays.map(@axes, axis => axis.level())
+  @excess = Int(square_root(dot(felt, felt))) - one_g
+
+  // A hard pull can feel like 1 g or more, but not in the direction that was up.
+  if @excess < dip_level or 10 * dot(felt, @up) < 9 * dot(@up, @up) { @time = 0 }
+
+  // Feeling a little light may be only noise, or else a slow fall, so it wears the rest down.
+  if @excess < -calm {
+    @time = max(@time - span, 0)
+  } else if @excess <= calm {
+    @time = min(@time + span, longest_rest)
+    @up = felt
+  }
+}
+
+// A hand in flight can feel a steady 1 g too. But its push is never along what it felt then, so
+// once the baton rises from a rest, that rest is known to show which way is up.
+fn Rest.is_being_lifted(self) -> Bool { @time >= least_rest and @excess > tremble }
+
+fn dot(a: [Level; 3], b: [Level; 3]) -> Int { a[0] * b[0] + a[1] * b[1] + a[2] * b[2] }
 
 pub type Detector {
   recent: [Reading; 2] = [Reading { x: 0, y: 0, z: 0 }; 2],
@@ -105,6 +164,7 @@ pub type Detector {
   timing: Timing,
   // The sensor's noise, as a standard deviation.
   noise: Smoothed = 0,
+  rest: Rest = Rest {},
 }
   claim 0 <= @armed_for <= patience - @push.age
 
@@ -123,6 +183,13 @@ pub fn Detector.read(edit self, reading: Reading, span: Span) -> Int? {
 
   @measure_noise(reading, span)
   felt = @drop_glitch(reading)
+  @rest.add(felt, span)
+
+  // If the baton was turned over before its rest, the end of a lift would feel like a push.
+  if @rest.is_being_lifted() and @rise.level() < turned_away {
+    @gravity = arrays.map(@rest.up, axis => axis * unit)
+  }
+
   @acceleration = @upward(felt, span)
   upward = @acceleration.clamp(-strongest, strongest)
   @motion.add(motion_in(felt, upward), span)
@@ -134,8 +201,11 @@ pub fn Detector.read(edit self, reading: Reading, span: Span) -> Int? {
   if 4 * level <= @push.peak {
     push = replace(edit @push, Push {})
     if push.weight > 0 and push.peak >= max(weakest_push, @strength / unit / 4) {
-      @strength = push.peak * unit
       @armed_for = 0
+      @rest.time = 0
+      if push.is_lift() { return none }
+
+      @strength = push.peak * unit
 
       // The median delays the signal by one reading, and each smoothing stage by its time constant.
       return @timing.place_beat(push, @noise / unit, span) + span + 2 * smoothing_time
@@ -151,7 +221,7 @@ pub fn Detector.read(edit self, reading: Reading, span: Span) -> Int? {
   }
 
   @armed_for -= span
-  if level > 0 { @push.add(level, span) }
+  if level > 0 { @push.add(level, span, @rest.time) }
 
   none
 }

@@ -144,11 +144,29 @@ test "a dip counts only after the first 0.75 s" {
   expect beats_in(swing(0.84, 1000)) == [0.84]
 }
 
+// A push at `start`. From `since` until then, the baton feels a little too heavy to be at rest.
+fn unrested(start: F64, since: F64) -> List<Pulse> {
+  [Pulse { start, level: 1000 }]
+    + List
+      .filled_by(30, i => Pulse { start: since + 0.05 * F64(i), level: 55 })
+      .filter(pulse => pulse.start < start)
+}
+
 test "each dip allows one beat, which has to be over within 1.25 s" {
+  dip = [Pulse { start: 0.9, level: -400 }]
+  expect beats_in(dip + unrested(2.05, 1.0)) == [2.1]
+  expect beats_in(dip + unrested(2.2, 1.0)).is_empty()
+  expect beats_in(swing(1.0, 1000) + unrested(1.45, 1.05)) == [1.0]
+}
+
+test "a push after a rest is a lift, and one after a short pause is a beat" {
   dip = Pulse { start: 0.9, level: -400 }
-  expect beats_in([dip, Pulse { start: 2.05, level: 1000 }]) == [2.1]
-  expect beats_in([dip, Pulse { start: 2.2, level: 1000 }]).is_empty()
-  expect beats_in(swing(1.0, 1000) + [Pulse { start: 1.45, level: 1000 }]) == [1.0]
+  expect beats_in([dip, Pulse { start: 1.15, level: 1000 }]) == [1.2]
+  expect beats_in([dip, Pulse { start: 1.3, level: 1000 }]).is_empty()
+}
+
+test "a slow, gentle swing isn't taken to have rested on its way down" {
+  expect_every_beat(Manner { height: 0.4, noise: each(0.0, 40.0) }, 2.0, 240, 0.05)
 }
 
 test "a wild reading can't stand in for a swing's push, or for its dip" {

@@ -77,7 +77,11 @@ pub data Lift { start: F64, height: F64 = 0.15, length: F64 = 0.5 }
 
 pub fn Lift.acceleration(self, time: F64) -> F64 {
   done = (time - @start) / @length
-  if 0.0 <= done < 1.0 { @height / 2.0 * (pi / @length).powi(2) * (pi * done).cos() / 9.81 } else { 0.0 }
+  if 0.0 <= done < 1.0 {
+    @height / 2.0 * (pi / @length).powi(2) * (pi * done).cos() / 9.81
+  } else {
+    0.0
+  }
 }
 
 // The same lift from the elbow, by a forearm that begins level.
