@@ -8,7 +8,7 @@ None.
 2. When I stop the baton, the figures finish the strokes that they've released, and then wait.
 3. When I start again, no note is skipped.
 4. A stroke takes the whole wind-up that its figure had as it was released, and nothing recalls or moves it afterward.
-5. When I keep a beat, slow and quick figures all land on it together, whether I swing big or small.
+5. When I keep a beat, slow and quick figures all land on it together, whether I swing big or small, upright or at a slant.
 6. However I shake the baton, and for however long, the band doesn't crash, take more memory or need more work for a reading.
 7. Once I've stopped, one beat alone never releases a stroke, even if I raise my arm first.
 8. Among steady beats at 60 to 130 a minute, in any of the three styles, one that's up to 30% of a period early or late costs the tests' trio no beat.
@@ -35,7 +35,7 @@ None.
 - A beat that fell within one and a half periods, with no such rest before it, doesn't follow a stop, even if the band has begun to wait. The band goes on at once if it notices that beat within two periods. Any later, the beat begins a count-in.
 - If a child conducts faster than a figure can play, no note is dropped. That figure plays late, and the band waits for it by whole beats: it repeats a beat when a figure's next note would be more than half a beat late.
 - A new band spends 0.75 s learning which way is up, and misses a beat whose downswing is over by then. That's long enough for a hand that's already waving at up to 3.5 m/s.
-- The baton is still while it feels within 0.1 g of 1 g, at any angle. One that has just been turned nearly upside down doesn't count, since a hard downswing feels the same.
+- The baton is still while it feels within 0.1 g of 1 g, at any angle. One that's about 78° or more from the band's estimate of up doesn't count, since a hard or slanted downswing feels the same.
 - A rest is a stop once it's 150 ms longer than both twice the longest rest in the beat before and all of that beat's rests together. A beat that came more than an eighth of a period early doesn't lower that limit.
 - The baton also has to feel at least 0.94 g for over 120 ms of that rest, since a hand that floats between slow bounces can look still.
 - A push is a lift, and not a beat, if the baton has rested since it last went down. That's so whether or not the band is waiting. Here a rest is feeling within 0.05 g of 1 g for about 0.2 s, or for a third as long as the push if that's longer. Time spent feeling lighter counts against it.

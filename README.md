@@ -50,9 +50,10 @@ A figure's two arms take its notes in turn, and an arm is free from the reading 
 
 ## Conducting
 - Wave up and down at 30 to 240 beats a minute, holding the baton at any angle. The beat is the bottom of the swing. Slow beats need a wide swing or a flick, since a beat takes 0.1 g on the way down, and then a push of 0.15 g. The first beat can be missed if the band is brand new, or the baton has just been turned.
+- The swing may slant. Along a line up to 45° from upright, swings of 20 to 40 cm at 80 to 140 a minute get every beat played, in any style and any order. A size is still how high the baton rose, so a slanted swing plays softer than an upright one of the same length.
 - Waving from side to side isn't conducting, but a hard sideways swing may be taken for beats. At 120 swings a minute, 1 g is ignored, 2 g (25 cm wide) can give a few false beats, and 3 g (37 cm) conducts the band at double speed.
 - One beat that's far off moves the band's beat, and leaves its tempo. To change the tempo by more than a quarter at once, beat twice at the new one. A gap of over one and a half periods is a stop.
-- Stop, and the figures finish the strokes that they've released. For a hand that keeps moving at an ordinary tempo, the band can tell in about a third of a second. For a very slow or shaky one, or one that rests between beats, it may take until the next beat is half a period overdue.
+- Stop, and the figures finish the strokes that they've released. For a hand that keeps moving at an ordinary tempo, the band can tell in about a third of a second. For a very slow or shaky one, or one that rests between beats, it may take until the next beat is half a period overdue. So it may if the baton has just been turned by over 60°, as it is in a wide swing from the elbow, since that feels the same as a slanted bounce in flight.
 - Beat twice to start again, at any tempo. The band goes on from its first unplayed note, and takes more beats if a slow figure needs them. That holds after any stop, however short, so an arm that drops while the band waits plays nothing. It does count as the first of the two beats, if another comes within 2.4 s.
 - Raising the baton to get ready is never a beat, if it has rested for 0.3 s or more. After a shorter rest it can be, and then it's half of a count-in, as a dropped arm is. The 0.3 s is for 200 readings a second, up to 0.04 g of noise and a calibrated sensor. With 0.08 g, or a sensor that's 3% off, up to about one such lift in 100 is a beat, and at 5% many are.
 - An arm that drops before the band can tell of a stop may still pass for a beat, and then the band plays on until it can tell.
@@ -216,7 +217,7 @@ A call panics if the audio's size, the part's number, a full swing or a wind-up 
 These use the simulated hand in waving.stet, in three styles, and made-up pulses. Nothing has been tried with a real sensor.
 - Finding the beats in noise, at any angle, even if the hand is already waving when the band is made, and passing over a weak push, the ringing after a strong one, or one wild reading.
 - That raising a rested baton isn't a beat, straight up or from the elbow, after any swing, jolt or turn.
-- Noticing a still baton before its beat is overdue, however it's held, and not taking a hand's usual rests for a stop. A swing that's barely strong enough to be heard can still be taken for one now and then, and then the band waits for a count-in.
+- Noticing a still baton before its beat is overdue, however it's held unless it has just turned by over 60°, and not taking a hand's usual rests or a slanted bounce for a stop. A swing that's barely strong enough to be heard can still be taken for one now and then, and then the band waits for a count-in.
 - The quality of the prediction. With 200 readings a second and 0.04 g of noise, notes land within about 25 ms of a steady beat at 60 to 240 a minute, with wind-ups of up to 2.6 s, and for quick figures within 100 ms at 30. While the tempo changes by 2% a beat, they land within 90 ms, with wind-ups of up to 650 ms.
 - That among steady beats at 60 to 130 a minute, one that's up to 30% of a period early or late costs no beat. That's with 20 cm swings and wind-ups of 60, 220 and 650 ms, and for any beat after the count-in's two.
 - The size of a swing. For steady swings of 15 to 40 cm at 60 to 130 a minute, with 200 readings a second, it's right to within 15% plus 15 mm. The bouncing hand comes nearest to that limit, since it really rises up to 13% less than its `height`.

@@ -22,9 +22,6 @@ const calm = 50
 // Below this, a reading of 1 g is about 78° or more from what has been up.
 const turned_away = -800
 
-// Below this, the sensor feels gravity as if it came from above.
-const upside_down = -1800
-
 // Anything stronger is cut off here, so that a knock can't deafen the detector for long.
 const strongest = 8 * one_g
 
@@ -272,8 +269,9 @@ fn Detector.upward(edit self, reading: Reading, span: Span) -> Acceleration {
 // Returns how far a reading's size is from the 1 g that a resting baton feels at any angle. That
 // doesn't depend on the estimate of gravity, which takes seconds to follow a turn of the wrist.
 fn motion_in(reading: Reading, upward: Level) -> Level {
-  // A hand that pulls down at 2 g feels 1 g too, and is likelier than a baton that's turned over.
-  if upward < upside_down { return upward }
+  // A hand feels 1 g too as it pulls straight down at 2 g, or at 1.4 g along a slant of 45°. That's
+  // at least 90° from up, and is likelier than a baton that has just been turned so far.
+  if upward < turned_away { return upward }
 
   (x, y, z) = (Int(reading.x), Int(reading.y), Int(reading.z))
   min(Int(square_root(x * x + y * y + z * z)) - one_g, strongest)

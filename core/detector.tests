@@ -237,11 +237,13 @@ test "four seconds after the baton is turned on its side, a push is felt at near
   expect detector.upward(along([1000, 0, 0], 2), 240) >= 990
 }
 
-test "a hand that pulls down at 2 g isn't still, though it feels 1 g" {
+test "a hand that pulls down at 2 g, or at 1.4 g along a slant, isn't still, though it feels 1 g" {
+  // At 1.4 g, a fall of 40 cm takes 48 readings.
+  (pull, readings) = each((upright(-1000), 60), (Reading { x: -1000, y: 0, z: 0 }, 48))
   var detector = Detector.new()
   for _ in 0..600 { _ = detector.read(upright(1000), 240) }
   expect detector.is_still()
-  for _ in 0..60 { _ = detector.read(upright(-1000), 240) }
+  for _ in 0..readings { _ = detector.read(pull, 240) }
   expect not detector.is_still()
 }
 

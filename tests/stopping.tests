@@ -53,14 +53,17 @@ test "a freeze is noticed as soon straight after a count-in, and two beats after
   expect stage.state == :waiting
 }
 
-test "a baton that's lowered as it stops releases nothing 0.35 s later" {
+test "a baton that's lowered as it stops releases nothing 0.35 s later, or once it's overdue" {
+  // A turn of 60°, and one of 90°. The next beat is due at 6.8 s.
+  (rest, limit) =
+    each((Reading { x: 866, y: 0, z: 500 }, 6.55), (Reading { x: 1000, y: 0, z: 0 }, 7.2))
   var stage = Stage.new(trio(16)), hand = Hand.new(Manner { tilt: 0.0 })
   hand.add_phrase(2.0, List.filled(5, 0.8))
   stage.follow(edit hand, 6.2)
   expect stage.state == :following
 
-  while seconds(stage.now) < 8.0 { stage.step(Reading { x: 1000, y: 0, z: 0 }) }
-  expect last_release(stage) < 6.2 + 0.35
+  while seconds(stage.now) < 8.0 { stage.step(rest) }
+  expect last_release(stage) < limit
   expect stage.state == :waiting and is_at_rest(stage)
 }
 
@@ -92,7 +95,11 @@ test "wherever in a swing the baton stops, and however it's then held, the band 
 
   while seconds(stage.now) < stop + 2.0 {
     stage.step(rest)
-    if seconds(stage.now) > stop + 0.35 { expect stage.state == :waiting }
+
+    // A baton that has turned far feels like a slanted bounce, and may have to be overdue.
+    overdue = (stage.heard.last() else panic("no beats")) + 1.5 * period + 0.02
+    limit = if turn <= 70 { stop + 0.35 } else { overdue }
+    if seconds(stage.now) > limit { expect stage.state == :waiting }
   }
 }
 
