@@ -2,8 +2,8 @@ import ../waving { Hand, Manner, Style }
 import ./stage { Stage, even_part, trio }
 
 // A hand that beats 24 times from 2 s, with one beat moved by `shift`.
-fn hand_with_odd_beat(style: Style, period: F64, beat: Int, shift: F64, seed: u64 = 1) -> Hand {
-  var hand = Hand.new(Manner { style }, seed), gaps = List.filled(23, period)
+fn hand_with_odd_beat(manner: Manner, period: F64, beat: Int, shift: F64, seed: u64 = 1) -> Hand {
+  var hand = Hand.new(manner, seed), gaps = List.filled(23, period)
   gaps[beat - 1] += shift
   gaps[beat] -= shift
   hand.add_phrase(2.0, gaps)
@@ -15,7 +15,8 @@ fn expects_beat_at(stage: Stage, time: F64) -> Bool {
 }
 
 test "one early beat moves the band's beat, and it's soon back on the hand's" {
-  var stage = Stage.new(trio(16)), hand = hand_with_odd_beat(each(Style.all), 0.6, 9, -0.18)
+  var stage = Stage.new(trio(16))
+  var hand = hand_with_odd_beat(Manner { style: each(Style.all) }, 0.6, 9, -0.18)
   stage.follow(edit hand, 7.6)
   expect expects_beat_at(stage, 7.82)
 
@@ -25,13 +26,22 @@ test "one early beat moves the band's beat, and it's soon back on the hand's" {
 }
 
 test "one late beat moves the band's beat too" {
-  var stage = Stage.new(trio(16)), hand = hand_with_odd_beat(each(Style.all), 0.6, 9, 0.18)
+  var stage = Stage.new(trio(16))
+  var hand = hand_with_odd_beat(Manner { style: each(Style.all) }, 0.6, 9, 0.18)
   stage.follow(edit hand, 7.85)
   expect stage.state == :following and expects_beat_at(stage, 8.18)
 
   stage.follow(edit hand, 16.0)
   expect (stage.landings[2][15] - 12.8).abs() < 0.03
   expect stage.worst_error(hand.beats()[13..], first: 10) < 0.03
+}
+
+test "one odd beat doesn't stop the band for a small bounce, or with a quiet sensor" {
+  (height, noise) = each((0.15, 40.0), (0.2, 2.0))
+  var stage = Stage.new(trio(16))
+  var hand = hand_with_odd_beat(Manner { style: :bouncing, height, noise }, 1.0, 9, each(0.3, -0.3))
+  stage.follow(edit hand, 23.0)
+  expect stage.state == :finished and (stage.landings[2][15] - 19.0).abs() < 0.05
 }
 
 test "a much faster or slower tempo is taken at its second beat" {
@@ -69,7 +79,7 @@ type OddBeat = Int where 2 <= it <= 12
 fn expect_no_beat_lost(style: Style, tempo: Tempo, percent: Shift, beat: OddBeat, seed: u64) {
   period = 60.0 / F64(tempo)
   var stage = Stage.new(trio(16))
-  var hand = hand_with_odd_beat(style, period, beat, period * F64(percent) / 100.0, seed)
+  var hand = hand_with_odd_beat(Manner { style }, period, beat, period * F64(percent) / 100.0, seed)
   stage.follow(edit hand, 2.0 + 21.0 * period)
   expect stage.state == :finished
 
