@@ -72,14 +72,16 @@ test "a doubled tempo is caught at its third beat" {
 
 type Tempo = Int where 60 <= it <= 130
 type Shift = Int where -30 <= it <= 30
+type HeightMm = Int where 150 <= it <= 400
+type Noise = Int where 0 <= it <= 40
 
 // The first two beats are the count-in, which has no tempo to be off from.
 type OddBeat = Int where 2 <= it <= 12
 
-fn expect_no_beat_lost(style: Style, tempo: Tempo, percent: Shift, beat: OddBeat, seed: u64) {
+fn expect_no_beat_lost(manner: Manner, tempo: Tempo, percent: Shift, beat: OddBeat, seed: u64) {
   period = 60.0 / F64(tempo)
   var stage = Stage.new(trio(16))
-  var hand = hand_with_odd_beat(Manner { style }, period, beat, period * F64(percent) / 100.0, seed)
+  var hand = hand_with_odd_beat(manner, period, beat, period * F64(percent) / 100.0, seed)
   stage.follow(edit hand, 2.0 + 21.0 * period)
   expect stage.state == :finished
 
@@ -91,15 +93,23 @@ fn expect_no_beat_lost(style: Style, tempo: Tempo, percent: Shift, beat: OddBeat
 
 test "among steady beats, one that's up to 30% early or late costs the trio no beat" (
   style: Style,
+  height: HeightMm,
+  noise: Noise,
   tempo: Tempo,
   percent: Shift,
   beat: OddBeat,
   seed: u8,
 ) {
-  expect_no_beat_lost(style, tempo, percent, beat, seed)
+  manner = Manner { style, height: F64(height) / 1000.0, noise: F64(noise) }
+  expect_no_beat_lost(manner, tempo, percent, beat, seed)
 }
 
 test "nor does one at the limits, or on either side of a quarter of a period" {
   percent = each(-30, -26, -24, 24, 26, 30)
-  expect_no_beat_lost(each(Style.all), each(60, 100, 130), percent, each(2, 9), 1)
+  expect_no_beat_lost(Manner { style: each(Style.all) }, each(60, 100, 130), percent, each(2, 9), 1)
+}
+
+test "nor does one from the gentlest hand, whatever the noise" {
+  manner = Manner { style: each(:smooth, :bouncing), height: 0.15, noise: each(0.0, 10.0, 40.0) }
+  expect_no_beat_lost(manner, 60, each(-30, 30), each(2, 9), each(1, 2))
 }
