@@ -11,7 +11,7 @@ None.
 5. When I keep a beat, slow and quick figures all land on it together, whether I swing big or small, upright or at a slant.
 6. However I shake the baton, and for however long, the band doesn't crash, take more memory or need more work for a reading.
 7. Once I've stopped, one beat alone never releases a stroke, even if I raise my arm first.
-8. Among steady beats at 60 to 130 a minute, in any of the three styles, one that's up to 30% of a period early or late costs the tests' trio no beat.
+8. Among steady beats at 60 to 130 a minute, in any of the three styles, one that's up to 30% of a period early or late costs the tests' trio no beat. That's for swings of 15 to 40 cm, with any noise from none to 0.04 g.
 9. However I swing, no note is louder than it's written, and none has a loudness of 0.
 10. Once a stroke is released, nothing changes its force.
 11. With or without a full swing, the same readings land every note on the same sample.
@@ -37,7 +37,7 @@ None.
 - A new band spends 0.75 s learning which way is up, and misses a beat whose downswing is over by then. That's long enough for a hand that's already waving at up to 3.5 m/s.
 - The baton is still while it feels within 0.1 g of 1 g, at any angle. One that's about 78° or more from the band's estimate of up doesn't count, since a hard or slanted downswing feels the same.
 - A rest is a stop once it's 150 ms longer than both twice the longest rest in the beat before and all of that beat's rests together. A beat that came more than an eighth of a period early doesn't lower that limit.
-- The baton also has to feel at least 0.94 g for over 120 ms of that rest, since a hand that floats between slow bounces can look still.
+- The baton also has to be held up for over 120 ms of that rest, since a hand that floats between slow bounces can look still. It's held up while it feels at least 0.94 g, or up to 0.958 g after a gentle swing. A quarter of any other time in the rest counts against the 120 ms.
 - A push is a lift, and not a beat, if the baton has rested since it last went down. That's so whether or not the band is waiting. Here a rest is feeling within 0.05 g of 1 g for about 0.2 s, or for a third as long as the push if that's longer. Time spent feeling lighter counts against it.
 - One wild reading between ordinary ones is dropped.
 - A beat's time is the centre of its push. If the push is more lopsided than the sensor's noise could explain, as it is between a big swing and a small one, the beat is moved toward the moment that the baton turned.

@@ -49,10 +49,11 @@ Set the sensor's range to 16 g, since one that clips can lose quick beats, or ad
 A figure's two arms take its notes in turn, and an arm is free from the reading after its stroke lands. So leave at least the wind-up plus the time between readings from each note to the next but one, at the fastest tempo that you expect. With a 500 ms wind-up, even notes can be 260 ms apart at 50 readings a second, or 253 ms at 200. Closer ones sound late, so one figure can't play a chord of three notes. The band repeats a beat if, as it notices one, a figure's next note would be over half a beat late. Other notes can be later than that.
 
 ## Conducting
-- Wave up and down at 30 to 240 beats a minute, holding the baton at any angle. The beat is the bottom of the swing. Slow beats need a wide swing or a flick, since a beat takes 0.1 g on the way down, and then a push of 0.15 g. The first beat can be missed if the band is brand new, or the baton has just been turned.
+- Wave up and down at 30 to 240 beats a minute, holding the baton at any angle. The beat is the bottom of the swing. Slow beats need a wide swing or a flick, since a beat takes 0.1 g on the way down, or 0.05 g if the fall is long, and then a push of 0.15 g. The first beat can be missed if the band is brand new, or the baton has just been turned.
 - The swing may slant. Along a line up to 45° from upright, swings of 20 to 40 cm at 80 to 140 a minute get every beat played, in any style and any order. A size is still how high the baton rose, so a slanted swing plays softer than an upright one of the same length.
 - Waving from side to side isn't conducting, but a hard sideways swing may be taken for beats. At 120 swings a minute, 1 g is ignored, 2 g (25 cm wide) can give a few false beats, and 3 g (37 cm) conducts the band at double speed.
 - One beat that's far off moves the band's beat, and leaves its tempo. To change the tempo by more than a quarter at once, beat twice at the new one. A gap of over one and a half periods is a stop.
+- Among steady beats at 60 to 130 a minute, one that's up to 30% early or late costs no beat, with swings of 15 to 40 cm and up to 0.04 g of noise. A smaller swing or a noisier sensor can stop the band, most often for a slow, bouncing hand. At 60 a minute, a beat that's 30% off does so about one time in 10 at 12 cm. With 0.08 g it's one in 10 at 15 cm, and one in 200 at 20 cm.
 - Stop, and the figures finish the strokes that they've released. For a hand that keeps moving at an ordinary tempo, the band can tell in about a third of a second. For a very slow or shaky one, or one that rests between beats, it may take until the next beat is half a period overdue. So it may if the baton has just been turned by over 60°, as it is in a wide swing from the elbow, since that feels the same as a slanted bounce in flight.
 - Beat twice to start again, at any tempo. The band goes on from its first unplayed note, and takes more beats if a slow figure needs them. That holds after any stop, however short, so an arm that drops while the band waits plays nothing. It does count as the first of the two beats, if another comes within 2.4 s.
 - Raising the baton to get ready is never a beat, if it has rested for 0.3 s or more. After a shorter rest it can be, and then it's half of a count-in, as a dropped arm is. The 0.3 s is for 200 readings a second, up to 0.04 g of noise and a calibrated sensor. With 0.08 g, or a sensor that's 3% off, up to about one such lift in 100 is a beat, and at 5% many are.
@@ -102,13 +103,13 @@ It prints three notes at loudness 100, and then three at 40, since the level has
 
 | Beats a minute | Smooth | Bouncing | Flicking |
 |-|-|-|-|
-| 60 | 9 cm | 12 cm | 1 cm |
-| 100 | 4 cm | 5 cm | 1 cm |
+| 60 | 9 cm | 9 cm | 1 cm |
+| 100 | 4 cm | 4 cm | 1 cm |
 
 **A sensor that reads a few percent off** misjudges gravity, so calibrate it to read 1000 at rest.
 - One that reads high makes swings seem smaller, and one that reads low makes them seem bigger. For each 1%, a 20 cm swing is off by about 10 mm at 60 a minute, or 2.5 mm at 100. The error grows with the square of the gap, so at 60 a minute and 5% it measures about 15 or 25 cm.
-- Up to 3%, a stop is noticed about as soon on average, though now and then nearly 0.2 s later. At 5% it takes up to about 50 ms longer on average, and now and then a third of a second longer. At 10% a resting baton hardly looks still, so the band plays on until its beat is half a period overdue.
-- One that reads high also loses gentle beats. At 5%, a bouncing hand at 60 a minute needs more than 15 cm.
+- Up to 3%, a stop is noticed about as soon on average, though now and then nearly 0.2 s later. At 5% it takes up to about 50 ms longer on average, and now and then a third of a second longer. But at 5% low, a slow, bouncing hand at rest seems to be still floating, and its stop may go unnoticed until the beat is half a period overdue. At 10% a resting baton hardly looks still, so the band plays on until its beat is half a period overdue.
+- One that reads high also loses gentle beats. At 5%, a bouncing hand at 60 a minute needs 15 cm.
 
 **A swing from the elbow** turns the sensor as it goes, so the readings can't say exactly how high it rose. For steady arcs of 10 to 40 cm at 60 to 130 a minute, with a 30 cm forearm centred within 30° of level, each size from the fifth on is 0.5 to 1.8 times the true rise. Wide arcs are furthest off: quick ones below level measure least, and slow ones above it most. An arc twice as wide always measures more.
 
@@ -219,7 +220,7 @@ These use the simulated hand in waving.stet, in three styles, and made-up pulses
 - That raising a rested baton isn't a beat, straight up or from the elbow, after any swing, jolt or turn.
 - Noticing a still baton before its beat is overdue, however it's held unless it has just turned by over 60°, and not taking a hand's usual rests or a slanted bounce for a stop. A swing that's barely strong enough to be heard can still be taken for one now and then, and then the band waits for a count-in.
 - The quality of the prediction. With 200 readings a second and 0.04 g of noise, notes land within about 25 ms of a steady beat at 60 to 240 a minute, with wind-ups of up to 2.6 s, and for quick figures within 100 ms at 30. While the tempo changes by 2% a beat, they land within 90 ms, with wind-ups of up to 650 ms.
-- That among steady beats at 60 to 130 a minute, one that's up to 30% of a period early or late costs no beat. That's with 20 cm swings and wind-ups of 60, 220 and 650 ms, and for any beat after the count-in's two.
+- That among steady beats at 60 to 130 a minute, one that's up to 30% of a period early or late costs no beat. That's with swings of 15 to 40 cm, up to 0.04 g of noise, and wind-ups of 60, 220 and 650 ms, and for any beat after the count-in's two.
 - The size of a swing. For steady swings of 15 to 40 cm at 60 to 130 a minute, with 200 readings a second, it's right to within 15% plus 15 mm. The bouncing hand comes nearest to that limit, since it really rises up to 13% less than its `height`.
 - That notes stay on a steady beat when big and small swings are mixed.
 - The sizes of swings from the elbow, and that one twice as wide never plays softer.

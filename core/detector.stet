@@ -14,10 +14,14 @@ const one_g = 1000
 const dip_level = -100
 const weakest_push = 150
 const tremble = 100
-const sinking_level = -60
 
 // Noise seldom takes a resting baton further than this from 1 g.
 const calm = 50
+
+// A baton is sinking below a seventh of the last swing's dip, within these limits. A late swing can
+// be under a third as strong as an early one before it, and is sinking all the same.
+const clearly_sinking = -60
+const barely_sinking = -42
 
 // Below this, a reading of 1 g is about 78° or more from what has been up.
 const turned_away = -800
@@ -162,6 +166,9 @@ pub type Detector {
   // The sensor's noise, as a standard deviation.
   noise: Smoothed = 0,
   rest: Rest = Rest {},
+  // The lightest that the baton has felt since the latest beat.
+  deepest_dip: Level = 0,
+  sinking_level: Level = clearly_sinking,
 }
   claim 0 <= @armed_for <= patience - @push.age
 
@@ -171,7 +178,7 @@ pub fn Detector.new() -> Detector { Detector { timing: Timing.new() } }
 pub fn Detector.is_still(self) -> Bool { @motion.level().abs() <= tremble }
 
 // Whether the baton feels light, as it does all through a fall that's too gentle to show as motion.
-pub fn Detector.is_sinking(self) -> Bool { @motion.level() < sinking_level }
+pub fn Detector.is_sinking(self) -> Bool { @motion.level() < @sinking_level }
 
 // Takes a reading, and the time until the next. If a beat has just ended, returns how long ago it
 // fell.
@@ -193,6 +200,7 @@ pub fn Detector.read(edit self, reading: Reading, span: Span) -> Int? {
   @rise.add(upward, span)
   level = @rise.level()
   @timing.add(level, span)
+  @deepest_dip = min(@deepest_dip, level)
   @strength = approach(@strength, 0, span, strength_time)
 
   if 4 * level <= @push.peak {
@@ -203,13 +211,17 @@ pub fn Detector.read(edit self, reading: Reading, span: Span) -> Int? {
       if push.is_lift() { return none }
 
       @strength = push.peak * unit
+      @sinking_level = (replace(edit @deepest_dip, 0) / 7).clamp(clearly_sinking, barely_sinking)
 
       // The median delays the signal by one reading, and each smoothing stage by its time constant.
       return @timing.place_beat(push, @noise / unit, span) + span + 2 * smoothing_time
     }
   }
 
-  if level < dip_level and @warming_for == 0 { @armed_for = patience }
+  // A slow bounce's dip is very gentle. It counts if the baton also feels light, which a sideways
+  // swing never makes it.
+  is_dipping = level < dip_level or max(level, @motion.level()) < -calm
+  if is_dipping and @warming_for == 0 { @armed_for = patience }
   @warming_for = max(@warming_for - span, 0)
   if @armed_for < span {
     @armed_for = 0

@@ -134,9 +134,13 @@ test "soft beats are heard again within three seconds of the hardest knock" {
   expect beats_in(swing(1.0, 31_000) + swing(3.0, 200) + swing(4.0, 200)) == [1.0, 4.0]
 }
 
-test "a push is a beat only after a dip of 0.1 g" {
+test "after a rest, a push is a beat only after a dip of 0.1 g, or a long one of 0.05 g" {
   expect beats_in(swing(1.0, 1000, dip: -95)).is_empty()
   expect beats_in(swing(1.0, 1000, dip: -110)) == [1.0]
+
+  (level, beats) = each((-45, 0), (-55, 1))
+  float = List.filled_by(8, i => Pulse { start: 1.55 + 0.05 * F64(i), level })
+  expect beats_in([Pulse { start: 1.95, level: 1000 }] + float).size == beats
 }
 
 test "a dip counts only after the first 0.75 s" {
@@ -257,6 +261,17 @@ test "a baton is still if it feels within 0.1 g of 1 g" {
 test "a baton is sinking if it feels lighter than 0.94 g" {
   var detector = Detector.new()
   (z, is_sinking) = each((935, true), (945, false))
+  for _ in 0..100 { _ = detector.read(upright(i16(z)), 240) }
+  expect detector.is_sinking() == is_sinking
+}
+
+test "after a gentle swing, it's sinking if it feels lighter than 0.958 g" {
+  var detector = Detector.new()
+  for (felt, readings) in [(1000, 200), (800, 60), (2000, 20)] {
+    for _ in 0..readings { _ = detector.read(upright(i16(felt)), 240) }
+  }
+
+  (z, is_sinking) = each((955, true), (961, false))
   for _ in 0..100 { _ = detector.read(upright(i16(z)), 240) }
   expect detector.is_sinking() == is_sinking
 }

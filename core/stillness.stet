@@ -14,7 +14,8 @@ type Rest = Int where 0 <= it <= max_period
 
 pub type Stillness {
   current: Rest = 0,
-  // How much of the current rest the baton has been held up for, and not sinking.
+  // How much of the current rest the baton has been held up for, and not sinking. Sinking wears
+  // this down, or noise would add up to a hold over a long float.
   held: Rest = 0,
   longest: Rest = 0,
   total: Rest = 0,
@@ -41,7 +42,7 @@ pub fn Stillness.observe(edit self, is_still: Bool, span: Span, is_sinking: Bool
   }
 
   @current = min(@current + span, max_period)
-  if not is_sinking { @held = min(@held + span, max_period) }
+  @held = if is_sinking { max(@held - span / 4, 0) } else { min(@held + span, max_period) }
   @total = min(@total + span, max_period)
   @longest = max(@longest, @current)
   if @current > @allowed + margin and @held > least_hold { @has_stopped = true }

@@ -43,18 +43,29 @@ test "short rests don't add up to a stop" {
   expect not stillness.has_stopped
 }
 
-test "a rest is a stop only once the baton hasn't been sinking for 120 ms of it" {
+test "a rest is a stop only once it's been held for 120 ms, less a quarter of its time sinking" {
   var stillness = Stillness.new()
   stillness.rest(100)
   stillness.move()
   for _ in 0..2 {
     stillness.rest(60)
-    for _ in 0..500 { stillness.observe(true, per_ms, is_sinking: true) }
+    for _ in 0..100 { stillness.observe(true, per_ms, is_sinking: true) }
   }
 
+  stillness.rest(50)
   expect not stillness.has_stopped
   stillness.rest(1)
   expect stillness.has_stopped
+}
+
+test "the moments in which noise hides a long float don't add up to a stop" {
+  var stillness = Stillness.new()
+  for _ in 0..10 {
+    stillness.rest(30)
+    for _ in 0..120 { stillness.observe(true, per_ms, is_sinking: true) }
+  }
+
+  expect not stillness.has_stopped
 }
 
 test "a stop lasts until the next beat, even if the baton moves" {

@@ -80,10 +80,10 @@ test "the first beat after a stop has no size, however short the stop" {
 test "the smallest swings that README.md gives are heard, and half of one isn't, unless it's a flick" {
   (style, period, height) = each(
     (Style.smooth, 1.0, 0.09),
-    (:bouncing, 1.0, 0.12),
+    (:bouncing, 1.0, 0.09),
     (:flicking, 1.0, 0.01),
     (:smooth, 0.6, 0.04),
-    (:bouncing, 0.6, 0.05),
+    (:bouncing, 0.6, 0.04),
     (:flicking, 0.6, 0.01),
   )
 
