@@ -2,7 +2,6 @@
 // feels as a dip as the baton starts down, and then a push as it turns back up. The beat's time is
 // found from the centre of the push, which noise moves far less than it does the highest point.
 
-import arrays
 import ./samples { Span, per_ms }
 import ./timing { Timing }
 
@@ -113,8 +112,6 @@ fn Smoother.level(self) -> Level { @stages[1] / unit }
 // lift. It doesn't use the estimate of gravity, which is wrong for seconds after a turn.
 type Rest {
   axes: [Smoother; 3] = [Smoother {}; 3],
-  // How far the smoothed reading's size is above 1 g.
-  excess: Int = 0,
   // What the baton felt when it was last calm.
   up: [Level; 3] = [0; 3],
   time: RestTime = 0,
@@ -126,24 +123,28 @@ fn Rest.add(edit self, reading: Reading, span: Span) {
   scale = max(max(max(x.abs(), y.abs()), z.abs()), 1250)
   for i, axis in [x, y, z] { @axes[i].add(axis * 1250 / scale, span) }
 
-  felt = arrays.map(@axes, axis => axis.level())
-  @excess = Int(square_root(dot(felt, felt))) - one_g
-
   // A hard pull can feel like 1 g or more, but not in the direction that was up.
-  if @excess < dip_level or 10 * dot(felt, @up) < 9 * dot(@up, @up) { @time = 0 }
+  if @feels_under(dip_level) or 10 * dot(@felt(), @up) < 9 * dot(@up, @up) { @time = 0 }
 
   // Feeling a little light may be only noise, or else a slow fall, so it wears the rest down.
-  if @excess < -calm {
+  if @feels_under(-calm) {
     @time = max(@time - span, 0)
-  } else if @excess <= calm {
+  } else if @feels_under(calm) {
     @time = min(@time + span, longest_rest)
-    @up = felt
+    @up = @felt()
   }
+}
+
+fn Rest.felt(self) -> [Level; 3] { [@axes[0].level(), @axes[1].level(), @axes[2].level()] }
+
+// Whether the smoothed reading's size is under 1 g plus `level`. Squares save taking a root.
+fn Rest.feels_under(self, level: Level) -> Bool {
+  dot(@felt(), @felt()) < (one_g + level) * (one_g + level)
 }
 
 // A hand in flight can feel a steady 1 g too. But its push is never along what it felt then, so
 // once the baton rises from a rest, that rest is known to show which way is up.
-fn Rest.is_being_lifted(self) -> Bool { @time >= least_rest and @excess > tremble }
+fn Rest.is_being_lifted(self) -> Bool { @time >= least_rest and not @feels_under(tremble) }
 
 fn dot(a: [Level; 3], b: [Level; 3]) -> Int { a[0] * b[0] + a[1] * b[1] + a[2] * b[2] }
 
@@ -191,7 +192,7 @@ pub fn Detector.read(edit self, reading: Reading, span: Span) -> Int? {
 
   // If the baton was turned over before its rest, the end of a lift would feel like a push.
   if @rest.is_being_lifted() and @rise.level() < turned_away {
-    @gravity = arrays.map(@rest.up, axis => axis * unit)
+    @gravity = [@rest.up[0] * unit, @rest.up[1] * unit, @rest.up[2] * unit]
   }
 
   @acceleration = @upward(felt, span)
