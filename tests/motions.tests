@@ -91,3 +91,45 @@ pub fn Lift.pivoted(self, time: F64) -> Felt {
   acceleration = @acceleration(time) * 9.81 / forearm_length
   on_forearm(reach * (1.0 - phase.cos()), reach * pi / @length * phase.sin(), acceleration)
 }
+
+// Moves at an even speed, between turns that take `turn`. It rests until the top before its first
+// beat, and from the top after its last.
+pub data EvenHand {
+  first: F64 = 2.0,
+  count: Size = 20,
+  height: F64 = 0.25,
+  period: F64 = 1.0,
+  turn: F64 = 0.2,
+}
+
+pub fn EvenHand.beats(self) -> List<F64> { List.filled_by(@count, i => @first + F64(i) * @period) }
+
+pub fn EvenHand.end(self) -> F64 { @first + (F64(@count) - 0.5) * @period }
+
+pub fn EvenHand.acceleration(self, time: F64) -> F64 {
+  half = @period / 2.0
+  if not (@first - half <= time < @end()) { return 0.0 }
+
+  // The turns are numbered from the first beat, so the odd ones are tops.
+  number = ((time - @first) / half).round()
+  distance = time - @first - number * half
+  if distance.abs() > @turn / 2.0 { return 0.0 }
+
+  speed = @height / (half - @turn + 2.0 * @turn / pi)
+  (pi * number).cos() * pi * speed / @turn * (pi * distance / @turn).cos() / 9.81
+}
+
+// Its height is in proportion to asin(-sharpness cos), which is even at 1 and smooth near 0. It
+// beats 20 times from 2 s, and rests before and after.
+pub data RoundHand { height: F64 = 0.15, period: F64 = 1.0, sharpness: F64 = 0.9 }
+
+pub fn RoundHand.beats(self) -> List<F64> { List.filled_by(20, i => 2.0 + F64(i) * @period) }
+
+pub fn RoundHand.acceleration(self, time: F64) -> F64 {
+  done = (time - 2.0) / @period
+  if not (-0.5 <= done < 19.5) { return 0.0 }
+
+  sine = @sharpness * (tau * done).cos()
+  bend = sine * (1.0 - @sharpness.powi(2)) / (1.0 - sine * sine).pow(1.5)
+  @height / 2.0 / @sharpness.asin() * (tau / @period).powi(2) * bend / 9.81
+}
