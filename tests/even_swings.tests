@@ -1,4 +1,5 @@
-import ./motions { EvenHand, Lift, RoundHand, Sensor, along_line }
+import ../waving { Style }
+import ./motions { EvenHand, Lift, RoundHand, Sensor, acceleration_of, along_line, exact }
 import ./stage { Stage, even_part, trio }
 
 fn soloist() -> Stage { Stage.new([even_part(100, 480, 16)]) }
@@ -74,4 +75,147 @@ test "after a lift, an even hand counts a new band in from its first beat" {
   wave(edit stage, 24.0, time => lift.acceleration(time) + hand.acceleration(time))
   expect_times(stage.heard, times_from(3.5, 20))
   expect_times(stage.landings[0], times_from(5.5, 16))
+}
+
+type HeightMm = Int where 150 <= it <= 400
+type Tempo = Int where 60 <= it <= 130
+type Percent = Int where 0 <= it <= 100
+type Noise = Int where 0 <= it <= 40
+type Degrees = Int where 0 <= it < 360
+
+// At a roundness of 0 the turns take 0.1 s, and at 100 they take the whole swing.
+data Swing { height: HeightMm, tempo: Tempo, roundness: Percent }
+
+// The slowest, whose speed is the hardest to tell from noise.
+const slowest = Swing { height: 150, tempo: 60, roundness: 0 }
+
+fn Swing.period(self) -> F64 { 60.0 / F64(@tempo) }
+
+// The hand starts down at `start`.
+fn Swing.hand(self, start: F64, count: Size) -> EvenHand {
+  half = @period() / 2.0
+  turn = 0.1 + (half - 0.1) * F64(@roundness) / 100.0
+  EvenHand { first: start + half, count, height: F64(@height) / 1000.0, period: @period(), turn }
+}
+
+fn expect_followed(stage: Stage, beats: [F64], height: HeightMm) {
+  expect_times(stage.heard, beats)
+  stage.expect_on_beats(beats)
+  for swing in stage.swings[1..] {
+    expect swing is some(mm) and (mm - height).abs() <= height * 15 / 100 + 15
+  }
+}
+
+test "any even hand has every beat reported, sized and played, from the first of its count-in" (
+  drawn: Swing,
+  noise: Noise,
+  turn: Degrees,
+  seed: u8,
+) {
+  swing = each(drawn, Swing { ..drawn, roundness: 0 }, slowest)
+  hand = swing.hand(1.0 + F64(seed) / 1000.0, 13)
+  var stage = Stage.new(trio(8)), sensor = Sensor.new(noise, turn, seed)
+  sensor.play(edit stage, hand.end() + 0.5, time => along_line(hand.acceleration(time)))
+  expect_followed(stage, hand.beats(), swing.height)
+}
+
+type Sharpness = Int where 10 <= it <= 95
+
+test "so has any hand between an even one and a smooth one" (
+  height: HeightMm,
+  tempo: Tempo,
+  sharpness: Sharpness,
+  noise: Noise,
+  seed: u8,
+) {
+  period = 60.0 / F64(tempo)
+  hand = RoundHand { height: F64(height) / 1000.0, period, sharpness: F64(sharpness) / 100.0 }
+  var stage = Stage.new(trio(8)), sensor = Sensor.new(noise, 0, seed)
+  sensor.play(edit stage, 2.0 + 20.0 * period, time => along_line(hand.acceleration(time)))
+  expect_followed(stage, hand.beats(), height)
+}
+
+type WideMm = Int where 200 <= it <= 400
+type BriskTempo = Int where 80 <= it <= 130
+type Slant = Int where 0 <= it <= 45
+
+test "along a line up to 45° from upright, an even hand gets every beat played as others do" (
+  height: WideMm,
+  tempo: BriskTempo,
+  roundness: Percent,
+  slant: Slant,
+  noise: Noise,
+  seed: u8,
+) {
+  hand = Swing { height, tempo, roundness: each(roundness, 0) }.hand(1.0, 13)
+  var stage = Stage.new(trio(8)), sensor = Sensor.new(noise, 0, seed)
+  sensor.play(edit stage, hand.end(), time => along_line(hand.acceleration(time), F64(slant)))
+  stage.expect_on_beats(hand.beats())
+}
+
+test "an even hand that's waving as the band is made has every beat after 1.25 s reported" (
+  drawn: Swing,
+  phase: Degrees,
+  noise: Noise,
+  seed: u8,
+) {
+  swing = each(drawn, slowest)
+  hand = swing.hand(-swing.period() * F64(phase) / 360.0, 8)
+  var stage = Stage.new([]), sensor = Sensor.new(noise, 0, seed)
+  sensor.play(edit stage, hand.end(), time => along_line(hand.acceleration(time)))
+  beats = hand.beats().filter(beat => beat > 1.25)
+  expect_times(stage.heard.filter(time => time > beats[0] - 0.1), beats)
+}
+
+type RestMs = Int where 300 <= it <= 1500
+type LiftCm = Int where 5 <= it <= 50
+type LiftMs = Int where 250 <= it <= 1500
+
+test "an even hand is followed from its first beat after swings of any style, and a lift" (
+  style: Style,
+  drawn: Swing,
+  rests_ms: [RestMs; 2],
+  lift_cm: LiftCm,
+  lift_ms: LiftMs,
+  noise: Noise,
+  seed: u8,
+) {
+  var stage = Stage.new([]), sensor = Sensor.new(noise, 0, seed), before = exact(style)
+  before.add_phrase(1.5, [1.0])
+  start = 3.0 + F64(rests_ms[0]) / 1000.0
+  lift = Lift { start, height: F64(lift_cm) / 100.0, length: F64(lift_ms) / 1000.0 }
+  hand = each(drawn, slowest).hand(start + lift.length + F64(rests_ms[1]) / 1000.0, 4)
+  sensor.play(edit stage, hand.end(), time => {
+    along_line(
+      acceleration_of(edit before, time) + lift.acceleration(time) + hand.acceleration(time)
+    )
+  })
+
+  expect_times(stage.heard, before.beats() + hand.beats())
+}
+
+test "once an even hand has stopped, no lift is a beat, and one more swing releases nothing" (
+  drawn: Swing,
+  rests_ms: [RestMs; 2],
+  lift_cm: LiftCm,
+  lift_ms: LiftMs,
+  noise: Noise,
+  seed: u8,
+) {
+  swing = each(drawn, slowest)
+  before = swing.hand(1.0, 4)
+  start = before.end() + F64(rests_ms[0]) / 1000.0
+  lift = Lift { start, height: F64(lift_cm) / 100.0, length: F64(lift_ms) / 1000.0 }
+  after = swing.hand(start + lift.length + F64(rests_ms[1]) / 1000.0, 1)
+
+  var stage = Stage.new(trio(16)), sensor = Sensor.new(noise, 0, seed)
+  sensor.play(edit stage, after.first, time => {
+    along_line(before.acceleration(time) + lift.acceleration(time) + after.acceleration(time))
+  })
+
+  expect stage.state == :waiting
+  releases = stage.releases
+  sensor.play(edit stage, after.end() + 2.0, time => along_line(after.acceleration(time)))
+  expect_times(stage.heard, before.beats() + after.beats())
+  expect stage.releases == releases
 }
