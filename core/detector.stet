@@ -2,20 +2,21 @@
 // feels as a dip as the baton starts down, and then a push as it turns back up. The beat's time is
 // found from the centre of the push, which noise moves far less than it does the highest point.
 
-import ./samples { Span, per_ms }
+import ./samples { Span, max_period, per_ms }
 import ./timing { Timing }
+import ./travel { Travel }
 
 // Acceleration along the sensor's axes in thousandths of g, with gravity left in.
 pub data Reading { x: i16, y: i16, z: i16 }
 
 // Levels are in thousandths of g too.
-const one_g = 1000
+pub const one_g = 1000
 const dip_level = -100
 const weakest_push = 150
-const tremble = 100
+pub const tremble = 100
 
 // Noise seldom takes a resting baton further than this from 1 g.
-const calm = 50
+pub const calm = 50
 
 // A baton is sinking below a seventh of the last swing's dip, within these limits. A late swing can
 // be under a third as strong as an early one before it, and is sinking all the same.
@@ -53,7 +54,7 @@ const strength_time = 1000 * per_ms
 const noise_time = 1000 * per_ms
 
 // The filters keep fractions, or they'd stall when readings are close together.
-const unit = 1 << 16
+pub const unit = 1 << 16
 
 pub type Acceleration = Int where -hardest <= it <= hardest
 pub type Level = Int where -strongest <= it <= strongest
@@ -146,7 +147,7 @@ fn Rest.feels_under(self, level: Level) -> Bool {
 // once the baton rises from a rest, that rest is known to show which way is up.
 fn Rest.is_being_lifted(self) -> Bool { @time >= least_rest and not @feels_under(tremble) }
 
-fn dot(a: [Level; 3], b: [Level; 3]) -> Int { a[0] * b[0] + a[1] * b[1] + a[2] * b[2] }
+pub fn dot(a: [Level; 3], b: [Level; 3]) -> Int { a[0] * b[0] + a[1] * b[1] + a[2] * b[2] }
 
 pub type Detector {
   recent: [Reading; 2] = [Reading { x: 0, y: 0, z: 0 }; 2],
@@ -167,13 +168,14 @@ pub type Detector {
   // The sensor's noise, as a standard deviation.
   noise: Smoothed = 0,
   rest: Rest = Rest {},
+  travel: Travel,
   // The lightest that the baton has felt since the latest beat.
   deepest_dip: Level = 0,
   sinking_level: Level = clearly_sinking,
 }
   claim 0 <= @armed_for <= patience - @push.age
 
-pub fn Detector.new() -> Detector { Detector { timing: Timing.new() } }
+pub fn Detector.new() -> Detector { Detector { timing: Timing.new(), travel: Travel.new() } }
 
 // Whether the latest readings show no more than a hand's tremble.
 pub fn Detector.is_still(self) -> Bool { @motion.level().abs() <= tremble }
@@ -189,6 +191,10 @@ pub fn Detector.read(edit self, reading: Reading, span: Span) -> Int? {
   @measure_noise(reading, span)
   felt = @drop_glitch(reading)
   @rest.add(felt, span)
+
+  // A baton that's coming down at an even speed feels as if it's resting, but it isn't.
+  @travel.add(felt, @rest.felt(), span)
+  if @travel.is_falling() { @rest.time = 0 }
 
   // If the baton was turned over before its rest, the end of a lift would feel like a push.
   if @rest.is_being_lifted() and @rise.level() < turned_away {
@@ -211,6 +217,7 @@ pub fn Detector.read(edit self, reading: Reading, span: Span) -> Int? {
       @rest.time = 0
       if push.is_lift() { return none }
 
+      @travel.end_beat()
       @strength = push.peak * unit
       @sinking_level = (replace(edit @deepest_dip, 0) / 7).clamp(clearly_sinking, barely_sinking)
 
@@ -291,7 +298,7 @@ fn motion_in(reading: Reading, upward: Level) -> Level {
 }
 
 // Rounds down. Unlike isqrt, this needs no floats, and its work has a known limit.
-fn square_root(n: Int) -> u32 {
+pub fn square_root(n: Int) -> u32 {
   require 0 <= n < 1 << 48
 
   var root: u32 = 0
@@ -304,8 +311,8 @@ fn square_root(n: Int) -> u32 {
 }
 
 // One step of a low-pass filter, which lags by `time` whatever the span.
-fn approach(from: Filtered, to: Filtered, span: Span, time: Int) -> Filtered {
-  require 0 <= time <= gravity_time
+pub fn approach(from: Filtered, to: Filtered, span: Span, time: Int) -> Filtered {
+  require 0 <= time <= max_period
   claim min(from, to) <= result <= max(from, to)
 
   from + (to - from) * span / (time + span)

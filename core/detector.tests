@@ -164,9 +164,15 @@ test "each dip allows one beat, which has to be over within 1.25 s" {
 }
 
 test "a push after a rest is a lift, and one after a short pause is a beat" {
-  dip = Pulse { start: 0.9, level: -400 }
-  expect beats_in([dip, Pulse { start: 1.15, level: 1000 }]) == [1.2]
-  expect beats_in([dip, Pulse { start: 1.3, level: 1000 }]).is_empty()
+  // The dip ends a rise, so the baton stops.
+  raised = [Pulse { start: 0.8, level: 400 }, Pulse { start: 0.9, level: -400 }]
+  expect beats_in(raised + [Pulse { start: 1.15, level: 1000 }]) == [1.2]
+  expect beats_in(raised + [Pulse { start: 1.3, level: 1000 }]).is_empty()
+}
+
+test "a dip that nothing stops is a fall and not a rest, unless it's very weak" {
+  (level, beats) = each((-400, 1), (-220, 1), (-140, 0))
+  expect beats_in([Pulse { start: 0.9, level }, Pulse { start: 1.8, level: 1000 }]).size == beats
 }
 
 test "a slow, gentle swing isn't taken to have rested on its way down" {

@@ -1,6 +1,7 @@
+import ../core/detector { Detector, Reading }
 import ../waving { Style }
-import ./motions { EvenHand, Lift, RoundHand, Sensor, acceleration_of, along_line, exact }
-import ./stage { Stage, even_part, trio }
+import ./motions { EvenHand, Lift, Move, RoundHand, Sensor, acceleration_of, along_line, exact }
+import ./stage { Stage, even_part, seconds, span, thousandths, trio }
 
 fn soloist() -> Stage { Stage.new([even_part(100, 480, 16)]) }
 
@@ -218,4 +219,44 @@ test "once an even hand has stopped, no lift is a beat, and one more swing relea
   sensor.play(edit stage, after.end() + 2.0, time => along_line(after.acceleration(time)))
   expect_times(stage.heard, before.beats() + after.beats())
   expect stage.releases == releases
+}
+
+// This asks the detector, since the lowering may be half of a count-in, and the wrong tempo that it
+// gives can make a wobble of a true beat.
+test "each beat of an even hand is found after the arm is lowered gently" (
+  height_cm: LiftCm,
+  rest_ms: RestMs,
+) {
+  (gain, loss) = each((0.5, 0.5), (1.0, 0.4), (0.4, 1.0))
+  move = Move { start: 2.0, height: -F64(height_cm) / 100.0, gain, coast: 0.0, loss }
+  hand = slowest.hand(move.end() + F64(rest_ms) / 1000.0, 4)
+  var detector = Detector.new(), found = List<F64>(), now = 0
+  while seconds(now) < hand.end() {
+    z = thousandths(1.0 + move.acceleration(seconds(now)) + hand.acceleration(seconds(now)))
+    if detector.read(Reading { x: 0, y: 0, z }, span) is some(ago) {
+      found.push(seconds(now - ago))
+    }
+
+    now += span
+  }
+
+  expect_times(found.filter(time => time > move.end()), hand.beats())
+}
+
+test "an even hand is followed from its first beat after swings that were too small to be heard" {
+  var stage = Stage.new([]), sensor = Sensor {}, before = exact(each(:smooth, :bouncing), 0.05)
+  before.add_phrase(2.0, List.filled(3, 1.0))
+  hand = slowest.hand(each(5.8, 6.5, 7.0), 4)
+  sensor.play(edit stage, hand.end(), time => {
+    along_line(acceleration_of(edit before, time) + hand.acceleration(time))
+  })
+
+  expect_times(stage.heard, hand.beats())
+}
+
+test "a sensor that reads up to 5% off hears an even hand, once it has rested for 3 s" {
+  var stage = Stage.new([]), sensor = Sensor { scale: each(0.95, 0.97, 0.99, 1.01, 1.03, 1.05) }
+  hand = EvenHand { first: 3.5, count: 10 }
+  sensor.play(edit stage, hand.end(), time => along_line(hand.acceleration(time)))
+  expect_times(stage.heard, hand.beats())
 }

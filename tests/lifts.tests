@@ -1,6 +1,6 @@
 import ../clockwork { Reading }
 import ../waving { Style }
-import ./motions { Lift, Sensor, acceleration_of, along_line, exact }
+import ./motions { EvenHand, Forearm, Lift, Move, Sensor, acceleration_of, along_line, exact }
 import ./stage { Stage, seconds, trio }
 
 test "after a stop, a lift and one swing are one beat, and release nothing" {
@@ -38,7 +38,8 @@ type RestMs = Int where 300 <= it <= 1500
 type LiftMs = Int where 250 <= it <= 1500
 type Noise = Int where 0 <= it <= 40
 
-// What the baton does before it rests. A swing is cut off that far through its second beat.
+// What the baton does before it rests. A swing is cut off that far through its second beat, from
+// the top.
 type Before =
   | nothing
   | swing(Style, PeriodMs, HeightCm, Percent)
@@ -63,16 +64,27 @@ fn act(edit stage: Stage, edit sensor: Sensor, before: Before) {
   }
 }
 
-test "raising a baton that has rested for 0.3 s is never a beat, whatever came before" (
-  raises: [Raise; 4],
-  noise: Noise,
-  seed: u8,
-) {
+// Whether the readings would show the baton starting down, and nothing that stops it.
+fn leaves_falling(before: Before, sensor: Sensor) -> Bool {
+  match before {
+    :swing(_, _, _, percent) => 0 < percent < 50
+    :jolt(reading, _) => {
+      turn = sensor.turn.to_radians()
+      F64(reading.x) * turn.sin() + F64(reading.z) * turn.cos() < 1000.0
+    }
+    :nothing | :turn(_) => false
+  }
+}
+
+fn expect_no_lift_heard(raises: [Raise], noise: Noise, seed: u8) {
   var stage = Stage.new([]), sensor = Sensor.new(noise, 0, seed)
   sensor.play(edit stage, 1.0, _ => along_line(0.0))
   for raise in raises {
     act(edit stage, edit sensor, raise.before)
-    start = seconds(stage.now) + F64(raise.rest_ms) / 1000.0
+
+    // A fall is believed for 2.4 s, and only then does the rest begin.
+    extra = if leaves_falling(raise.before, sensor) { 2.4 } else { 0.0 }
+    start = seconds(stage.now) + F64(raise.rest_ms) / 1000.0 + extra
     sensor.play(edit stage, start, _ => along_line(0.0))
 
     beats = stage.heard.size
@@ -86,6 +98,89 @@ test "raising a baton that has rested for 0.3 s is never a beat, whatever came b
     if raise.is_pivoted { sensor.turn += end.x.atan2(end.z).to_degrees() }
     expect stage.heard.size == beats
   }
+}
+
+test "raising a baton is never a beat after a rest of 0.3 s, or 2.7 s if it seemed to be falling" (
+  raises: [Raise; 4],
+  noise: Noise,
+  seed: u8,
+) {
+  expect_no_lift_heard(raises, noise, seed)
+}
+
+test "nor after swings whose beats were missed, which leaves the baton's speed uncorrected" {
+  // A lift from the elbow turns the baton, and that hides the next beat.
+  plain = Raise { before: :nothing, rest_ms: 300, height: 5, ms: 250, is_pivoted: false }
+  expect_no_lift_heard(
+    [
+      Raise { ..plain, rest_ms: 490, height: 44, ms: 266, is_pivoted: true },
+      Raise { ..plain, rest_ms: 498, height: 11, ms: 792, is_pivoted: true },
+      Raise { ..plain, before: :swing(:smooth, 875, 8, 99) },
+    ],
+    24,
+    39,
+  )
+
+  expect_no_lift_heard(
+    [
+      plain,
+      Raise { ..plain, height: 45, ms: 321, is_pivoted: true },
+      Raise { ..plain, before: :swing(:flicking, 400, 6, 83) },
+    ],
+    0,
+    0,
+  )
+}
+
+type ChangeMs = Int where 100 <= it <= 1200
+type CoastMs = Int where 0 <= it <= 1000
+
+// A lift that may be even, or begin gently and end sharply.
+data Rise { rest_ms: RestMs, height: HeightCm, gain: ChangeMs, coast: CoastMs, loss: ChangeMs }
+
+test "no lift is a beat after another, however each gains and loses its speed" (
+  rises: [Rise; 3],
+  noise: Noise,
+  seed: u8,
+) {
+  var stage = Stage.new([]), sensor = Sensor.new(noise, 0, seed), end = 1.0
+  for rise in rises {
+    move = Move {
+      start: end + F64(rise.rest_ms) / 1000.0,
+      height: F64(rise.height) / 100.0,
+      gain: F64(rise.gain) / 1000.0,
+      coast: F64(rise.coast) / 1000.0,
+      loss: F64(rise.loss) / 1000.0,
+    }
+
+    end = move.end()
+    sensor.play(edit stage, end + 0.2, time => along_line(move.acceleration(time)))
+  }
+
+  expect stage.heard.is_empty()
+}
+
+test "nor after a slow swing from the elbow, which turns too far for its beat to be heard" {
+  (arm, lift) = (Forearm { centre: 30.0, arc: 0.3, period: 1.0 }, Lift { start: each(2.8, 3.5) })
+  var stage = Stage.new([]), sensor = Sensor {}
+  sensor.play(edit stage, 2.5, time => arm.at(time))
+
+  top = arm.at(0.0)
+  sensor.turn = top.x.atan2(top.z).to_degrees()
+  sensor.play(edit stage, 5.0, time => along_line(lift.acceleration(time)))
+  expect stage.heard.all(time => time < 2.5)
+}
+
+test "nor after an even hand's swings, with a sensor that reads 3% off" {
+  hand = EvenHand { count: 4, height: 0.15, turn: each(0.1, 0.3) }
+  lift = Lift { start: hand.end() + each(0.3, 1.0, 2.0) }
+  var stage = Stage.new([]), sensor = Sensor { scale: each(0.97, 1.03) }
+  sensor.play(
+    edit stage,
+    9.0,
+    time => along_line(hand.acceleration(time) + lift.acceleration(time)),
+  )
+  expect stage.heard.size == 4 and stage.heard.all(time => time < hand.end())
 }
 
 test "after a stop, a lift and one swing release nothing, however soon the swing follows" (

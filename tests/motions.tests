@@ -10,7 +10,13 @@ import ./stage { Stage, seconds, thousandths }
 pub data Felt { x: F64, z: F64 }
 
 // `noise` is in thousandths of g, and `turn` is the sensor's angle about its y axis, in degrees.
-pub data Sensor { noise: F64 = 0.0, turn: F64 = 0.0, rng: random.Rng = random.new(1) }
+// `scale` is what it reads for 1 g.
+pub data Sensor {
+  noise: F64 = 0.0,
+  turn: F64 = 0.0,
+  scale: F64 = 1.0,
+  rng: random.Rng = random.new(1),
+}
 
 pub fn Sensor.new(noise: Int, turn: Int, seed: u64) -> Sensor {
   Sensor { noise: F64(noise), turn: F64(turn), rng: random.new(seed) }
@@ -25,7 +31,9 @@ fn Sensor.read(edit self, felt: Felt) -> Reading {
   }
 }
 
-fn Sensor.measure(edit self, g: F64) -> i16 { thousandths(g + @rng.normal() * @noise / 1000.0) }
+fn Sensor.measure(edit self, g: F64) -> i16 {
+  thousandths(g * @scale + @rng.normal() * @noise / 1000.0)
+}
 
 // Steps a band through a motion, until a time.
 pub fn Sensor.play(edit self, edit stage: Stage, until: F64, motion: fn(F64) -> Felt) {
@@ -90,6 +98,22 @@ pub fn Lift.pivoted(self, time: F64) -> Felt {
   reach = @height / 2.0 / forearm_length
   acceleration = @acceleration(time) * 9.81 / forearm_length
   on_forearm(reach * (1.0 - phase.cos()), reach * pi / @length * phase.sin(), acceleration)
+}
+
+// Raises the hand `height` metres, and leaves it there. It gains speed for `gain`, keeps that speed
+// for `coast`, and loses it over `loss`.
+pub data Move { start: F64, height: F64, gain: F64, coast: F64, loss: F64 }
+
+pub fn Move.end(self) -> F64 { @start + @gain + @coast + @loss }
+
+pub fn Move.acceleration(self, time: F64) -> F64 {
+  speed = @height / (@gain / 2.0 + @coast + @loss / 2.0)
+  speed * (bump(time - @start, @gain) - bump(@end() - time, @loss)) / 9.81
+}
+
+// Half a sine wave, whose area is 1.
+fn bump(time: F64, length: F64) -> F64 {
+  if 0.0 <= time < length { pi / 2.0 / length * (pi * time / length).sin() } else { 0.0 }
 }
 
 // Moves at an even speed, between turns that take `turn`. It rests until the top before its first
