@@ -8,7 +8,7 @@ None.
 2. When I stop the baton, the figures finish the strokes that they've released, and then wait.
 3. When I start again, no note is skipped.
 4. A stroke takes the whole wind-up that its figure had as it was released, and nothing recalls or moves it afterward.
-5. When I keep a beat, slow and quick figures all land on it together, whether I swing big or small, upright or at a slant.
+5. When I keep a beat, slow and quick figures all land on it together, whether I swing big or small, upright or at a slant, and even if my hand moves at an even speed.
 6. However I shake the baton, and for however long, the band doesn't crash, take more memory or need more work for a reading.
 7. Once I've stopped, one beat alone never releases a stroke, even if I raise my arm first.
 8. Among steady beats at 60 to 130 a minute, in any of the three styles, one that's up to 30% of a period early or late costs the tests' trio no beat. That's for swings of 15 to 40 cm, with any noise from none to 0.04 g.
@@ -38,7 +38,9 @@ None.
 - The baton is still while it feels within 0.1 g of 1 g, at any angle. One that's about 78° or more from the band's estimate of up doesn't count, since a hard or slanted downswing feels the same.
 - A rest is a stop once it's 150 ms longer than both twice the longest rest in the beat before and all of that beat's rests together. A beat that came more than an eighth of a period early doesn't lower that limit.
 - The baton also has to be held up for over 120 ms of that rest, since a hand that floats between slow bounces can look still. It's held up while it feels at least 0.94 g, or up to 0.958 g after a gentle swing. A quarter of any other time in the rest counts against the 120 ms.
-- A push is a lift, and not a beat, if the baton has rested since it last went down. That's so whether or not the band is waiting. Here a rest is feeling within 0.05 g of 1 g for about 0.2 s, or for a third as long as the push if that's longer. Time spent feeling lighter counts against it.
+- A push is a lift, and not a beat, if the baton has rested since it last went down. That's so whether or not the band is waiting. Here a rest is feeling within 0.05 g of 1 g for about 0.2 s, or for a third as long as the push if that's longer. Time spent feeling lighter counts against it, and a baton that's falling isn't resting.
+- The baton is falling if its readings add up to over 16 cm/s downward after a dip of 0.2 g, or to over 40 cm/s without one. It takes more after hard motion, or if the baton has been turning. A fall is forgotten after 2.4 s, or a turn of over 25°.
+- Falling bears only on what's a lift. A stop is judged by stillness alone, so an even hand counts as one that rests between its beats.
 - One wild reading between ordinary ones is dropped.
 - A beat's time is the centre of its push. If the push is more lopsided than the sensor's noise could explain, as it is between a big swing and a small one, the beat is moved toward the moment that the baton turned.
 - A push is ignored as ringing if it's under a quarter as strong as the last beat, whose memory fades to about a third each second.
@@ -47,7 +49,7 @@ None.
 - A wobble in this beat or the last counts as the first of two early beats, even if it has just helped to set a new tempo.
 - A wobble can't be the second of two early beats. A child who speeds up with one gap of 70% of a period, and then one of 55%, has that second beat ignored.
 - A swing's size is how high the baton rose between two reported beats, in whole millimetres, and never below 0. If the rise and the fall differ, it's about their mean, and leans toward whichever took less time. An ignored beat gives no size and doesn't split a swing, and the first beat of a count-in gives none.
-- For steady swings of 15 to 40 cm at 60 to 130 a minute, in any of the three styles, at 200 readings a second, a size is right to within 15% plus 15 mm.
+- For steady swings of 15 to 40 cm at 60 to 130 a minute, in any of the three styles or at an even speed, at 200 readings a second, a size is right to within 15% plus 15 mm.
 - Any steady acceleration over a swing and the one before it is taken to be false, and all but 0.06 g of it is left out of the size. The first size after a count-in has no swing before it, and isn't corrected.
 - The level is the latest size as a percentage of the full swing, rounded down, and at most 100. With no full swing, or no size yet, it's 100. The latest size is kept through a stop.
 - A full swing is from 50 to 1000 mm, and can be set, changed or removed between any two readings. A new band has none.

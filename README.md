@@ -50,14 +50,35 @@ A figure's two arms take its notes in turn, and an arm is free from the reading 
 
 ## Conducting
 - Wave up and down at 30 to 240 beats a minute, holding the baton at any angle. The beat is the bottom of the swing. Slow beats need a wide swing or a flick, since a beat takes 0.1 g on the way down, or 0.05 g if the fall is long, and then a push of 0.15 g. The first beat can be missed if the band is brand new, or the baton has just been turned.
+- The hand may move at an even speed between its turns. Steady, upright swings of 15 to 40 cm at 60 to 130 a minute, with turns of 0.1 s or more, get every beat reported from the first of a count-in, and every note within 50 ms. *Even swings and lifts*, below, has the limits.
 - The swing may slant. Along a line up to 45° from upright, swings of 20 to 40 cm at 80 to 140 a minute get every beat played, in any style and any order. A size is still how high the baton rose, so a slanted swing plays softer than an upright one of the same length.
 - Waving from side to side isn't conducting, but a hard sideways swing may be taken for beats. At 120 swings a minute, 1 g is ignored, 2 g (25 cm wide) can give a few false beats, and 3 g (37 cm) conducts the band at double speed.
 - One beat that's far off moves the band's beat, and leaves its tempo. To change the tempo by more than a quarter at once, beat twice at the new one. A gap of over one and a half periods is a stop.
 - Among steady beats at 60 to 130 a minute, one that's up to 30% early or late costs no beat, with swings of 15 to 40 cm and up to 0.04 g of noise. A smaller swing or a noisier sensor can stop the band, most often for a slow, bouncing hand. At 60 a minute, a beat that's 30% off does so about one time in 10 at 12 cm. With 0.08 g it's one in 10 at 15 cm, and one in 200 at 20 cm.
 - Stop, and the figures finish the strokes that they've released. For a hand that keeps moving at an ordinary tempo, the band can tell in about a third of a second. For a very slow or shaky one, or one that rests between beats, it may take until the next beat is half a period overdue. So it may if the baton has just been turned by over 60°, as it is in a wide swing from the elbow, since that feels the same as a slanted bounce in flight.
 - Beat twice to start again, at any tempo. The band goes on from its first unplayed note, and takes more beats if a slow figure needs them. That holds after any stop, however short, so an arm that drops while the band waits plays nothing. It does count as the first of the two beats, if another comes within 2.4 s.
-- Raising the baton to get ready is never a beat, if it has rested for 0.3 s or more. After a shorter rest it can be, and then it's half of a count-in, as a dropped arm is. The 0.3 s is for 200 readings a second, up to 0.04 g of noise and a calibrated sensor. With 0.08 g, or a sensor that's 3% off, up to about one such lift in 100 is a beat, and at 5% many are.
+- Raising the baton to get ready isn't a beat, if it has rested for 0.3 s or more. That's so after a finished swing, another lift or a turn of the baton, within the limits below. After a shorter rest it can be a beat, and then it's half of a count-in, as a dropped arm is. So may an arm be that's lowered at an even speed.
 - An arm that drops before the band can tell of a stop may still pass for a beat, and then the band plays on until it can tell.
+
+## Even swings and lifts
+A baton that moves at an even speed feels just like one at rest, so the band goes by what came before. **If the readings show it starting down, and nothing that stops it, it needn't count as resting,** and the next push can be a beat. That includes a made-up jolt, or a downswing that's cut off. The band believes in such a fall for up to 2.4 s, so after one, allow 2.7 s of rest before a lift.
+
+The limits are for 200 readings a second, a calibrated sensor, and up to 0.04 g of noise. Even then, noise fools the band now and then. This is how often it did in simulated runs, with up to 0.04 g unless another is given. The *slowest* even hand waves 15 cm at 60 a minute with turns of 0.1 s, and is the hardest to tell from a rest.
+
+| The sensor | Lifts after a rest that are beats | Starts in which an even hand loses beats | The same for the slowest |
+|-|-|-|-|
+| Calibrated | about 1 in 10,000 | under 1 in 10,000 | up to 1 in 1,000 |
+| 1% to 3% low | up to 1 in 100 | under 1 in 1,000 | under 1 in 1,000 |
+| 5% low | 2 in 5 | under 1 in 1,000 | under 1 in 1,000 |
+| 1% high | up to 1 in 500 | up to 1 in 100 | up to 1 in 4 |
+| 3% high | up to 1 in 70 | up to 1 in 70 | up to 1 in 3 |
+| 5% high | up to 1 in 7 | up to 1 in 30 | 1 in 2 |
+| 0.08 g of noise | up to 1 in 60 | up to 1 in 300 | up to 1 in 10 |
+| 50 readings a second | up to 1 in 50 | up to 1 in 50 | 1 in 3 |
+
+- A hand that's taken to be resting as it falls may go unheard until she swings bigger, faster or rounder, or rests for 2.4 s. Straight after a very gentle lowering of the arm, or swings too small to be heard, that happens to the slowest hand up to about one time in 80.
+- The band learns what the sensor reads at rest, so a few seconds of rest before the first swing help one that reads off.
+- A new band can't know how the baton was already moving. If a lift or a swing begins in its first half second, up to one in 20 of the lifts that follow it are beats.
 
 ## Loud and soft
 A new band plays every note as it's written. Give it a *full swing* to suit the child's arm, and smaller swings play softer.
@@ -215,13 +236,14 @@ A beat is noticed a little after it falls. Where a rule says that a beat starts 
 A call panics if the audio's size, the part's number, a full swing or a wind-up is out of range, and so does making a note or a part with a pitch, a loudness, a wind-up or a softest level that's out of range. To test a number first, use `FullSwingMm.of`, `WindUpMs.of` or `Force.of`. `Band.new` checks the order of the notes, and is proved to refuse just the scores that are out of order.
 
 ## What's only tested
-These use the simulated hand in waving.stet, in three styles, and made-up pulses. Nothing has been tried with a real sensor.
+These use the simulated hand in waving.stet, in three styles, the motions in tests/motions.tests, and made-up pulses. Nothing has been tried with a real sensor.
 - Finding the beats in noise, at any angle, even if the hand is already waving when the band is made, and passing over a weak push, the ringing after a strong one, or one wild reading.
-- That raising a rested baton isn't a beat, straight up or from the elbow, after any swing, jolt or turn.
+- That a hand that moves at an even speed, or nearly so, has every beat reported, sized and played.
+- That raising a rested baton isn't a beat, straight up or from the elbow, after any swing, lift, jolt or turn that doesn't leave it seeming to fall.
 - Noticing a still baton before its beat is overdue, however it's held unless it has just turned by over 60°, and not taking a hand's usual rests or a slanted bounce for a stop. A swing that's barely strong enough to be heard can still be taken for one now and then, and then the band waits for a count-in.
 - The quality of the prediction. With 200 readings a second and 0.04 g of noise, notes land within about 25 ms of a steady beat at 60 to 240 a minute, with wind-ups of up to 2.6 s, and for quick figures within 100 ms at 30. While the tempo changes by 2% a beat, they land within 90 ms, with wind-ups of up to 650 ms.
 - That among steady beats at 60 to 130 a minute, one that's up to 30% of a period early or late costs no beat. That's with swings of 15 to 40 cm, up to 0.04 g of noise, and wind-ups of 60, 220 and 650 ms, and for any beat after the count-in's two.
-- The size of a swing. For steady swings of 15 to 40 cm at 60 to 130 a minute, with 200 readings a second, it's right to within 15% plus 15 mm. The bouncing hand comes nearest to that limit, since it really rises up to 13% less than its `height`.
+- The size of a swing. For steady swings of 15 to 40 cm at 60 to 130 a minute, with 200 readings a second, it's right to within 15% plus 15 mm, for an even hand too. The bouncing hand comes nearest to that limit, since it really rises up to 13% less than its `height`.
 - That notes stay on a steady beat when big and small swings are mixed.
 - The sizes of swings from the elbow, and that one twice as wide never plays softer.
 - The smallest swing that's heard, and what a sensor that reads off does to sizes and to noticing a stop.
