@@ -1,7 +1,5 @@
+import ../tests/times { expect_times, seconds }
 import ../waving { Hand, Manner, Style }
-import ./samples { sample_rate }
-
-fn seconds(samples: Int) -> F64 { F64(samples) / F64(sample_rate) }
 
 fn beats_found(length: F64, span: Span, reading_at: fn(F64) -> Reading) -> List<F64> {
   var detector = Detector.new(), beats = List<F64>(), now = 0
@@ -20,8 +18,7 @@ fn expect_every_beat(manner: Manner, period: F64, span: Span, tolerance: F64) {
   var hand = Hand.new(manner)
   hand.add_phrase(2.0, List.filled(11, period))
   found = beats_found(4.0 + 12.0 * period, span, time => hand.reading(time))
-  expect found.size == 12
-  for i, beat in hand.beats() { expect (found[i] - beat).abs() < tolerance }
+  expect_times(found, hand.beats(), tolerance)
 }
 
 test "each style's beats are found within 15 ms, from 60 to 240 a minute" {
@@ -213,8 +210,7 @@ test "one wild reading loses no beat, and adds none" {
     if time == glitch { Reading { x: wild, y: wild, z: wild } } else { hand.reading(time) }
   })
 
-  expect found.size == 6
-  for i, beat in hand.beats() { expect (found[i] - beat).abs() < 0.025 }
+  expect_times(found, hand.beats(), 0.025)
 }
 
 // Each direction is a unit vector in thousandths. `across` is at a right angle to `up`.
@@ -300,8 +296,7 @@ test "a beat between swings that differ in size, or in time, is found within 15 
   var hand = Hand.new(Manner { style: each(Style.all), noise: each(0.0, 40.0) })
   hand.add_phrase(2.0, gaps, heights)
   found = beats_found(7.0, 240, time => hand.reading(time))
-  expect found.size == 5
-  for i, beat in hand.beats() { expect (found[i] - beat).abs() < 0.015 }
+  expect_times(found, hand.beats(), 0.015)
 }
 
 test "so is the first beat to be heard, with no earlier one to give the baton's speed" {
@@ -316,6 +311,5 @@ test "a sensor that reads 5% off upsets the baton's speed, but doesn't move a st
   percent = each(95, 105)
   hand.add_phrase(2.0, List.filled(11, 1.0))
   found = beats_found(14.0, 240, time => upright(i16(Int(hand.reading(time).z) * percent / 100)))
-  expect found.size == 12
-  for i, beat in hand.beats() { expect (found[i] - beat).abs() < 0.015 }
+  expect_times(found, hand.beats(), 0.015)
 }

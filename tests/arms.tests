@@ -1,6 +1,7 @@
 import ../clockwork { Lift, full_lift }
 import ../waving { Hand }
-import ./stage { Stage, even_part, seconds, trio }
+import ./stage { Stage, even_part, trio }
+import ./times { seconds }
 
 // The plain version of the cam, for the share of a stroke that's done. It gives 0 outside a stroke.
 fn plain_height(done: F64) -> F64 {

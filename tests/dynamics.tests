@@ -3,7 +3,8 @@
 
 import ../clockwork { Force, FullSwingMm, Note, Part }
 import ../waving { Hand, Manner, Style }
-import ./stage { Stage, drop_arm, even_part, seconds, trio }
+import ./stage { Stage, drop_arm, even_part, soloist, trio }
+import ./times { expect_times, is_near, seconds, times_from }
 
 // A smooth hand that beats every 0.6 s from 2 s, with a swing of each height between the beats.
 fn hand_swinging(heights: [F64]) -> Hand {
@@ -11,8 +12,6 @@ fn hand_swinging(heights: [F64]) -> Hand {
   hand.add_phrase(2.0, List.filled(heights.size, 0.6), heights)
   hand
 }
-
-fn is_near(time: F64, expected: F64) -> Bool { (time - expected).abs() < 0.07 }
 
 // Follows the hand, and expects a level from `low` to `high` until the band notices its nth beat.
 fn follow_to_beat(edit stage: Stage, edit hand: Hand, n: Int, low: Int, high: Int) {
@@ -49,7 +48,7 @@ test "a full swing that's set, changed or removed applies from the next reading"
 }
 
 test "the level is kept through a stop, a dropped arm and the first beat of a count-in" {
-  var stage = Stage.new([even_part(100, 480, 16)]), hand = Hand.new()
+  var stage = Stage.new(soloist()), hand = Hand.new()
   stage.set_full_swing(350)
   hand.add_phrase(2.0, List.filled(7, 1.0))
   hand.add_phrase(14.0, List.filled(12, 0.6), List.filled(12, 0.4))
@@ -173,7 +172,7 @@ test "a stroke keeps the force that it was released with, while the full swing c
   stage.set_full_swing(none)
   stage.follow(edit hand, 9.0)
   expect stage.loudnesses[0] == [100, 100, 100, 100, 30, 30, 100, 100]
-  for i, time in stage.landings[0] { expect is_near(time, 3.8 + 0.6 * F64(i)) }
+  expect_times(stage.landings[0], times_from(3.8, 8, 0.6))
 }
 
 type GapMs = Int where 250 <= it <= 1200

@@ -1,9 +1,9 @@
 import ./motions { Forearm, Sensor }
-import ./stage { Stage, even_part }
+import ./stage { Stage, soloist }
 
 // The soloist, after a forearm has beaten 19 times for it.
 fn soloist_following(arm: Forearm, take sensor: Sensor = Sensor {}) -> Stage {
-  var stage = Stage.new([even_part(100, 480, 16)])
+  var stage = Stage.new(soloist())
   stage.set_full_swing(200)
   sensor.play(edit stage, 2.0 + 18.5 * arm.period, time => arm.at(time))
   stage

@@ -1,9 +1,8 @@
 import ../core/detector { Detector, Reading }
 import ../waving { Style }
 import ./motions { EvenHand, Lift, Move, RoundHand, Sensor, acceleration_of, along_line, exact }
-import ./stage { Stage, even_part, seconds, span, thousandths, trio }
-
-fn soloist() -> Stage { Stage.new([even_part(100, 480, 16)]) }
+import ./stage { Stage, soloist, span, thousandths, trio }
+import ./times { expect_times, seconds, times_from }
 
 // Steps a band through an upward acceleration, with and without noise.
 fn wave(edit stage: Stage, until: F64, acceleration: fn(F64) -> F64) {
@@ -11,38 +10,29 @@ fn wave(edit stage: Stage, until: F64, acceleration: fn(F64) -> F64) {
   sensor.play(edit stage, until, time => along_line(acceleration(time)))
 }
 
-fn times_from(first: F64, count: Size, gap: F64 = 1.0) -> List<F64> {
-  List.filled_by(count, i => first + F64(i) * gap)
-}
-
-fn expect_times(times: [F64], wanted: [F64]) {
-  expect times.size == wanted.size
-  for i, time in times { expect (time - wanted[i]).abs() < 0.05 }
-}
-
 test "the trio follows an even hand" {
   hand = each(EvenHand {}, EvenHand { height: 0.15, turn: 0.1 })
   var stage = Stage.new(trio(16))
   wave(edit stage, 23.0, time => hand.acceleration(time))
-  expect_times(stage.heard, times_from(2.0, 20))
-  expect_times(stage.landings[2], times_from(4.0, 16))
+  expect_times(stage.heard, times_from(2.0, 20, 1.0))
+  expect_times(stage.landings[2], times_from(4.0, 16, 1.0))
 }
 
 test "the soloist follows a quicker even hand, with sharper turns" {
   hand = EvenHand { period: 0.75, turn: 0.1 }
-  var stage = soloist()
+  var stage = Stage.new(soloist())
   wave(edit stage, 18.0, time => hand.acceleration(time))
   expect_times(stage.landings[0], times_from(3.5, 16, 0.75))
 }
 
 test "the soloist follows a rounder hand" {
-  var stage = soloist()
+  var stage = Stage.new(soloist())
   wave(edit stage, 23.0, time => RoundHand {}.acceleration(time))
-  expect_times(stage.landings[0], times_from(4.0, 16))
+  expect_times(stage.landings[0], times_from(4.0, 16, 1.0))
 }
 
 test "an even hand's swings are sized, and set the loudness" {
-  var stage = soloist()
+  var stage = Stage.new(soloist())
   stage.set_full_swing(500)
   wave(edit stage, 23.0, time => EvenHand {}.acceleration(time))
   expect stage.swings.size == 20 and stage.swings[0] is none
@@ -53,29 +43,29 @@ test "an even hand's swings are sized, and set the loudness" {
 
 test "the band waits when an even hand stops, and goes on when it starts again" {
   (before, after) = (EvenHand { count: 6 }, EvenHand { first: 12.0, count: 16 })
-  var stage = soloist()
+  var stage = Stage.new(soloist())
   wave(edit stage, 29.0, time => before.acceleration(time) + after.acceleration(time))
-  expect_times(stage.landings[0], times_from(4.0, 5) + times_from(14.0, 11))
+  expect_times(stage.landings[0], times_from(4.0, 5, 1.0) + times_from(14.0, 11, 1.0))
 }
 
 test "after an even hand stops, a lift and one even swing are one beat, and release nothing" {
   (before, after) = (EvenHand { count: 6 }, EvenHand { first: 10.0, count: 1 })
   lift = Lift { start: each(8.5, 7.8, 8.0) }
-  var stage = soloist()
+  var stage = Stage.new(soloist())
   wave(edit stage, 14.0, time => {
     before.acceleration(time) + lift.acceleration(time) + after.acceleration(time)
   })
 
-  expect_times(stage.heard, times_from(2.0, 6) + [10.0])
-  expect_times(stage.landings[0], times_from(4.0, 5))
+  expect_times(stage.heard, times_from(2.0, 6, 1.0) + [10.0])
+  expect_times(stage.landings[0], times_from(4.0, 5, 1.0))
 }
 
 test "after a lift, an even hand counts a new band in from its first beat" {
   (lift, hand) = (Lift { start: 2.0 }, EvenHand { first: 3.5 })
-  var stage = soloist()
+  var stage = Stage.new(soloist())
   wave(edit stage, 24.0, time => lift.acceleration(time) + hand.acceleration(time))
-  expect_times(stage.heard, times_from(3.5, 20))
-  expect_times(stage.landings[0], times_from(5.5, 16))
+  expect_times(stage.heard, times_from(3.5, 20, 1.0))
+  expect_times(stage.landings[0], times_from(5.5, 16, 1.0))
 }
 
 type HeightMm = Int where 150 <= it <= 400

@@ -2,7 +2,8 @@ import math { tau }
 import random
 import ../clockwork { Band, Note, OutOfOrder, Part, Reading }
 import ../waving { Hand, Manner, Style }
-import ./stage { Stage, even_part, seconds, trio }
+import ./stage { Stage, even_part, soloist, trio }
+import ./times { expect_times, seconds }
 
 test "a part that's out of order is refused" {
   notes: List<Note> = [Note { tick: 480, pitch: 60 }, Note { tick: 0, pitch: 62 }]
@@ -11,7 +12,7 @@ test "a part that's out of order is refused" {
 }
 
 test "a score with no notes is finished from the start" {
-  var stage = Stage.new(if each(false, true) { [] } else { [even_part(100, 480, 0)] })
+  var stage = Stage.new(if each(false, true) { [] } else { soloist(0) })
   stage.step(Reading { x: 0, y: 0, z: 1000 })
   expect stage.state == :finished
 }
@@ -43,7 +44,7 @@ test "a figure that winds up for many beats lands within 25 ms too, from 60 to 2
 }
 
 test "a band that's made while the hand is already waving plays on the beat" {
-  var stage = Stage.new([even_part(100, 480, 4)]), hand = Hand.new()
+  var stage = Stage.new(soloist(4)), hand = Hand.new()
   hand.add_phrase(F64(each(0..10)) * -0.04, List.filled(12, 0.4))
   stage.follow(edit hand, 5.0)
   expect stage.state == :finished
@@ -112,8 +113,7 @@ test "frames report each beat, and predict the next" {
     if frame.next_beat_in is some(time) { expect (seconds(ago + time) - 0.5).abs() < 0.01 }
   }
 
-  expect found.size == 6
-  for i, beat in hand.beats() { expect (found[i] - beat).abs() < 0.01 }
+  expect_times(found, hand.beats(), 0.01)
 }
 
 test "a note on a beat lands on the very sample that the frame predicted as it was released" {
@@ -134,13 +134,13 @@ test "a note on a beat lands on the very sample that the frame predicted as it w
 }
 
 test "a band that's too loud clips, and doesn't wrap around" {
-  var soloist = Band.new([even_part(100, 480, 1)])
+  var alone = Band.new(soloist(1))
   var crowd = Band.new(List.filled(20, even_part(100, 480, 1)))
   var hand = Hand.new(), one = [i16(0); 240], many = [i16(0); 240], clipped = 0
   hand.add_phrase(1.0, [0.5, 0.5])
   for now in 0..120_000 by 240 {
     reading = hand.reading(seconds(now))
-    _ = soloist.step(reading, edit one)
+    _ = alone.step(reading, edit one)
     _ = crowd.step(reading, edit many)
     for i in 0..240 { expect many[i] == (20 * Int(one[i])).clamp(-32_768, 32_767) }
     clipped += many.count(sample => sample == 32_767)

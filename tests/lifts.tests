@@ -1,7 +1,8 @@
 import ../clockwork { Reading }
 import ../waving { Style }
 import ./motions { EvenHand, Forearm, Lift, Move, Sensor, acceleration_of, along_line, exact }
-import ./stage { Stage, seconds, trio }
+import ./stage { Stage, trio }
+import ./times { seconds }
 
 test "after a stop, a lift and one swing are one beat, and release nothing" {
   var stage = Stage.new(trio(16)), hand = exact(:smooth), sensor = Sensor.new(each(0, 40), 0, 1)

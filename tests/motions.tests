@@ -4,7 +4,8 @@ import math { pi, tau }
 import random
 import ../clockwork { Reading }
 import ../waving { Hand, Manner, Style }
-import ./stage { Stage, seconds, thousandths }
+import ./stage { Stage, thousandths }
+import ./times { seconds }
 
 // What a baton feels along its own x and z, with gravity left in.
 pub data Felt { x: F64, z: F64 }

@@ -1,5 +1,5 @@
 import ../waving { Hand, Manner, Style }
-import ./stage { Stage, even_part, trio }
+import ./stage { Stage, soloist, trio }
 
 // A hand that beats 24 times from 2 s, with one beat moved by `shift`.
 fn hand_with_odd_beat(manner: Manner, period: F64, beat: Int, shift: F64, seed: u64 = 1) -> Hand {
@@ -50,7 +50,7 @@ test "a much faster or slower tempo is taken at its second beat" {
     (:smooth, 0.8, [(7.3, 7.6), (8.1, 8.6)], 14.2),
   )
 
-  var stage = Stage.new([even_part(100, 480, 16)]), hand = Hand.new(Manner { style })
+  var stage = Stage.new(soloist()), hand = Hand.new(Manner { style })
   hand.add_phrase(2.0, List.filled(7, 0.6) + List.filled(12, period))
   for (time, next_beat) in looks {
     stage.follow(edit hand, time)
@@ -62,7 +62,7 @@ test "a much faster or slower tempo is taken at its second beat" {
 }
 
 test "a doubled tempo is caught at its third beat" {
-  var stage = Stage.new([even_part(100, 480, 16)]), hand = Hand.new(Manner { style: :bouncing })
+  var stage = Stage.new(soloist()), hand = Hand.new(Manner { style: :bouncing })
   hand.add_phrase(2.0, List.filled(5, 1.0) + List.filled(8, 0.5))
   for (time, next_beat) in [(8.75, 9.0), (9.25, 9.5)] {
     stage.follow(edit hand, time)

@@ -1,10 +1,11 @@
 import ../waving { Style }
 import ./motions { Sensor, acceleration_of, along_line, exact }
-import ./stage { Stage, even_part, seconds, trio }
+import ./stage { Stage, soloist, trio }
+import ./times { expect_times, seconds }
 
 test "a bouncing hand at a slant gets every beat played, with one bigger swing to the bar" {
   (slant, period) = (each(30.0, 45.0), 60.0 / 140.0)
-  var stage = Stage.new([even_part(100, 480, 16)]), hand = exact(:bouncing), sensor = Sensor {}
+  var stage = Stage.new(soloist()), hand = exact(:bouncing), sensor = Sensor {}
   hand.add_phrase(
     2.0,
     List.filled(23, period),
@@ -19,8 +20,7 @@ test "a bouncing hand at a slant gets every beat played, with one bigger swing t
     expect seconds(stage.now) < 2.8 or stage.state != :waiting
   }
 
-  expect stage.landings[0].size == 16
-  for i, time in stage.landings[0] { expect (time - hand.beats()[2 + i]).abs() < 0.05 }
+  expect_times(stage.landings[0], hand.beats()[2..18])
 }
 
 type Slant = Int where 0 <= it <= 45

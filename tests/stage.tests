@@ -1,14 +1,13 @@
 // Runs a band as a user would, and records what it did. Times are in seconds.
 
 import math { pi }
-import ../clockwork { Band, FullSwingMm, Note, Part, Reading, State, WindUpMs, sample_rate }
+import ../clockwork { Band, FullSwingMm, Note, Part, Reading, State, WindUpMs }
 import ../core/synth { Level, Synth }
 import ../waving { Hand, Manner }
+import ./times { seconds }
 
 // The tests' usual rate of 200 readings a second.
 pub const span = 240
-
-pub fn seconds(samples: Int) -> F64 { F64(samples) / F64(sample_rate) }
 
 // A part with a note every `spacing` ticks.
 pub fn even_part(wind_up_ms: WindUpMs, spacing: Int, beats: Int) -> Part {
@@ -16,6 +15,9 @@ pub fn even_part(wind_up_ms: WindUpMs, spacing: Int, beats: Int) -> Part {
     List.filled_by(beats * 480 / spacing, i => Note { tick: u32(i * spacing), pitch: 60 + i % 12 })
   Part { instrument: :drum, wind_up_ms, notes }
 }
+
+// One quick figure, with a note on each beat.
+pub fn soloist(beats: Int = 16) -> List<Part> { [even_part(100, 480, beats)] }
 
 // A quick, a middling and a slow figure.
 pub fn trio(beats: Int) -> List<Part> {

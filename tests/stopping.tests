@@ -1,6 +1,7 @@
 import ../clockwork { Band, Note, Part, Reading, State }
 import ../waving { Hand, Manner, Style }
-import ./stage { Stage, drop_arm, even_part, seconds, thousandths, trio }
+import ./stage { Stage, drop_arm, even_part, soloist, thousandths, trio }
+import ./times { expect_times, seconds, times_from }
 
 fn last_release(stage: Stage) -> F64 {
   var last = 0.0
@@ -209,7 +210,7 @@ test "however short the hesitation, it takes a new count-in" {
 }
 
 test "after a hesitation, the band is on time from the third beat" {
-  var stage = Stage.new([even_part(100, 480, 8)]), hand = Hand.new(Manner { style: :flicking })
+  var stage = Stage.new(soloist(8)), hand = Hand.new(Manner { style: :flicking })
   hand.add_phrase(2.0, [1.0, 1.0, 1.0])
   hand.add_phrase(6.8, List.filled(6, 1.0))
   stage.follow(edit hand, 7.5)
@@ -217,20 +218,18 @@ test "after a hesitation, the band is on time from the third beat" {
 
   stage.follow(edit hand, 14.0)
   expect stage.state == :finished
-  for i, time in [4.0, 5.0, 6.0, 8.8, 9.8, 10.8, 11.8, 12.8] {
-    expect (stage.landings[0][i] - time).abs() < 0.025
-  }
+  expect_times(stage.landings[0], [4.0, 5.0, 6.0] + times_from(8.8, 5, 1.0), 0.025)
 }
 
 test "slowing by more than half a period is a stop, and the next two beats count the band in" {
-  var stage = Stage.new([even_part(100, 480, 16)]), hand = Hand.new(Manner { style: :bouncing })
+  var stage = Stage.new(soloist()), hand = Hand.new(Manner { style: :bouncing })
   hand.add_phrase(2.0, List.filled(7, 0.6) + List.filled(4, 1.0))
   stage.follow(edit hand, 10.0)
   for i, time in [6.2, 6.8, 9.2] { expect (stage.landings[0][5 + i] - time).abs() < 0.03 }
 }
 
 test "a beat that fell in time isn't a stop, though the band waits until it has noticed it" {
-  var stage = Stage.new([even_part(100, 480, 16)]), hand = Hand.new()
+  var stage = Stage.new(soloist()), hand = Hand.new()
   hand.add_phrase(2.0, List.filled(7, 0.6) + List.filled(2, 0.8))
   stage.follow(edit hand, 7.13)
   expect stage.state == :waiting

@@ -1,6 +1,7 @@
 import ../clockwork { Reading }
 import ../waving { Hand, Manner, Style }
-import ./stage { Stage, even_part, seconds }
+import ./stage { Stage, soloist }
+import ./times { seconds }
 
 // Returns what a band reports with each of a hand's beats.
 fn swings_of(take hand: Hand) -> List<Int?> {
@@ -116,7 +117,7 @@ test "a sensor that reads high makes swings smaller, and one that reads low make
 test "a stop is noticed as soon by a sensor that's 3% off, but only when it's overdue at 10%" {
   (percent, is_soon) = each((97, true), (103, true), (90, false), (110, false))
   manner = Manner { tilt: 0.0 }
-  var stage = Stage.new([even_part(100, 480, 16)])
+  var stage = Stage.new(soloist())
   var hand = Hand.new(manner)
   var resting = Hand.new(manner)
   hand.add_phrase(2.0, List.filled(8, 0.6))

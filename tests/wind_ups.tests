@@ -6,7 +6,8 @@ import tasks
 import ../clockwork { Band, Lift, WindUpMs }
 import ../waving { Hand }
 import ./arms { expect_cams }
-import ./stage { Stage, even_part, seconds, trio }
+import ./stage { Stage, even_part, soloist, trio }
+import ./times { expect_times, seconds, times_from }
 
 // A smooth hand that beats every 0.6 s from 2 s.
 fn steady_hand() -> Hand {
@@ -15,20 +16,10 @@ fn steady_hand() -> Hand {
   hand
 }
 
-// `count` beats of such a hand.
-fn beats_from(start: F64, count: Size) -> List<F64> {
-  List.filled_by(count, i => start + 0.6 * F64(i))
-}
-
-fn expect_near(times: [F64], expected: [F64], tolerance: F64 = 0.07) {
-  expect times.size == expected.size
-  for i, time in times { expect (time - expected[i]).abs() <= tolerance }
-}
-
 // The first three of a part's eight strokes take one time, and the other five take another.
 fn expect_strokes(stage: Stage, part: Size, first: F64, rest: F64) {
   lengths = List.filled_by(8, i => stage.landings[part][i] - stage.releases[part][i])
-  expect_near(lengths, List.filled(3, first) + List.filled(5, rest), 0.005)
+  expect_times(lengths, List.filled(3, first) + List.filled(5, rest), 0.005)
 }
 
 // Plays eight notes on a figure that's given a new wind-up at 4.5 s.
@@ -77,7 +68,7 @@ test "giving a figure the wind-up that it has, or one that's then taken back, ch
 
 test "a figure that's given a longer wind-up releases earlier, and stays on the beat" {
   stage = changed_midway(100, 300)
-  expect_near(stage.landings[0], beats_from(3.2, 8))
+  expect_times(stage.landings[0], times_from(3.2, 8, 0.6))
   expect_strokes(stage, 0, 0.1, 0.3)
 }
 
@@ -92,7 +83,7 @@ test "a figure that's given a shorter wind-up releases later, and still lifts it
     }
   }
 
-  expect_near(stage.landings[0], beats_from(3.2, 8))
+  expect_times(stage.landings[0], times_from(3.2, 8, 0.6))
   expect_strokes(stage, 0, 0.3, 0.1)
   expect highest.all(height => height > 950)
 }
@@ -107,16 +98,16 @@ test "only the later of two wind-ups counts, and only for the figure that it's g
   stage.follow(edit hand, 9.0)
   expect_strokes(stage, 0, 0.2, 0.3)
   expect_strokes(stage, 1, 0.2, 0.2)
-  for times in stage.landings { expect_near(times, beats_from(3.2, 8)) }
+  for times in stage.landings { expect_times(times, times_from(3.2, 8, 0.6)) }
 }
 
 test "a note sounds late if a longer wind-up leaves too little time for it" {
-  expect_near(changed_midway(100, 700).landings[0], [3.2, 3.8, 4.4, 5.2, 5.6, 6.2, 6.8, 7.4])
+  expect_times(changed_midway(100, 700).landings[0], [3.2, 3.8, 4.4, 5.2, 5.6, 6.2, 6.8, 7.4])
 }
 
 test "a wind-up doesn't wake a waiting band, and the next count-in allows for it" {
   (is_changed, restart) = each((true, 10.8), (false, 10.2))
-  var stage = Stage.new([even_part(100, 480, 12)]), hand = Hand.new()
+  var stage = Stage.new(soloist(12)), hand = Hand.new()
   hand.add_phrase(2.0, List.filled(5, 0.6))
   hand.add_phrase(9.0, List.filled(14, 0.6))
   stage.follow(edit hand, 7.0)
@@ -129,7 +120,7 @@ test "a wind-up doesn't wake a waiting band, and the next count-in allows for it
 
   stage.follow(edit hand, 17.0)
   expect 0 < played < 12
-  expect_near(stage.landings[0][played..], beats_from(restart, 12 - played))
+  expect_times(stage.landings[0][played..], times_from(restart, 12 - played, 0.6))
 }
 
 test "a count-in allows for a wind-up that's given before its second beat is noticed, and no later" {
@@ -142,9 +133,9 @@ test "a count-in allows for a wind-up that's given before its second beat is not
   stage.follow(edit hand, seconds(change))
   stage.set_wind_up(1, 650)
   stage.follow(edit hand, 9.0)
-  expect_near(stage.landings[0], beats_from(first, 8))
-  expect_near(stage.landings[1][..1], [max(first, seconds(change) + 0.65)])
-  expect_near(stage.landings[1][1..], beats_from(first + 0.6, 7))
+  expect_times(stage.landings[0], times_from(first, 8, 0.6))
+  expect_times(stage.landings[1][..1], [max(first, seconds(change) + 0.65)])
+  expect_times(stage.landings[1][1..], times_from(first + 0.6, 7, 0.6))
 }
 
 // The second of two figures releases its fourth note at 4.35 s with a wind-up that's far too long,
@@ -161,8 +152,8 @@ fn with_slow_stroke(edit hand: Hand, ms: WindUpMs) -> Stage {
 test "notes wait behind a slow stroke, and the band waits for them by whole beats" {
   var hand = steady_hand(), stage = with_slow_stroke(edit hand, 2550)
   stage.follow(edit hand, 10.0)
-  expect_near(stage.landings[0], [3.2, 3.8, 4.4, 6.2, 6.8, 7.4, 8.0, 8.6])
-  expect_near(stage.landings[1], [3.2, 3.8, 4.4, 6.9, 6.9, 7.4, 8.0, 8.6])
+  expect_times(stage.landings[0], [3.2, 3.8, 4.4, 6.2, 6.8, 7.4, 8.0, 8.6])
+  expect_times(stage.landings[1], [3.2, 3.8, 4.4, 6.9, 6.9, 7.4, 8.0, 8.6])
   expect stage.landings[1][3] == stage.landings[1][4]
 }
 
@@ -173,8 +164,8 @@ test "a note that waits behind a slow stroke isn't played in a stop, and a count
   hand.add_phrase(restart, List.filled(12, 0.6))
   var stage = with_slow_stroke(edit hand, 5150)
   stage.follow(edit hand, 17.0)
-  expect_near(stage.landings[1], [3.2, 3.8, 4.4, 9.5] + beats_from(first, 4))
-  expect_near(stage.landings[0][3..], beats_from(first - 0.6, 5))
+  expect_times(stage.landings[1], [3.2, 3.8, 4.4, 9.5] + times_from(first, 4, 0.6))
+  expect_times(stage.landings[0][3..], times_from(first - 0.6, 5, 0.6))
 }
 
 type Figure = Int where 0 <= it < 3
@@ -254,13 +245,13 @@ test "the beats that are repeated for the longest wind-up are only won back by a
   stage.set_wind_up(1, 1)
   stage.follow(edit hand, next + 1.5)
   expect stage.state == :finished
-  expect_near(stage.landings[1][6..8], [69.235, 69.285], 0.005)
-  expect_near(stage.landings[0][8..], List.filled_by(4, i => next + 0.25 * F64(i)))
-  expect_near(stage.landings[1][8..], stage.landings[0][8..])
+  expect_times(stage.landings[1][6..8], [69.235, 69.285], 0.005)
+  expect_times(stage.landings[0][8..], times_from(next, 4, 0.25))
+  expect_times(stage.landings[1][8..], stage.landings[0][8..])
 }
 
 test "the example of a wind-up in README.md releases at the times that it says" {
-  var stage = Stage.new([even_part(100, 480, 4)]), hand = Hand.new()
+  var stage = Stage.new(soloist(4)), hand = Hand.new()
   hand.add_phrase(1.0, List.filled(5, 0.5))
   stage.follow(edit hand, 2.6)
   stage.set_wind_up(0, 300)
