@@ -1,3 +1,4 @@
+import ../tests/motions { Sensor, acceleration_of, along_line, upright }
 import ../tests/times { expect_times, seconds }
 import ../waving { Hand, Manner, Style }
 
@@ -66,8 +67,6 @@ test "a resting baton gives no beats" {
   var hand = Hand.new(Manner { noise: each(0.0, 40.0, 100.0) })
   expect beats_found(60.0, 240, time => hand.reading(time)).is_empty()
 }
-
-fn upright(z: i16) -> Reading { Reading { x: 0, y: 0, z } }
 
 test "a glitch in the sensor isn't a beat" {
   found = beats_found(3.0, 240, time => {
@@ -308,8 +307,8 @@ test "so is the first beat to be heard, with no earlier one to give the baton's 
 
 test "a sensor that reads 5% off upsets the baton's speed, but doesn't move a steady beat" {
   var hand = Hand.new(Manner { tilt: 0.0 })
-  percent = each(95, 105)
+  var sensor = Sensor { scale: each(0.95, 1.05) }
   hand.add_phrase(2.0, List.filled(11, 1.0))
-  found = beats_found(14.0, 240, time => upright(i16(Int(hand.reading(time).z) * percent / 100)))
+  found = beats_found(14.0, 240, time => sensor.read(along_line(acceleration_of(edit hand, time))))
   expect_times(found, hand.beats(), 0.015)
 }

@@ -3,7 +3,8 @@
 
 import ../clockwork { Force, FullSwingMm, Note, Part }
 import ../waving { Hand, Manner, Style }
-import ./stage { Stage, drop_arm, even_part, soloist, trio }
+import ./motions { drop_arm }
+import ./stage { Stage, even_part, soloist, trio }
 import ./times { expect_times, is_near, seconds, times_from }
 
 // A smooth hand that beats every 0.6 s from 2 s, with a swing of each height between the beats.

@@ -1,7 +1,10 @@
-import ../core/detector { Detector, Reading }
+import ../core/detector { Detector }
 import ../waving { Style }
-import ./motions { EvenHand, Lift, Move, RoundHand, Sensor, acceleration_of, along_line, exact }
-import ./stage { Stage, soloist, span, thousandths, trio }
+import ./motions {
+  EvenHand, Glide, Move, RoundHand, Sensor, acceleration_of, along_line, exact, thousandths,
+  upright,
+}
+import ./stage { Stage, soloist, span, trio }
 import ./times { expect_times, seconds, times_from }
 
 // Steps a band through an upward acceleration, with and without noise.
@@ -50,7 +53,7 @@ test "the band waits when an even hand stops, and goes on when it starts again" 
 
 test "after an even hand stops, a lift and one even swing are one beat, and release nothing" {
   (before, after) = (EvenHand { count: 6 }, EvenHand { first: 10.0, count: 1 })
-  lift = Lift { start: each(8.5, 7.8, 8.0) }
+  lift = Glide { start: each(8.5, 7.8, 8.0) }
   var stage = Stage.new(soloist())
   wave(edit stage, 14.0, time => {
     before.acceleration(time) + lift.acceleration(time) + after.acceleration(time)
@@ -61,7 +64,7 @@ test "after an even hand stops, a lift and one even swing are one beat, and rele
 }
 
 test "after a lift, an even hand counts a new band in from its first beat" {
-  (lift, hand) = (Lift { start: 2.0 }, EvenHand { first: 3.5 })
+  (lift, hand) = (Glide { start: 2.0 }, EvenHand { first: 3.5 })
   var stage = Stage.new(soloist())
   wave(edit stage, 24.0, time => lift.acceleration(time) + hand.acceleration(time))
   expect_times(stage.heard, times_from(3.5, 20, 1.0))
@@ -174,7 +177,7 @@ test "an even hand is followed from its first beat after swings of any style, an
   var stage = Stage.new([]), sensor = Sensor.new(noise, 0, seed), before = exact(style)
   before.add_phrase(1.5, [1.0])
   start = 3.0 + F64(rests_ms[0]) / 1000.0
-  lift = Lift { start, height: F64(lift_cm) / 100.0, length: F64(lift_ms) / 1000.0 }
+  lift = Glide { start, height: F64(lift_cm) / 100.0, length: F64(lift_ms) / 1000.0 }
   hand = each(drawn, slowest).hand(start + lift.length + F64(rests_ms[1]) / 1000.0, 4)
   sensor.play(edit stage, hand.end(), time => {
     along_line(
@@ -196,7 +199,7 @@ test "once an even hand has stopped, no lift is a beat, and one more swing relea
   swing = each(drawn, slowest)
   before = swing.hand(1.0, 4)
   start = before.end() + F64(rests_ms[0]) / 1000.0
-  lift = Lift { start, height: F64(lift_cm) / 100.0, length: F64(lift_ms) / 1000.0 }
+  lift = Glide { start, height: F64(lift_cm) / 100.0, length: F64(lift_ms) / 1000.0 }
   after = swing.hand(start + lift.length + F64(rests_ms[1]) / 1000.0, 1)
 
   var stage = Stage.new(trio(16)), sensor = Sensor.new(noise, 0, seed)
@@ -223,9 +226,7 @@ test "each beat of an even hand is found after the arm is lowered gently" (
   var detector = Detector.new(), found = List<F64>(), now = 0
   while seconds(now) < hand.end() {
     z = thousandths(1.0 + move.acceleration(seconds(now)) + hand.acceleration(seconds(now)))
-    if detector.read(Reading { x: 0, y: 0, z }, span) is some(ago) {
-      found.push(seconds(now - ago))
-    }
+    if detector.read(upright(z), span) is some(ago) { found.push(seconds(now - ago)) }
 
     now += span
   }

@@ -2,6 +2,7 @@ import math { tau }
 import random
 import ../clockwork { Band, Note, OutOfOrder, Part, Reading }
 import ../waving { Hand, Manner, Style }
+import ./motions { Sensor, exact, upright }
 import ./stage { Stage, even_part, soloist, trio }
 import ./times { expect_times, seconds }
 
@@ -13,7 +14,7 @@ test "a part that's out of order is refused" {
 
 test "a score with no notes is finished from the start" {
   var stage = Stage.new(if each(false, true) { [] } else { soloist(0) })
-  stage.step(Reading { x: 0, y: 0, z: 1000 })
+  stage.step(upright(1000))
   expect stage.state == :finished
 }
 
@@ -159,14 +160,10 @@ test "the band follows at 30 and at 240 beats a minute" {
 }
 
 test "a sensor that reads 5% high or low works as well" {
-  var stage = Stage.new(trio(16)), hand = Hand.new(Manner { tilt: 0.0 })
-  percent = each(95, 105)
+  var stage = Stage.new(trio(16)), hand = exact(:smooth)
+  var sensor = Sensor { noise: 40.0, scale: each(0.95, 1.05) }
   hand.add_phrase(2.0, List.filled(9, 0.5))
-  while seconds(stage.now) < 9.0 {
-    reading = hand.reading(seconds(stage.now))
-    stage.step(Reading { ..reading, z: i16(Int(reading.z) * percent / 100) })
-  }
-
+  sensor.follow(edit stage, edit hand, 9.0)
   expect stage.state == :waiting and stage.worst_error(hand.beats()[3..]) < 0.025
 }
 

@@ -1,14 +1,14 @@
 import ../clockwork { Reading }
 import ../waving { Style }
-import ./motions { EvenHand, Forearm, Lift, Move, Sensor, acceleration_of, along_line, exact }
+import ./motions { EvenHand, Forearm, Glide, Move, Sensor, acceleration_of, along_line, exact }
 import ./stage { Stage, trio }
 import ./times { seconds }
 
 test "after a stop, a lift and one swing are one beat, and release nothing" {
   var stage = Stage.new(trio(16)), hand = exact(:smooth), sensor = Sensor.new(each(0, 40), 0, 1)
-  lift = Lift { start: each(5.8, 6.0, 6.3) }
+  lift = Glide { start: each(5.8, 6.0, 6.3) }
   hand.add_phrase(2.0, List.filled(5, 0.6))
-  sensor.play(edit stage, 5.7, time => along_line(acceleration_of(edit hand, time)))
+  sensor.follow(edit stage, edit hand, 5.7)
   expect stage.state == :waiting and stage.heard.size == 6
 
   // The swing is the first of a phrase, which is cut short.
@@ -25,7 +25,7 @@ test "after a stop, a lift and one swing are one beat, and release nothing" {
 
 test "three lifts don't start a new band" {
   var stage = Stage.new(trio(16)), sensor = Sensor.new(each(0, 40), 0, 1)
-  lifts = [2.0, 3.0, 4.0].map(start => Lift { start })
+  lifts = [2.0, 3.0, 4.0].map(start => Glide { start })
   sensor.play(edit stage, 8.0, time => along_line(lifts.map(lift => lift.acceleration(time)).sum()))
   expect stage.heard.is_empty() and stage.releases.all(times => times.is_empty())
 }
@@ -58,7 +58,7 @@ fn act(edit stage: Stage, edit sensor: Sensor, before: Before) {
       var hand = exact(style, F64(height) / 100.0)
       hand.add_phrase(now + period / 2.0, [period, period])
       end = now + period * (1.0 + F64(percent) / 100.0)
-      sensor.play(edit stage, end, time => along_line(acceleration_of(edit hand, time)))
+      sensor.follow(edit stage, edit hand, end)
     }
     :jolt(reading, readings) => for _ in 0..readings { stage.step(reading) }
     :turn(degrees) => sensor.turn += F64(degrees)
@@ -89,7 +89,7 @@ fn expect_no_lift_heard(raises: [Raise], noise: Noise, seed: u8) {
     sensor.play(edit stage, start, _ => along_line(0.0))
 
     beats = stage.heard.size
-    lift = Lift { start, height: F64(raise.height) / 100.0, length: F64(raise.ms) / 1000.0 }
+    lift = Glide { start, height: F64(raise.height) / 100.0, length: F64(raise.ms) / 1000.0 }
     sensor.play(edit stage, start + lift.length + 0.1, time => {
       if raise.is_pivoted { lift.pivoted(time) } else { along_line(lift.acceleration(time)) }
     })
@@ -162,7 +162,7 @@ test "no lift is a beat after another, however each gains and loses its speed" (
 }
 
 test "nor after a slow swing from the elbow, which turns too far for its beat to be heard" {
-  (arm, lift) = (Forearm { centre: 30.0, arc: 0.3, period: 1.0 }, Lift { start: each(2.8, 3.5) })
+  (arm, lift) = (Forearm { centre: 30.0, arc: 0.3, period: 1.0 }, Glide { start: each(2.8, 3.5) })
   var stage = Stage.new([]), sensor = Sensor {}
   sensor.play(edit stage, 2.5, time => arm.at(time))
 
@@ -174,7 +174,7 @@ test "nor after a slow swing from the elbow, which turns too far for its beat to
 
 test "nor after an even hand's swings, with a sensor that reads 3% off" {
   hand = EvenHand { count: 4, height: 0.15, turn: each(0.1, 0.3) }
-  lift = Lift { start: hand.end() + each(0.3, 1.0, 2.0) }
+  lift = Glide { start: hand.end() + each(0.3, 1.0, 2.0) }
   var stage = Stage.new([]), sensor = Sensor { scale: each(0.97, 1.03) }
   sensor.play(
     edit stage,
@@ -197,7 +197,7 @@ test "after a stop, a lift and one swing release nothing, however soon the swing
   var stage = Stage.new(trio(16)), hand = exact(style), sensor = Sensor.new(noise, 0, 1)
   hand.add_phrase(2.0, List.filled(3, period))
   start = 2.0 + 3.5 * period + F64(rest_ms) / 1000.0
-  lift = Lift { start, height: F64(height) / 100.0, length: F64(lift_ms) / 1000.0 }
+  lift = Glide { start, height: F64(height) / 100.0, length: F64(lift_ms) / 1000.0 }
   beat = start + lift.length + F64(pause) / 100.0 + period / 2.0
   hand.add_phrase(beat, [period])
 
@@ -207,7 +207,7 @@ test "after a stop, a lift and one swing release nothing, however soon the swing
 
   expect stage.state == :waiting
   releases = stage.releases
-  sensor.play(edit stage, beat + period / 2.0, time => along_line(acceleration_of(edit hand, time)))
+  sensor.follow(edit stage, edit hand, beat + period / 2.0)
   sensor.play(edit stage, beat + 2.0, _ => along_line(0.0))
   expect stage.heard.size == 5 and stage.releases == releases
 }

@@ -4,8 +4,12 @@ import math { pi, tau }
 import random
 import ../clockwork { Reading }
 import ../waving { Hand, Manner, Style }
-import ./stage { Stage, thousandths }
+import ./stage { Stage }
 import ./times { seconds }
+
+pub fn thousandths(g: F64) -> i16 { i16((1000.0 * g).to_int_clamped(-16_000, 16_000)) }
+
+pub fn upright(z: i16) -> Reading { Reading { x: 0, y: 0, z } }
 
 // What a baton feels along its own x and z, with gravity left in.
 pub data Felt { x: F64, z: F64 }
@@ -23,7 +27,7 @@ pub fn Sensor.new(noise: Int, turn: Int, seed: u64) -> Sensor {
   Sensor { noise: F64(noise), turn: F64(turn), rng: random.new(seed) }
 }
 
-fn Sensor.read(edit self, felt: Felt) -> Reading {
+pub fn Sensor.read(edit self, felt: Felt) -> Reading {
   (sin, cos) = (@turn.to_radians().sin(), @turn.to_radians().cos())
   Reading {
     x: @measure(felt.x * cos + felt.z * sin),
@@ -71,20 +75,25 @@ pub fn along_line(g: F64, slant: F64 = 0.0) -> Felt {
   Felt { x: g * slant.to_radians().sin(), z: 1.0 + g * slant.to_radians().cos() }
 }
 
-// The acceleration of a hand that was made with `exact`.
-pub fn acceleration_of(edit hand: Hand, time: F64) -> F64 {
-  F64(hand.reading(time).z) / 1000.0 - 1.0
-}
-
 // A hand that leaves the noise and the grip to a Sensor.
 pub fn exact(style: Style, height: F64 = 0.2) -> Hand {
   Hand.new(Manner { style, height, noise: 0.0, tilt: 0.0 })
 }
 
-// Raises the hand `height` metres along half a cosine, and leaves it there.
-pub data Lift { start: F64, height: F64 = 0.15, length: F64 = 0.5 }
+// The acceleration of a hand that was made with `exact`.
+pub fn acceleration_of(edit hand: Hand, time: F64) -> F64 {
+  F64(hand.reading(time).z) / 1000.0 - 1.0
+}
 
-pub fn Lift.acceleration(self, time: F64) -> F64 {
+// Steps a band through such a hand's swings, along a line that's `slant` degrees from upright.
+pub fn Sensor.follow(edit self, edit stage: Stage, edit hand: Hand, until: F64, slant: F64 = 0.0) {
+  @play(edit stage, until, time => along_line(acceleration_of(edit hand, time), slant))
+}
+
+// Raises the hand `height` metres along half a cosine, and leaves it there. A drop is negative.
+pub data Glide { start: F64, height: F64 = 0.15, length: F64 = 0.5 }
+
+pub fn Glide.acceleration(self, time: F64) -> F64 {
   done = (time - @start) / @length
   if 0.0 <= done < 1.0 {
     @height / 2.0 * (pi / @length).powi(2) * (pi * done).cos() / 9.81
@@ -93,12 +102,28 @@ pub fn Lift.acceleration(self, time: F64) -> F64 {
   }
 }
 
-// The same lift from the elbow, by a forearm that begins level.
-pub fn Lift.pivoted(self, time: F64) -> Felt {
+// The same glide from the elbow, by a forearm that begins level.
+pub fn Glide.pivoted(self, time: F64) -> Felt {
   phase = pi * ((time - @start) / @length).clamp(0.0, 1.0)
   reach = @height / 2.0 / forearm_length
   acceleration = @acceleration(time) * 9.81 / forearm_length
   on_forearm(reach * (1.0 - phase.cos()), reach * pi / @length * phase.sin(), acceleration)
+}
+
+// A resting hand's arm drops `height` metres, starting now, and the band has to wait throughout.
+pub fn drop_arm(edit stage: Stage, edit hand: Hand, height: F64, length: F64) {
+  drop = Glide { start: seconds(stage.now), height: -height, length }
+  tilt = Manner {}.tilt
+  while seconds(stage.now) < drop.start + length {
+    (rest, up) = (hand.reading(seconds(stage.now)), drop.acceleration(seconds(stage.now)))
+    stage.step(Reading {
+      x: rest.x + thousandths(0.6 * up * tilt.sin()),
+      y: rest.y + thousandths(-0.8 * up * tilt.sin()),
+      z: rest.z + thousandths(up * tilt.cos()),
+    })
+
+    expect stage.state == :waiting
+  }
 }
 
 // Raises the hand `height` metres, and leaves it there. It gains speed for `gain`, keeps that speed

@@ -1,6 +1,6 @@
 import ../waving { Style }
 import ./motions { Sensor, acceleration_of, along_line, exact }
-import ./stage { Stage, soloist, trio }
+import ./stage { Stage, expect_trio_on_beats, soloist }
 import ./times { expect_times, seconds }
 
 test "a bouncing hand at a slant gets every beat played, with one bigger swing to the bar" {
@@ -12,11 +12,7 @@ test "a bouncing hand at a slant gets every beat played, with one bigger swing t
     List.filled_by(23, i => [0.3, 0.3, 0.3, 0.38][i % 4]),
   )
   for now in 1..=2000 {
-    sensor.play(
-      edit stage,
-      F64(now) / 200.0,
-      time => along_line(acceleration_of(edit hand, time), slant),
-    )
+    sensor.follow(edit stage, edit hand, F64(now) / 200.0, slant)
     expect seconds(stage.now) < 2.8 or stage.state != :waiting
   }
 
@@ -29,23 +25,16 @@ type HeightMm = Int where 200 <= it <= 400
 type Noise = Int where 0 <= it <= 40
 type Degrees = Int where 0 <= it < 360
 
-// The hand goes through its heights over and over.
-fn expect_every_beat(
+fn expect_on_slant(
   style: Style,
   slant: Slant,
   tempo: Tempo,
   heights_mm: [Int],
   take sensor: Sensor,
 ) {
-  period = 60.0 / F64(tempo)
-  var stage = Stage.new(trio(8)), hand = exact(style)
-  heights = List.filled_by(12, i => F64(heights_mm[i % heights_mm.size]) / 1000.0)
-  hand.add_phrase(2.0, List.filled(12, period), heights)
-  sensor.play(edit stage, 2.0 + 12.5 * period, time => {
-    along_line(acceleration_of(edit hand, time), F64(slant))
+  expect_trio_on_beats(exact(style), tempo, heights_mm, (edit hand, time) => {
+    sensor.read(along_line(acceleration_of(edit hand, time), F64(slant)))
   })
-
-  stage.expect_on_beats(hand.beats())
 }
 
 test "along a line up to 45° from upright, swings of 20 to 40 cm get every beat played on time" (
@@ -57,11 +46,11 @@ test "along a line up to 45° from upright, swings of 20 to 40 cm get every beat
   turn: Degrees,
   seed: u8,
 ) {
-  expect_every_beat(style, slant, tempo, heights.map(mm => Int(mm)), Sensor.new(noise, turn, seed))
+  expect_on_slant(style, slant, tempo, heights.map(mm => Int(mm)), Sensor.new(noise, turn, seed))
 }
 
 test "that holds for each bounce that feels like 1 g in flight, straight after a smaller one" {
   // At 140 a minute, these heights pull down at 1.2 to 1.8 g.
   heights: List<Int> = [200, each(280, 310, 340, 370, 400)]
-  expect_every_beat(:bouncing, each(25, 35, 45), 140, heights, Sensor.new(each(0, 40), 0, 1))
+  expect_on_slant(:bouncing, each(25, 35, 45), 140, heights, Sensor.new(each(0, 40), 0, 1))
 }

@@ -1,9 +1,8 @@
 // Runs a band as a user would, and records what it did. Times are in seconds.
 
-import math { pi }
 import ../clockwork { Band, FullSwingMm, Note, Part, Reading, State, WindUpMs }
 import ../core/synth { Level, Synth }
-import ../waving { Hand, Manner }
+import ../waving { Hand }
 import ./times { seconds }
 
 // The tests' usual rate of 200 readings a second.
@@ -149,26 +148,6 @@ pub fn Stage.follow(edit self, edit hand: Hand, until: F64) {
   while seconds(@now) < until { @step(hand.reading(seconds(@now))) }
 }
 
-pub fn thousandths(g: F64) -> i16 { i16((1000.0 * g).to_int_clamped(-16_000, 16_000)) }
-
-// The hand's arm falls `height` metres along half a cosine, starting now.
-pub fn drop_arm(edit stage: Stage, edit hand: Hand, height: F64, length: F64) {
-  start = seconds(stage.now)
-  tilt = Manner {}.tilt
-  while seconds(stage.now) < start + length {
-    time = seconds(stage.now)
-    up = -height / 2.0 * (pi / length).powi(2) * (pi * (time - start) / length).cos() / 9.81
-    rest = hand.reading(time)
-    stage.step(Reading {
-      x: rest.x + thousandths(0.6 * up * tilt.sin()),
-      y: rest.y + thousandths(-0.8 * up * tilt.sin()),
-      z: rest.z + thousandths(up * tilt.cos()),
-    })
-
-    expect stage.state == :waiting
-  }
-}
-
 // Returns how far the worst of some notes was from its place between the baton's beats. `beats[0]`
 // is the score's beat `first`, and notes outside of `beats` are left out, as are those that
 // sounded before `since`.
@@ -194,3 +173,25 @@ pub fn Stage.expect_on_beats(self, beats: [F64]) {
   first = beats.find_min_by(time => (time - @landings[0][0]).abs()) else panic("no beats")
   expect 2 <= first <= 4 and @worst_error(beats[first..]) < 0.05
 }
+
+// Has a hand beat 13 times, going through its heights over and over, and expects the trio to play
+// every beat on time. `reading_of` gives the baton's reading at a time.
+pub fn expect_trio_on_beats(
+  take hand: Hand,
+  tempo: Int,
+  heights_mm: [Int],
+  reading_of: fn(edit Hand, F64) -> Reading = own_reading,
+) {
+  period = 60.0 / F64(tempo)
+  heights = List.filled_by(12, i => F64(heights_mm[i % heights_mm.size]) / 1000.0)
+  hand.add_phrase(2.0, List.filled(12, period), heights)
+
+  var stage = Stage.new(trio(8))
+  while seconds(stage.now) < 2.0 + 12.5 * period {
+    stage.step(reading_of(edit hand, seconds(stage.now)))
+  }
+
+  stage.expect_on_beats(hand.beats())
+}
+
+pub fn own_reading(edit hand: Hand, time: F64) -> Reading { hand.reading(time) }

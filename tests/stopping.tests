@@ -1,6 +1,7 @@
 import ../clockwork { Band, Note, Part, Reading, State }
 import ../waving { Hand, Manner, Style }
-import ./stage { Stage, drop_arm, even_part, soloist, thousandths, trio }
+import ./motions { drop_arm, thousandths, upright }
+import ./stage { Stage, even_part, soloist, trio }
 import ./times { expect_times, seconds, times_from }
 
 fn last_release(stage: Stage) -> F64 {
@@ -12,8 +13,6 @@ fn last_release(stage: Stage) -> F64 {
 fn is_at_rest(stage: Stage) -> Bool {
   stage.releases.map(times => times.size) == stage.landings.map(times => times.size)
 }
-
-fn upright(z: i16) -> Reading { Reading { x: 0, y: 0, z } }
 
 test "a baton that freezes in mid-swing releases nothing 0.35 s later" {
   period = each(0.4, 0.8)

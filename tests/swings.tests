@@ -1,7 +1,6 @@
-import ../clockwork { Reading }
 import ../waving { Hand, Manner, Style }
+import ./motions { Sensor, along_line, exact }
 import ./stage { Stage, soloist }
-import ./times { seconds }
 
 // Returns what a band reports with each of a hand's beats.
 fn swings_of(take hand: Hand) -> List<Int?> {
@@ -96,35 +95,24 @@ test "the smallest swings that README.md gives are heard, and half of one isn't,
   }
 }
 
-// Follows an upright hand through a sensor that reads `percent` of what it should.
-fn follow_misread(edit stage: Stage, edit hand: Hand, percent: Int, until: F64) {
-  while seconds(stage.now) < until {
-    reading = hand.reading(seconds(stage.now))
-    stage.step(Reading { ..reading, z: i16(Int(reading.z) * percent / 100) })
-  }
-}
-
 test "a sensor that reads high makes swings smaller, and one that reads low makes them bigger" {
-  (period, percent, expected) =
-    each((1.0, 105, 150), (1.0, 95, 250), (0.6, 105, 187), (0.6, 95, 212))
-  var stage = Stage.new([]), hand = Hand.new(Manner { tilt: 0.0 })
+  (period, scale, expected) =
+    each((1.0, 1.05, 150), (1.0, 0.95, 250), (0.6, 1.05, 187), (0.6, 0.95, 212))
+  var stage = Stage.new([]), hand = exact(:smooth), sensor = Sensor { noise: 40.0, scale }
   hand.add_phrase(2.0, List.filled(8, period))
-  follow_misread(edit stage, edit hand, percent, 11.0)
+  sensor.follow(edit stage, edit hand, 11.0)
   expect stage.swings.size == 9
   for swing in stage.swings[1..] { expect swing is some(mm) and (mm - expected).abs() <= 12 }
 }
 
 test "a stop is noticed as soon by a sensor that's 3% off, but only when it's overdue at 10%" {
-  (percent, is_soon) = each((97, true), (103, true), (90, false), (110, false))
-  manner = Manner { tilt: 0.0 }
-  var stage = Stage.new(soloist())
-  var hand = Hand.new(manner)
-  var resting = Hand.new(manner)
+  (scale, is_soon) = each((0.97, true), (1.03, true), (0.9, false), (1.1, false))
+  var stage = Stage.new(soloist()), hand = exact(:smooth), sensor = Sensor { noise: 40.0, scale }
   hand.add_phrase(2.0, List.filled(8, 0.6))
-  follow_misread(edit stage, edit hand, percent, 5.25)
-  follow_misread(edit stage, edit resting, percent, 5.6)
+  sensor.follow(edit stage, edit hand, 5.25)
+  sensor.play(edit stage, 5.6, _ => along_line(0.0))
   expect stage.state == if is_soon { :waiting } else { :following }
 
-  follow_misread(edit stage, edit resting, percent, 5.95)
+  sensor.play(edit stage, 5.95, _ => along_line(0.0))
   expect stage.state == :waiting
 }
