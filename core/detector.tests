@@ -1,4 +1,5 @@
 import ../tests/motions { Sensor, acceleration_of, along_line, upright }
+import ../tests/ranges { Degrees }
 import ../tests/times { expect_times, seconds }
 import ../waving { Hand, Manner, Style }
 
@@ -42,14 +43,13 @@ test "heavy noise adds and hides no beats" {
   expect_every_beat(Manner { style: each(Style.all), noise: 150.0 }, 0.5, 240, 0.025)
 }
 
-type PeriodMs = Int where 250 <= it <= 700
-type HeightCm = Int where 20 <= it <= 30
-type Degrees = Int where 0 <= it < 360
+type QuickPeriodMs = Int where 250 <= it <= 700
+type MiddlingCm = Int where 20 <= it <= 30
 
 test "wherever in a swing the readings begin, each beat is a true one, and none is lost after 1 s" (
   style: Style,
-  period_ms: PeriodMs,
-  height: HeightCm,
+  period_ms: QuickPeriodMs,
+  height: MiddlingCm,
   tilt: Degrees,
   phase: Degrees,
 ) {

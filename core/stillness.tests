@@ -112,14 +112,14 @@ test "a long pause is forgotten after one beat without a rest" {
   expect stillness.has_stopped
 }
 
-type RestMs = Int where 0 <= it <= 2200
+type StillMs = Int where 0 <= it <= 2200
 type Thousandth = Int where 0 <= it < 1000
 
 // Where noise breaks into a rest, for 20 ms each time.
 type Blips = List<Thousandth> where it.size <= 7
 
 test "a hand that rests as long in every beat hasn't stopped, wherever noise breaks its rests" (
-  rest_ms: RestMs,
+  rest_ms: StillMs,
   beats: [Blips; 4],
 ) {
   var stillness = Stillness.new()

@@ -1,12 +1,12 @@
 import math { pi }
 
 // Part of a swing: it rises `metres`, or falls if that's negative, along half a cosine.
-data Move { metres: F64, ms: Int }
+data Segment { metres: F64, ms: Int }
 
-fn move(metres: F64, ms: Int) -> Move { Move { metres, ms } }
+fn move(metres: F64, ms: Int) -> Segment { Segment { metres, ms } }
 
 // Upward, in metres per second.
-fn speed_at(moves: [Move], time: Int) -> F64 {
+fn speed_at(moves: [Segment], time: Int) -> F64 {
   var start = 0
   for part in moves {
     length = part.ms * 48
@@ -22,7 +22,7 @@ fn speed_at(moves: [Move], time: Int) -> F64 {
 }
 
 // Makes the moves between a fall and a rise, and measures them `delay_ms` later.
-fn size_of(moves: [Move], span: Span = 240, delay_ms: Int = 100) -> Int {
+fn size_of(moves: [Segment], span: Span = 240, delay_ms: Int = 100) -> Int {
   all = [move(0.0, 5003), move(-0.2, 300)] + moves + [move(0.2, 300)]
   start = 5303 * 48
   end = start + moves.sum(part => part.ms * 48)

@@ -1,4 +1,5 @@
 import ../waving { Hand, Manner, Style }
+import ./ranges { Noise, Tempo }
 import ./stage { Stage, even_part, expect_trio_on_beats, trio }
 import ./times { expect_times, times_from }
 
@@ -9,14 +10,12 @@ test "a smooth waltz of one big swing and two small ones keeps both figures on t
   for times in stage.landings { expect_times(times, times_from(4.0, 16, 1.0)) }
 }
 
-type Tempo = Int where 60 <= it <= 130
-type HeightMm = Int where 150 <= it <= 300
-type Noise = Int where 0 <= it <= 40
+type AccentMm = Int where 150 <= it <= 300
 
 test "among swings of 15 to 30 cm in any order, every note lands within 50 ms of a steady beat" (
   style: Style,
   tempo: Tempo,
-  heights: [HeightMm; 12],
+  heights: [AccentMm; 12],
   noise: Noise,
   seed: u8,
 ) {

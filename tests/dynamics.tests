@@ -177,25 +177,25 @@ test "a stroke keeps the force that it was released with, while the full swing c
 }
 
 type GapMs = Int where 250 <= it <= 1200
-type HeightCm = Int where 0 <= it <= 60
+type AnyHeightCm = Int where 0 <= it <= 60
 
 // One swing of a hand, and the full swing that the designer sets as it begins.
-data Turn { gap_ms: GapMs, height: HeightCm, full_swing: FullSwingMm? }
+data Gesture { gap_ms: GapMs, height: AnyHeightCm, full_swing: FullSwingMm? }
 
 test "however the hand and the full swing change, only the notes' loudness and the arms' height do" (
   style: Style,
   softest: [Force; 3],
-  turns: [Turn; 8],
+  gestures: [Gesture; 8],
 ) {
   var parts = trio(8)
   for i, edit part in parts { part.softest_level = softest[i] }
 
   // Three steady beats come first, so that every run releases some strokes.
   var stage = Stage.new(parts), plain = Stage.new(trio(8)), hand = Hand.new(Manner { style })
-  gaps = [0.6, 0.6] + turns.map(turn => F64(turn.gap_ms) / 1000.0)
-  hand.add_phrase(1.2, gaps, [0.2, 0.2] + turns.map(turn => F64(turn.height) / 100.0))
-  for i, turn in turns {
-    stage.set_full_swing(turn.full_swing)
+  gaps = [0.6, 0.6] + gestures.map(gesture => F64(gesture.gap_ms) / 1000.0)
+  hand.add_phrase(1.2, gaps, [0.2, 0.2] + gestures.map(gesture => F64(gesture.height) / 100.0))
+  for i, gesture in gestures {
+    stage.set_full_swing(gesture.full_swing)
     while seconds(stage.now) < hand.beats()[i + 3] {
       reading = hand.reading(seconds(stage.now))
       stage.step(reading, 960)

@@ -1,4 +1,5 @@
 import ./motions { Forearm, Sensor }
+import ./ranges { Degrees, Noise, Tempo }
 import ./stage { Stage, soloist }
 
 // The soloist, after a forearm has beaten 19 times for it.
@@ -32,9 +33,6 @@ test "a level forearm's quick, wide swing measures half its rise, and more than 
 
 type Centre = Int where -30 <= it <= 30
 type NarrowMm = Int where 100 <= it <= 200
-type Tempo = Int where 60 <= it <= 130
-type Noise = Int where 0 <= it <= 40
-type Degrees = Int where 0 <= it < 360
 
 // Takes the narrower of two arcs, and tries the other at twice its width.
 fn expect_wider_is_louder(centre: Centre, arc: NarrowMm, tempo: Tempo, sensor: Sensor) {

@@ -4,6 +4,7 @@ import ./motions {
   EvenHand, Glide, Move, RoundHand, Sensor, acceleration_of, along_line, exact, thousandths,
   upright,
 }
+import ./ranges { Degrees, HeightMm, LiftCm, LiftMs, Noise, RestMs, Slant, Tempo, WideMm }
 import ./stage { Stage, soloist, span, trio }
 import ./times { expect_times, seconds, times_from }
 
@@ -71,14 +72,10 @@ test "after a lift, an even hand counts a new band in from its first beat" {
   expect_times(stage.landings[0], times_from(5.5, 16, 1.0))
 }
 
-type HeightMm = Int where 150 <= it <= 400
-type Tempo = Int where 60 <= it <= 130
-type Percent = Int where 0 <= it <= 100
-type Noise = Int where 0 <= it <= 40
-type Degrees = Int where 0 <= it < 360
+type Roundness = Int where 0 <= it <= 100
 
 // At a roundness of 0 the turns take 0.1 s, and at 100 they take the whole swing.
-data Swing { height: HeightMm, tempo: Tempo, roundness: Percent }
+data Swing { height: HeightMm, tempo: Tempo, roundness: Roundness }
 
 // The slowest, whose speed is the hardest to tell from noise.
 const slowest = Swing { height: 150, tempo: 60, roundness: 0 }
@@ -129,14 +126,12 @@ test "so has any hand between an even one and a smooth one" (
   expect_followed(stage, hand.beats(), height)
 }
 
-type WideMm = Int where 200 <= it <= 400
 type BriskTempo = Int where 80 <= it <= 130
-type Slant = Int where 0 <= it <= 45
 
 test "along a line up to 45° from upright, an even hand gets every beat played as others do" (
   height: WideMm,
   tempo: BriskTempo,
-  roundness: Percent,
+  roundness: Roundness,
   slant: Slant,
   noise: Noise,
   seed: u8,
@@ -160,10 +155,6 @@ test "an even hand that's waving as the band is made has every beat after 1.25 s
   beats = hand.beats().filter(beat => beat > 1.25)
   expect_times(stage.heard.filter(time => time > beats[0] - 0.1), beats)
 }
-
-type RestMs = Int where 300 <= it <= 1500
-type LiftCm = Int where 5 <= it <= 50
-type LiftMs = Int where 250 <= it <= 1500
 
 test "an even hand is followed from its first beat after swings of any style, and a lift" (
   style: Style,

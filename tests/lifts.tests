@@ -1,6 +1,7 @@
 import ../clockwork { Reading }
 import ../waving { Style }
 import ./motions { EvenHand, Forearm, Glide, Move, Sensor, acceleration_of, along_line, exact }
+import ./ranges { LiftCm, LiftMs, Noise, Phase, RestMs }
 import ./stage { Stage, trio }
 import ./times { seconds }
 
@@ -31,23 +32,19 @@ test "three lifts don't start a new band" {
 }
 
 type PeriodMs = Int where 400 <= it <= 1000
-type HeightCm = Int where 5 <= it <= 50
-type Percent = Int where 0 <= it < 100
-type Degrees = Int where 0 <= it <= 180
+type SwingCm = Int where 5 <= it <= 50
+type TurnDegrees = Int where 0 <= it <= 180
 type Spell = Int where 1 <= it <= 60
-type RestMs = Int where 300 <= it <= 1500
-type LiftMs = Int where 250 <= it <= 1500
-type Noise = Int where 0 <= it <= 40
 
 // What the baton does before it rests. A swing is cut off that far through its second beat, from
 // the top.
 type Before =
   | nothing
-  | swing(Style, PeriodMs, HeightCm, Percent)
+  | swing(Style, PeriodMs, SwingCm, Phase)
   | jolt(Reading, Spell)
-  | turn(Degrees)
+  | turn(TurnDegrees)
 
-data Raise { before: Before, rest_ms: RestMs, height: HeightCm, ms: LiftMs, is_pivoted: Bool }
+data Raise { before: Before, rest_ms: RestMs, height: LiftCm, ms: LiftMs, is_pivoted: Bool }
 
 fn act(edit stage: Stage, edit sensor: Sensor, before: Before) {
   now = seconds(stage.now)
@@ -137,7 +134,7 @@ type ChangeMs = Int where 100 <= it <= 1200
 type CoastMs = Int where 0 <= it <= 1000
 
 // A lift that may be even, or begin gently and end sharply.
-data Rise { rest_ms: RestMs, height: HeightCm, gain: ChangeMs, coast: CoastMs, loss: ChangeMs }
+data Rise { rest_ms: RestMs, height: LiftCm, gain: ChangeMs, coast: CoastMs, loss: ChangeMs }
 
 test "no lift is a beat after another, however each gains and loses its speed" (
   rises: [Rise; 3],
@@ -184,13 +181,16 @@ test "nor after an even hand's swings, with a sensor that reads 3% off" {
   expect stage.heard.size == 4 and stage.heard.all(time => time < hand.end())
 }
 
+// In hundredths of a second.
+type Pause = Int where 0 <= it < 100
+
 test "after a stop, a lift and one swing release nothing, however soon the swing follows" (
   style: Style,
   period_ms: PeriodMs,
   rest_ms: RestMs,
-  height: HeightCm,
+  height: LiftCm,
   lift_ms: LiftMs,
-  pause: Percent,
+  pause: Pause,
   noise: Noise,
 ) {
   period = F64(period_ms) / 1000.0

@@ -1,4 +1,5 @@
 import ../waving { Hand, Manner, Style }
+import ./ranges { HeightMm, Noise, Tempo }
 import ./stage { Stage, soloist, trio }
 
 // A hand that beats 24 times from 2 s, with one beat moved by `shift`.
@@ -70,10 +71,7 @@ test "a doubled tempo is caught at its third beat" {
   }
 }
 
-type Tempo = Int where 60 <= it <= 130
 type Shift = Int where -30 <= it <= 30
-type HeightMm = Int where 150 <= it <= 400
-type Noise = Int where 0 <= it <= 40
 
 // The first two beats are the count-in, which has no tempo to be off from.
 type OddBeat = Int where 2 <= it <= 12

@@ -1,5 +1,6 @@
 import ../waving { Style }
 import ./motions { Sensor, acceleration_of, along_line, exact }
+import ./ranges { Degrees, Noise, Slant, WideMm }
 import ./stage { Stage, expect_trio_on_beats, soloist }
 import ./times { expect_times, seconds }
 
@@ -19,16 +20,12 @@ test "a bouncing hand at a slant gets every beat played, with one bigger swing t
   expect_times(stage.landings[0], hand.beats()[2..18])
 }
 
-type Slant = Int where 0 <= it <= 45
-type Tempo = Int where 80 <= it <= 140
-type HeightMm = Int where 200 <= it <= 400
-type Noise = Int where 0 <= it <= 40
-type Degrees = Int where 0 <= it < 360
+type SlantTempo = Int where 80 <= it <= 140
 
 fn expect_on_slant(
   style: Style,
   slant: Slant,
-  tempo: Tempo,
+  tempo: SlantTempo,
   heights_mm: [Int],
   take sensor: Sensor,
 ) {
@@ -40,8 +37,8 @@ fn expect_on_slant(
 test "along a line up to 45° from upright, swings of 20 to 40 cm get every beat played on time" (
   style: Style,
   slant: Slant,
-  tempo: Tempo,
-  heights: [HeightMm; 12],
+  tempo: SlantTempo,
+  heights: [WideMm; 12],
   noise: Noise,
   turn: Degrees,
   seed: u8,

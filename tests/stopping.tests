@@ -1,6 +1,7 @@
 import ../clockwork { Band, Note, Part, Reading, State }
 import ../waving { Hand, Manner, Style }
 import ./motions { drop_arm, thousandths, upright }
+import ./ranges { Degrees, Phase, Tempo }
 import ./stage { Stage, even_part, soloist, trio }
 import ./times { expect_times, seconds, times_from }
 
@@ -67,16 +68,14 @@ test "a baton that's lowered as it stops releases nothing 0.35 s later, or once 
   expect stage.state == :waiting and is_at_rest(stage)
 }
 
-type Percent = Int where 0 <= it < 100
-type Turn = Int where 0 <= it <= 135
-type Heading = Int where 0 <= it < 360
+type LeanDegrees = Int where 0 <= it <= 135
 
 test "wherever in a swing the baton stops, and however it's then held, the band soon waits" (
   is_slow: Bool,
   is_smooth: Bool,
-  phase: Percent,
-  turn: Turn,
-  heading: Heading,
+  phase: Phase,
+  turn: LeanDegrees,
+  heading: Degrees,
 ) {
   period = if is_slow { 0.8 } else { 0.4 }
   stop = 2.0 + period * (3.0 + F64(phase) / 100.0)
@@ -237,14 +236,14 @@ test "a beat that fell in time isn't a stop, though the band waits until it has 
   expect stage.state == :following
 }
 
-type PeriodMs = Int where 250 <= it <= 1000
+type AnyPeriodMs = Int where 250 <= it <= 1000
 type PauseMs = Int where 1 <= it <= 1500
 
 test "after a stop of any length, two beats at any tempo predict the third" (
   is_flicking: Bool,
-  before_ms: PeriodMs,
+  before_ms: AnyPeriodMs,
   pause_ms: PauseMs,
-  after_ms: PeriodMs,
+  after_ms: AnyPeriodMs,
 ) {
   (before, after) = (F64(before_ms) / 1000.0, F64(after_ms) / 1000.0)
   restart = 2.0 + 3.5 * before + F64(pause_ms) / 1000.0 + after / 2.0
@@ -270,13 +269,12 @@ test "after a stop of any length, two beats at any tempo predict the third" (
   }
 }
 
-type Tempo = Int where 60 <= it <= 130
 type Stretch = Int where 0 <= it <= 30
 
 test "a hand that takes up to 30% longer over a swing isn't taken to have stopped in it" (
   tempo: Tempo,
   stretch: Stretch,
-  tilt: Heading,
+  tilt: Degrees,
   seed: u8,
 ) {
   // The slowest swing is the quietest, and is seldom drawn.
@@ -296,8 +294,8 @@ type DropMs = Int where 200 <= it <= 600
 
 test "however and however briefly the baton stops, one beat alone releases nothing" (
   style: Style,
-  period_ms: PeriodMs,
-  phase: Percent,
+  period_ms: AnyPeriodMs,
+  phase: Phase,
   pause_ms: PauseMs,
   drop_ms: DropMs,
 ) {
@@ -364,13 +362,13 @@ test "the band repeats a beat only for a note that would be more than half a bea
   }
 }
 
-type Gap = Int where 0 <= it <= 600
-type WindUp = Int where 1 <= it <= 1500
-type Spell = Int where 1 <= it <= 30
-data Jolt { reading: Reading, readings: Spell }
+type GapTicks = Int where 0 <= it <= 600
+type ShortWindUp = Int where 1 <= it <= 1500
+type ShortSpell = Int where 1 <= it <= 30
+data Jolt { reading: Reading, readings: ShortSpell }
 
 test "after any shaking, steady beats get every note of any score played once, in order" (
-  shapes: [(WindUp, [Gap; 6]); 2],
+  shapes: [(ShortWindUp, [GapTicks; 6]); 2],
   jolts: List<Jolt>,
 ) {
   var parts = List<Part>()

@@ -1,5 +1,6 @@
 import ../waving { Hand, Manner, Style }
 import ./motions { Sensor, along_line, exact }
+import ./ranges { Degrees, HeightMm, Tempo }
 import ./stage { Stage, soloist }
 
 // Returns what a band reports with each of a hand's beats.
@@ -31,10 +32,6 @@ test "the first beat has no size, and each later one has its swing's" {
 test "a size is a distance, whatever the style and the tempo" {
   expect_steady_sizes(Manner { style: each(Style.all), height: 0.3 }, each(60, 130), 240, 360)
 }
-
-type Tempo = Int where 60 <= it <= 130
-type HeightMm = Int where 150 <= it <= 400
-type Degrees = Int where 0 <= it < 360
 
 test "a steady swing's size is right to within 15% plus 15 mm" (
   style: Style,

@@ -169,15 +169,15 @@ test "a note that waits behind a slow stroke isn't played in a stop, and a count
 }
 
 type Figure = Int where 0 <= it < 3
-type WindUp = Int where 1 <= it <= 2500
+type LongWindUp = Int where 1 <= it <= 2500
 type Readings = Int where 0 <= it <= 30
-type GapMs = Int where 250 <= it <= 1500
+type LongGapMs = Int where 250 <= it <= 1500
 
 // A wind-up, and how many readings come before it's given.
-data Change { after: Readings, part: Figure, ms: WindUp }
+data Change { after: Readings, part: Figure, ms: LongWindUp }
 
 test "however the wind-ups change, each note is played in order, and each arm follows its stroke" (
-  gaps_ms: [GapMs; 6],
+  gaps_ms: [LongGapMs; 6],
   changes: [Change; 16],
 ) {
   var stage = Stage.new(trio(6)), plain = Stage.new(trio(600)), hand = Hand.new(), next = 0
