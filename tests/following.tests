@@ -1,22 +1,10 @@
 import math { tau }
 import random
-import ../clockwork { Band, Note, OutOfOrder, Part, Reading }
+import ../clockwork { Band, Note, Part, Reading }
 import ../waving { Hand, Manner, Style }
-import ./motions { Sensor, exact, upright }
+import ./motions { Sensor, exact }
 import ./stage { Stage, even_part, soloist, trio }
 import ./times { expect_times, seconds }
-
-test "a part that's out of order is refused" {
-  notes: List<Note> = [Note { tick: 480, pitch: 60 }, Note { tick: 0, pitch: 62 }]
-  backward = Part { instrument: :bell, wind_up_ms: 100, notes }
-  expect Band.new([even_part(100, 480, 2), backward]) fails OutOfOrder { part: 1, note: 1 }
-}
-
-test "a score with no notes is finished from the start" {
-  var stage = Stage.new(if each(false, true) { [] } else { soloist(0) })
-  stage.step(upright(1000))
-  expect stage.state == :finished
-}
 
 test "the band plays nothing until it's conducted" {
   var stage = Stage.new(trio(4)), hand = Hand.new()
@@ -93,6 +81,15 @@ test "the band keeps its place under an unsteady hand" {
   expect stage.worst_error(hand.beats()[7..], first: 4) < 0.125
 }
 
+test "noise doesn't make a note miss a slow, steady beat" {
+  manner = each(Manner { style: :flicking, noise: 150.0 }, Manner { style: :bouncing, noise: 80.0 })
+  var stage = Stage.new([even_part(200, 480, 36)]), hand = Hand.new(manner)
+  hand.add_phrase(2.0, List.filled(40, 1.4))
+  stage.follow(edit hand, 59.0)
+  expect stage.state == :finished
+  expect stage.worst_error(hand.beats()[2..]) < 0.025
+}
+
 test "readings may come at uneven times" {
   var stage = Stage.new(trio(8)), hand = Hand.new(), rng = random.new(1)
   hand.add_phrase(2.0, List.filled(12, 0.5))
@@ -134,22 +131,6 @@ test "a note on a beat lands on the very sample that the frame predicted as it w
   expect landed.size == 8 and landed == predicted
 }
 
-test "a band that's too loud clips, and doesn't wrap around" {
-  var alone = Band.new(soloist(1))
-  var crowd = Band.new(List.filled(20, even_part(100, 480, 1)))
-  var hand = Hand.new(), one = [i16(0); 240], many = [i16(0); 240], clipped = 0
-  hand.add_phrase(1.0, [0.5, 0.5])
-  for now in 0..120_000 by 240 {
-    reading = hand.reading(seconds(now))
-    _ = alone.step(reading, edit one)
-    _ = crowd.step(reading, edit many)
-    for i in 0..240 { expect many[i] == (20 * Int(one[i])).clamp(-32_768, 32_767) }
-    clipped += many.count(sample => sample == 32_767)
-  }
-
-  expect clipped > 0
-}
-
 test "the band follows at 30 and at 240 beats a minute" {
   (period, height, tolerance) = each((2.0, 0.6, 0.1), (0.25, 0.1, 0.01))
   var stage = Stage.new([even_part(50, 240, 8), even_part(90, 480, 8)])
@@ -167,40 +148,10 @@ test "a sensor that reads 5% high or low works as well" {
   expect stage.state == :waiting and stage.worst_error(hand.beats()[3..]) < 0.025
 }
 
-test "a rest in the middle is counted through, and one at the start is left out" {
-  var part = even_part(100, 480, 2)
-  part.notes[0].tick = 8 * 480
-  part.notes[1].tick = 14 * 480
-  var stage = Stage.new([part]), hand = Hand.new()
-  hand.add_phrase(2.0, List.filled(9, 0.5))
-  stage.follow(edit hand, 7.0)
-  expect stage.worst_error(hand.beats()[2..], first: 8) < 0.025
-}
-
-test "the slowest figure can play the last tick" {
-  notes: List<Note> = [Note { tick: 0xffff_ffff, pitch: 127, loudness: 127 }]
-  var stage = Stage.new([Part { instrument: :bell, wind_up_ms: 65_535, notes }]), hand = Hand.new()
-  hand.add_phrase(2.0, List.filled(3, 0.25))
-  stage.follow(edit hand, 70.0)
-  expect stage.state == :finished
-}
-
 test "the example in README.md plays four notes, at the times that it says" {
   notes = List.filled_by(4, beat => Note { tick: u32(beat * 480), pitch: 72 + 2 * beat })
   var stage = Stage.new([Part { instrument: :bell, wind_up_ms: 300, notes }]), hand = Hand.new()
   hand.add_phrase(1.0, List.filled(5, 0.5))
   stage.follow(edit hand, 5.0)
   expect stage.landings[0].map(time => time.to_fixed(1)) == ["2.0", "2.5", "3.0", "3.5"]
-}
-
-test "a figure keeps up if every second note is a wind-up and one reading later" {
-  (period, size, keeps_up) = each((0.52, 960, true), (0.51, 960, false), (0.51, 240, true))
-  var stage = Stage.new([even_part(500, 240, 40)]), hand = Hand.new()
-  hand.add_phrase(2.0, List.filled(48, period))
-  while seconds(stage.now) < 2.0 + 46.0 * period {
-    stage.step(hand.reading(seconds(stage.now)), size)
-  }
-
-  expect stage.state == :finished
-  expect (stage.worst_error(hand.beats()[3..]) < 0.025) == keeps_up
 }

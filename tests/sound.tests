@@ -1,8 +1,9 @@
 // The stage compares every step's sound with the strikes. These listen for what a child would miss.
 
-import ../clockwork { Instrument, Note, Part, sample_rate }
+import ../clockwork { Band, Instrument, Note, Part, sample_rate }
 import ../waving { Hand }
-import ./stage { Stage, even_part }
+import ./stage { Stage, even_part, soloist }
+import ./times { seconds }
 
 fn sample_at(time: F64) -> Int {
   (time * F64(sample_rate)).round().to_int() else panic("no time")
@@ -50,4 +51,20 @@ test "a note that's ringing when the band starts to wait isn't cut off" {
 
   stage.follow(edit hand, 4.5)
   expect ringing_ms(stage.sound) > 1600
+}
+
+test "a band that's too loud clips, and doesn't wrap around" {
+  var alone = Band.new(soloist(1))
+  var crowd = Band.new(List.filled(20, even_part(100, 480, 1)))
+  var hand = Hand.new(), one = [i16(0); 240], many = [i16(0); 240], clipped = 0
+  hand.add_phrase(1.0, [0.5, 0.5])
+  for now in 0..120_000 by 240 {
+    reading = hand.reading(seconds(now))
+    _ = alone.step(reading, edit one)
+    _ = crowd.step(reading, edit many)
+    for i in 0..240 { expect many[i] == (20 * Int(one[i])).clamp(-32_768, 32_767) }
+    clipped += many.count(sample => sample == 32_767)
+  }
+
+  expect clipped > 0
 }

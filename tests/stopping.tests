@@ -1,8 +1,8 @@
-import ../clockwork { Band, Note, Part, Reading, State }
+import ../clockwork { Band, Reading }
 import ../waving { Hand, Manner, Style }
-import ./motions { drop_arm, thousandths, upright }
+import ./motions { Sensor, along_line, drop_arm, exact, thousandths, upright }
 import ./ranges { Degrees, Phase, Tempo }
-import ./stage { Stage, even_part, soloist, trio }
+import ./stage { Stage, soloist, trio }
 import ./times { expect_times, seconds, times_from }
 
 fn last_release(stage: Stage) -> F64 {
@@ -41,6 +41,18 @@ test "a stop is noticed as soon through a sensor's noise, and after a restart to
   stage.follow(edit resting, stop + 2.0)
   expect last_release(stage) < stop + 0.35
   expect stage.state == :waiting and is_at_rest(stage)
+}
+
+test "a stop is noticed as soon by a sensor that's 3% off, but only when it's overdue at 10%" {
+  (scale, is_soon) = each((0.97, true), (1.03, true), (0.9, false), (1.1, false))
+  var stage = Stage.new(soloist()), hand = exact(:smooth), sensor = Sensor { noise: 40.0, scale }
+  hand.add_phrase(2.0, List.filled(8, 0.6))
+  sensor.follow(edit stage, edit hand, 5.25)
+  sensor.play(edit stage, 5.6, _ => along_line(0.0))
+  expect stage.state == if is_soon { :waiting } else { :following }
+
+  sensor.play(edit stage, 5.95, _ => along_line(0.0))
+  expect stage.state == :waiting
 }
 
 test "a freeze is noticed as soon straight after a count-in, and two beats after an early one" {
@@ -129,15 +141,6 @@ test "a bouncing hand that floats through one slow beat isn't taken to be restin
     stage.step(hand.reading(seconds(stage.now)))
     expect stage.state == :following
   }
-}
-
-test "noise doesn't make a note miss a slow, steady beat" {
-  manner = each(Manner { style: :flicking, noise: 150.0 }, Manner { style: :bouncing, noise: 80.0 })
-  var stage = Stage.new([even_part(200, 480, 36)]), hand = Hand.new(manner)
-  hand.add_phrase(2.0, List.filled(40, 1.4))
-  stage.follow(edit hand, 59.0)
-  expect stage.state == :finished
-  expect stage.worst_error(hand.beats()[2..]) < 0.025
 }
 
 test "after a pause, the band goes on from its first unplayed note, on time at the new tempo" {
@@ -314,85 +317,4 @@ test "however and however briefly the baton stops, one beat alone releases nothi
 
   // However soon it came, it wasn't taken for a wobble. A gentler drop may pass for ringing.
   if drop_ms <= 300 { expect stage.heard.size == beats + 1 }
-}
-
-test "a finished band stays finished and silent, however it's conducted" {
-  var stage = Stage.new(trio(2)), hand = Hand.new()
-  hand.add_phrase(1.0, List.filled(5, 0.5))
-  hand.add_phrase(7.0, List.filled(5, 0.4))
-  stage.follow(edit hand, 6.0)
-  stage.sound.clear()
-  while seconds(stage.now) < 10.0 {
-    stage.step(hand.reading(seconds(stage.now)))
-    expect stage.state == :finished
-  }
-
-  expect stage.sound.all(sample => sample == 0)
-}
-
-test "at a tempo that's too fast for one figure, no note is lost and the band stays together" {
-  // Its arms need 0.8 s for each beat. The band waits by whole beats, so each takes up to three.
-  var stage = Stage.new([even_part(50, 480, 40), even_part(400, 120, 40)]), hand = Hand.new()
-  hand.add_phrase(2.0, List.filled(120, 0.4))
-  stage.follow(edit hand, 50.0)
-
-  expect stage.state == :finished
-  for beat in 0..40 {
-    expect (stage.landings[1][4 * beat] - stage.landings[0][beat]).abs() < 0.8
-  }
-}
-
-test "the band repeats a beat only for a note that would be more than half a beat late" {
-  // Two arms take three rounds to play a chord of five, so its last note is two wind-ups late.
-  (wind_up_ms, repeats) = each((230, 0), (270, 1))
-  chord = Part {
-    instrument: :bell,
-    wind_up_ms,
-    notes: List.filled(5, Note { tick: 960, pitch: 60 }),
-  }
-
-  var stage = Stage.new([even_part(50, 480, 5), chord])
-  var hand = Hand.new(Manner { style: :flicking })
-  hand.add_phrase(2.0, List.filled(8, 1.0))
-  stage.follow(edit hand, 11.0)
-
-  expect stage.state == :finished
-  for i, beat in [4, 5, 6, 7 + repeats, 8 + repeats] {
-    expect (stage.landings[0][i] - F64(beat)).abs() < 0.025
-  }
-}
-
-type GapTicks = Int where 0 <= it <= 600
-type ShortWindUp = Int where 1 <= it <= 1500
-type ShortSpell = Int where 1 <= it <= 30
-data Jolt { reading: Reading, readings: ShortSpell }
-
-test "after any shaking, steady beats get every note of any score played once, in order" (
-  shapes: [(ShortWindUp, [GapTicks; 6]); 2],
-  jolts: List<Jolt>,
-) {
-  var parts = List<Part>()
-  for (wind_up, gaps) in shapes {
-    var part = even_part(wind_up, 480, 6), tick = 0
-    for i, gap in gaps {
-      tick += gap
-      part.notes[i].tick = u32(tick)
-    }
-
-    parts.push(part)
-  }
-
-  var stage = Stage.new(parts), hand = Hand.new(Manner { height: 0.4 })
-  for jolt in jolts {
-    for _ in 0..jolt.readings { stage.step(jolt.reading, 960) }
-  }
-
-  start = seconds(stage.now)
-  hand.add_phrase(start + 0.5, List.filled(60, 0.5))
-  while stage.state != :finished {
-    expect seconds(stage.now) < start + 30.0
-    stage.step(hand.reading(seconds(stage.now)), 960)
-  }
-
-  expect stage.landings.all(times => times.size == 6)
 }

@@ -1,7 +1,7 @@
 import ../waving { Hand, Manner, Style }
-import ./motions { Sensor, along_line, exact }
+import ./motions { Sensor, exact }
 import ./ranges { Degrees, HeightMm, Tempo }
-import ./stage { Stage, soloist }
+import ./stage { Stage }
 
 // Returns what a band reports with each of a hand's beats.
 fn swings_of(take hand: Hand) -> List<Int?> {
@@ -100,16 +100,4 @@ test "a sensor that reads high makes swings smaller, and one that reads low make
   sensor.follow(edit stage, edit hand, 11.0)
   expect stage.swings.size == 9
   for swing in stage.swings[1..] { expect swing is some(mm) and (mm - expected).abs() <= 12 }
-}
-
-test "a stop is noticed as soon by a sensor that's 3% off, but only when it's overdue at 10%" {
-  (scale, is_soon) = each((0.97, true), (1.03, true), (0.9, false), (1.1, false))
-  var stage = Stage.new(soloist()), hand = exact(:smooth), sensor = Sensor { noise: 40.0, scale }
-  hand.add_phrase(2.0, List.filled(8, 0.6))
-  sensor.follow(edit stage, edit hand, 5.25)
-  sensor.play(edit stage, 5.6, _ => along_line(0.0))
-  expect stage.state == if is_soon { :waiting } else { :following }
-
-  sensor.play(edit stage, 5.95, _ => along_line(0.0))
-  expect stage.state == :waiting
 }

@@ -5,7 +5,7 @@ import sim
 import tasks
 import ../clockwork { Band, Lift, WindUpMs }
 import ../waving { Hand }
-import ./arms { expect_cams }
+import ./cams { expect_cams }
 import ./stage { Stage, even_part, soloist, trio }
 import ./times { expect_times, seconds, times_from }
 
