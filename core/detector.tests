@@ -266,7 +266,7 @@ test "a baton is sinking if it feels lighter than 0.94 g" {
   expect detector.is_sinking() == is_sinking
 }
 
-test "after a gentle swing, it's sinking if it feels lighter than 0.958 g" {
+test "after a gentle swing, a baton is sinking if it feels lighter than 0.958 g" {
   var detector = Detector.new()
   for (felt, readings) in [(1000, 200), (800, 60), (2000, 20)] {
     for _ in 0..readings { _ = detector.read(upright(i16(felt)), 240) }
@@ -298,7 +298,7 @@ test "a beat between swings that differ in size, or in time, is found within 15 
   expect_times(found, hand.beats(), 0.015)
 }
 
-test "so is the first beat to be heard, with no earlier one to give the baton's speed" {
+test "a lopsided first beat is found within 15 ms, with no earlier one to give the speed" {
   var hand = Hand.new()
   hand.add_phrase(0.4, [1.0, 1.0], each([0.15, 0.3], [0.3, 0.15]))
   found = beats_found(2.0, 240, time => hand.reading(time))

@@ -19,7 +19,7 @@ test "a rest is a stop once it's 150 ms more than twice the longest in the beat 
   expect stillness.has_stopped
 }
 
-test "if the rests in the beat before add up to more than that, their total is allowed" {
+test "if the rests in the beat before add up to over twice the longest, their total is allowed" {
   var stillness = Stillness.new()
   for _ in 0..8 {
     stillness.rest(100)

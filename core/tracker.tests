@@ -122,7 +122,7 @@ test "a doubled tempo isn't mistaken for wobbles for long" {
   expect tracker.time_to_next_beat() == 300 * per_ms
 }
 
-test "a tripled tempo is caught as soon" {
+test "a tripled tempo is caught by its third beat" {
   var tracker = following(900)
   for _ in 0..3 { _ = tracker.beat_after(300) }
   expect tracker.time_to_next_beat() == 300 * per_ms

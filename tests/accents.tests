@@ -23,14 +23,14 @@ test "among swings of 15 to 30 cm in any order, every note lands within 50 ms of
   expect_trio_on_beats(hand, tempo, heights.map(mm => Int(mm)))
 }
 
-test "that holds for the greatest contrast, and for one that's barely felt, in the count-in too" {
+test "notes land on the beat through the greatest accent or the slightest, even in the count-in" {
   // At 70 a minute the bass has to release two beats ahead, which triples an error in the count-in.
   (small, big) = each((150, 300), (300, 150), (150, 180), (180, 150))
   heights: List<Int> = each([small, big], [small, big, big])
   expect_trio_on_beats(Hand.new(Manner { style: each(Style.all) }), each(60, 70, 130), heights)
 }
 
-test "a contrast of 15 to 40 cm is followed as well" {
+test "notes land on the beat through a contrast of 15 to 40 cm" {
   heights: List<Int> = each([400, 150, 150], [150, 400])
   expect_trio_on_beats(Hand.new(Manner { style: each(Style.all) }), each(60, 70, 130), heights)
 }

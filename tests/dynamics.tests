@@ -78,7 +78,7 @@ test "a softest level is from 1 to 100" {
   expect Force.of(0) is none and Force.of(101) is none
 }
 
-test "with no full swing, the sound and the poses are as they were before there was a level" {
+test "with no full swing, the trio plays as written, and its poses and sound have a known hash" {
   var stage = Stage.new(trio(16)), hand = hand_swinging(List.filled(19, 0.2)), hash: u32 = 0
   while seconds(stage.now) < 16.0 {
     stage.step(hand.reading(seconds(stage.now)))
@@ -92,7 +92,7 @@ test "with no full swing, the sound and the poses are as they were before there 
   expect stage.swings[0] is none and stage.swings[1..].all(size => size is some(185..=215))
   expect stage.loudnesses.all(part => part.all(loudness => loudness == 100))
 
-  // This number came from the package as it was then.
+  // This number was recorded from a run, so any change to a sample or to an arm's height shows.
   for sample in stage.sound { hash = hash *% 31 +% u32.wrap(sample) }
   expect hash == 2_470_845_738
 }

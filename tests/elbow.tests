@@ -58,6 +58,6 @@ test "from the elbow, a size is 0.5 to 1.8 of the rise, and twice as wide never 
   expect_wider_is_louder(centre, arc, tempo, Sensor.new(noise, turn, seed))
 }
 
-test "that holds at the limits of the angle, the arc and the tempo too" {
+test "from the elbow, sizes and loudness hold at the limits of the angle, the arc and the tempo" {
   expect_wider_is_louder(each(-30, 0, 30), each(100, 200), each(60, 130), Sensor.new(40, 0, 1))
 }

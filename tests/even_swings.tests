@@ -112,7 +112,7 @@ test "any even hand has every beat reported, sized and played, from the first of
 
 type Sharpness = Int where 10 <= it <= 95
 
-test "so has any hand between an even one and a smooth one" (
+test "any hand between an even one and a smooth one has every beat reported, sized and played" (
   height: HeightMm,
   tempo: Tempo,
   sharpness: Sharpness,

@@ -140,7 +140,7 @@ test "the band follows at 30 and at 240 beats a minute" {
   expect stage.worst_error(hand.beats()[2..]) < tolerance
 }
 
-test "a sensor that reads 5% high or low works as well" {
+test "with a sensor that reads 5% high or low, notes land within 25 ms, and a stop is noticed" {
   var stage = Stage.new(trio(16)), hand = exact(:smooth)
   var sensor = Sensor { noise: 40.0, scale: each(0.95, 1.05) }
   hand.add_phrase(2.0, List.filled(9, 0.5))

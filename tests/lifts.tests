@@ -106,7 +106,7 @@ test "raising a baton is never a beat after a rest of 0.3 s, or 2.7 s if it seem
   expect_no_lift_heard(raises, noise, seed)
 }
 
-test "nor after swings whose beats were missed, which leaves the baton's speed uncorrected" {
+test "a lift isn't a beat after missed beats, which leave the baton's speed uncorrected" {
   // A lift from the elbow turns the baton, and that hides the next beat.
   plain = Raise { before: :nothing, rest_ms: 300, height: 5, ms: 250, is_pivoted: false }
   expect_no_lift_heard(
@@ -158,7 +158,7 @@ test "no lift is a beat after another, however each gains and loses its speed" (
   expect stage.heard.is_empty()
 }
 
-test "nor after a slow swing from the elbow, which turns too far for its beat to be heard" {
+test "a lift isn't a beat after a slow swing from the elbow, which turns too far to be heard" {
   (arm, lift) = (Forearm { centre: 30.0, arc: 0.3, period: 1.0 }, Glide { start: each(2.8, 3.5) })
   var stage = Stage.new([]), sensor = Sensor {}
   sensor.play(edit stage, 2.5, time => arm.at(time))
@@ -169,7 +169,7 @@ test "nor after a slow swing from the elbow, which turns too far for its beat to
   expect stage.heard.all(time => time < 2.5)
 }
 
-test "nor after an even hand's swings, with a sensor that reads 3% off" {
+test "a lift isn't a beat after an even hand's swings, with a sensor that reads 3% off" {
   hand = EvenHand { count: 4, height: 0.15, turn: each(0.1, 0.3) }
   lift = Glide { start: hand.end() + each(0.3, 1.0, 2.0) }
   var stage = Stage.new([]), sensor = Sensor { scale: each(0.97, 1.03) }

@@ -26,7 +26,7 @@ test "one early beat moves the band's beat, and it's soon back on the hand's" {
   expect stage.worst_error(hand.beats()[13..], first: 10) < 0.03
 }
 
-test "one late beat moves the band's beat too" {
+test "one late beat moves the band's beat, and it's soon back on the hand's" {
   var stage = Stage.new(trio(16))
   var hand = hand_with_odd_beat(Manner { style: each(Style.all) }, 0.6, 9, 0.18)
   stage.follow(edit hand, 7.85)
@@ -102,12 +102,12 @@ test "among steady beats, one that's up to 30% early or late costs the trio no b
   expect_no_beat_lost(manner, tempo, percent, beat, seed)
 }
 
-test "nor does one at the limits, or on either side of a quarter of a period" {
+test "an odd beat costs no beat at 30% of a period off, or on either side of a quarter" {
   percent = each(-30, -26, -24, 24, 26, 30)
   expect_no_beat_lost(Manner { style: each(Style.all) }, each(60, 100, 130), percent, each(2, 9), 1)
 }
 
-test "nor does one from the gentlest hand, whatever the noise" {
+test "an odd beat from the gentlest hand costs no beat, whatever the noise" {
   manner = Manner { style: each(:smooth, :bouncing), height: 0.15, noise: each(0.0, 10.0, 40.0) }
   expect_no_beat_lost(manner, 60, each(-30, 30), each(2, 9), each(1, 2))
 }

@@ -46,7 +46,7 @@ test "along a line up to 45° from upright, swings of 20 to 40 cm get every beat
   expect_on_slant(style, slant, tempo, heights.map(mm => Int(mm)), Sensor.new(noise, turn, seed))
 }
 
-test "that holds for each bounce that feels like 1 g in flight, straight after a smaller one" {
+test "a slanted bounce that feels like 1 g in flight is played on time after a smaller one" {
   // At 140 a minute, these heights pull down at 1.2 to 1.8 g.
   heights: List<Int> = [200, each(280, 310, 340, 370, 400)]
   expect_on_slant(:bouncing, each(25, 35, 45), 140, heights, Sensor.new(each(0, 40), 0, 1))

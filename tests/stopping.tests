@@ -29,7 +29,7 @@ test "a baton that freezes in mid-swing releases nothing 0.35 s later" {
   expect stage.state == :waiting and is_at_rest(stage)
 }
 
-test "a stop is noticed as soon through a sensor's noise, and after a restart too" {
+test "after a restart, a stop is noticed within 0.35 s through 0.08 g of noise" {
   manner = Manner { style: each(:smooth, :bouncing), noise: 80.0 }
   stop = 8.0 + 0.5 * (2.0 + F64(each(0..4)) / 4.0)
   var stage = Stage.new(trio(24)), hand = Hand.new(manner), resting = Hand.new(manner)
@@ -43,7 +43,7 @@ test "a stop is noticed as soon through a sensor's noise, and after a restart to
   expect stage.state == :waiting and is_at_rest(stage)
 }
 
-test "a stop is noticed as soon by a sensor that's 3% off, but only when it's overdue at 10%" {
+test "a stop is noticed in 0.35 s by a sensor that's 3% off, but only when it's overdue at 10%" {
   (scale, is_soon) = each((0.97, true), (1.03, true), (0.9, false), (1.1, false))
   var stage = Stage.new(soloist()), hand = exact(:smooth), sensor = Sensor { noise: 40.0, scale }
   hand.add_phrase(2.0, List.filled(8, 0.6))
@@ -55,7 +55,7 @@ test "a stop is noticed as soon by a sensor that's 3% off, but only when it's ov
   expect stage.state == :waiting
 }
 
-test "a freeze is noticed as soon straight after a count-in, and two beats after an early one" {
+test "a freeze is noticed in 0.22 s straight after a count-in, or two beats after an early one" {
   (gaps, stop) = each((List.filled(4, 0.8), 3.0), ([0.8, 0.8, 0.56, 1.04, 0.8, 0.8], 6.2))
   var stage = Stage.new(trio(16)), hand = Hand.new(Manner { style: :bouncing, tilt: 0.0 })
   hand.add_phrase(2.0, gaps)
