@@ -1,9 +1,11 @@
 // The stage checks the level, each stroke's force and each strike's loudness against plain
 // versions.
 
-import ../clockwork { Force, FullSwingMm, Note, Part }
+import sim
+import tasks
+import ../clockwork { Band, Force, FullSwingMm, Note, Part }
 import ../waving { Hand, Manner, Style }
-import ./motions { drop_arm }
+import ./motions { drop_arm, upright }
 import ./stage { Stage, even_part, soloist, trio }
 import ./times { expect_times, is_near, seconds, times_from }
 
@@ -69,6 +71,24 @@ test "the level is kept through a stop, a dropped arm and the first beat of a co
 test "a full swing is from 50 to 1000 mm" {
   expect FullSwingMm.of(50) == 50 and FullSwingMm.of(1000) == 1000
   expect FullSwingMm.of(49) is none and FullSwingMm.of(1001) is none
+}
+
+// Gives a new band a full swing, and returns the level of its first frame.
+fn first_level_with(full_swing: Int) -> Int {
+  var band = Band.new(soloist()), audio = [i16(0); 240]
+  band.set_full_swing(full_swing)
+  band.step(upright(1000), edit audio).level
+}
+
+test "a call that gives a band a full swing that's out of range panics" {
+  sim.allow_panics(1)
+  (outside, inside) = each((49, 50), (1001, 1000))
+  expect tasks.isolated(() => first_level_with(outside)) fails tasks.StopReport {
+    reason: :panic,
+    ..,
+  }
+
+  expect first_level_with(inside) == 100
 }
 
 test "a softest level is from 1 to 100" {

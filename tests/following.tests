@@ -1,10 +1,12 @@
 import math { tau }
 import random
-import ../clockwork { Band, Note, Part, Reading }
+import sim
+import tasks
+import ../clockwork { Band, Note, Part, Reading, State }
 import ../waving { Hand, Manner, Style }
-import ./motions { Sensor, exact }
+import ./motions { Sensor, exact, upright }
 import ./stage { Stage, even_part, soloist, trio }
-import ./times { expect_times, seconds }
+import ./times { expect_times, seconds, times_from }
 
 test "the band plays nothing until it's conducted" {
   var stage = Stage.new(trio(4)), hand = Hand.new()
@@ -98,6 +100,31 @@ test "readings may come at uneven times" {
   }
 
   expect stage.worst_error(hand.beats()[3..]) < 0.025
+}
+
+test "no beat is missed if every tenth reading is lost, and the one before it is passed again" {
+  var stage = Stage.new(soloist()), hand = Hand.new(), latest = upright(0)
+  hand.add_phrase(2.0, List.filled(19, 0.6))
+  for number in 1..=3000 {
+    reading = hand.reading(seconds(stage.now))
+    if number % 10 != 0 { latest = reading }
+    stage.step(latest)
+  }
+
+  expect_times(stage.heard, times_from(2.0, 20, 0.6))
+  expect_times(stage.landings[0], times_from(3.2, 16, 0.6))
+}
+
+// Gives a new band one reading, with this much audio.
+fn step_with(samples: Size) -> State {
+  var band = Band.new(soloist()), audio = List.filled(samples, i16(0))
+  band.step(upright(1000), edit audio).state
+}
+
+test "a step with no audio panics" {
+  sim.allow_panics(1)
+  expect tasks.isolated(() => step_with(0)) fails tasks.StopReport { reason: :panic, .. }
+  expect step_with(1) == :waiting
 }
 
 test "frames report each beat, and predict the next" {

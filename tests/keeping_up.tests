@@ -1,7 +1,7 @@
 import ../clockwork { Note, Part }
 import ../waving { Hand, Manner }
-import ./stage { Stage, even_part }
-import ./times { seconds }
+import ./stage { Stage, even_part, part_at }
+import ./times { expect_times, seconds, times_from }
 
 test "a figure keeps up if every second note is a wind-up and one reading later" {
   (period, size, keeps_up) = each((0.52, 960, true), (0.51, 960, false), (0.51, 240, true))
@@ -45,4 +45,13 @@ test "the band repeats a beat only for a note that would be more than half a bea
   for i, beat in [4, 5, 6, 7 + repeats, 8 + repeats] {
     expect (stage.landings[0][i] - F64(beat)).abs() < 0.025
   }
+}
+
+test "the third note of each chord is a wind-up late, and doesn't hold a quick figure up" {
+  chords = part_at(400, [0, 2, 4, 6].flat_map(beat => List.filled(3, 480 * beat)))
+  var stage = Stage.new([chords, even_part(60, 480, 8)]), hand = Hand.new()
+  hand.add_phrase(2.0, List.filled(11, 0.6))
+  stage.follow(edit hand, 10.0)
+  expect_times(stage.landings[0], times_from(3.2, 4, 1.2).flat_map(due => [due, due, due + 0.4]))
+  expect_times(stage.landings[1], times_from(3.2, 8, 0.6))
 }

@@ -1,13 +1,23 @@
 import ../clockwork { Band, Note, OutOfOrder, Part, Reading }
 import ../waving { Hand, Manner }
 import ./motions { upright }
-import ./stage { Stage, even_part, soloist, trio }
-import ./times { seconds }
+import ./stage { Stage, even_part, part_at, soloist, trio }
+import ./times { expect_times, seconds, times_from }
 
 test "a part that's out of order is refused" {
   notes: List<Note> = [Note { tick: 480, pitch: 60 }, Note { tick: 0, pitch: 62 }]
   backward = Part { instrument: :bell, wind_up_ms: 100, notes }
   expect Band.new([even_part(100, 480, 2), backward]) fails OutOfOrder { part: 1, note: 1 }
+}
+
+test "a refused score says which note is out of order" {
+  backward = part_at(100, [0, 480, 240])
+  _ = Band.new([even_part(100, 480, 2), backward]) catch e {
+    expect "{e}" == "note 2 of part 1 is earlier than the note before it"
+    return
+  }
+
+  panic("the score was accepted")
 }
 
 test "a score with no notes is finished from the start" {
@@ -24,6 +34,17 @@ test "a rest in the middle is counted through, and one at the start is left out"
   hand.add_phrase(2.0, List.filled(9, 0.5))
   stage.follow(edit hand, 7.0)
   expect stage.worst_error(hand.beats()[2..], first: 8) < 0.025
+}
+
+test "a written rest is counted through, unless the baton stops in it" {
+  (stops, resumes) = each((false, 10.4), (true, 13.2))
+  var stage = Stage.new([part_at(100, [0, 1, 2, 3, 12, 13].map(beat => 480 * beat))])
+  var hand = Hand.new()
+  hand.add_phrase(2.0, List.filled(if stops { 5 } else { 17 }, 0.6))
+  if stops { hand.add_phrase(12.0, List.filled(5, 0.6)) }
+
+  stage.follow(edit hand, 16.0)
+  expect_times(stage.landings[0], times_from(3.2, 4, 0.6) + times_from(resumes, 2, 0.6))
 }
 
 test "the slowest figure can play the last tick" {

@@ -15,6 +15,15 @@ pub fn even_part(wind_up_ms: WindUpMs, spacing: Int, beats: Int) -> Part {
   Part { instrument: :drum, wind_up_ms, notes }
 }
 
+// A part with a note at each of these ticks.
+pub fn part_at(wind_up_ms: WindUpMs, ticks: [Int]) -> Part {
+  Part {
+    instrument: :bell,
+    wind_up_ms,
+    notes: ticks.map(tick => Note { tick: u32(tick), pitch: 60 }),
+  }
+}
+
 // One quick figure, with a note on each beat.
 pub fn soloist(beats: Int = 16) -> List<Part> { [even_part(100, 480, beats)] }
 

@@ -1,6 +1,9 @@
-import ../clockwork { Band, Reading }
+import math { pi }
+import ../clockwork { Band, Reading, State }
 import ../waving { Hand, Manner, Style }
-import ./motions { Sensor, along_line, drop_arm, exact, thousandths, upright }
+import ./motions {
+  Glide, Move, Sensor, acceleration_of, along_line, drop_arm, exact, thousandths, upright,
+}
 import ./ranges { Degrees, Phase, Tempo }
 import ./stage { Stage, soloist, trio }
 import ./times { expect_times, seconds, times_from }
@@ -181,6 +184,59 @@ test "an arm that drops after a stop releases nothing" {
   stage.follow(edit hand, 14.0)
   expect stage.landings.map(times => times.size) == [24, 13, 7]
   expect stage.state == :waiting and last_release(stage) < 10.0
+}
+
+test "a dropped arm is half of a count-in, so the band starts on the hand's first beat" {
+  (height, state) = each((-0.4, State.following), (0.0, :waiting))
+  drop = Glide { start: 7.5, height, length: 0.6 }
+  var stage = Stage.new(soloist()), hand = exact(:smooth), sensor = Sensor {}
+  hand.add_phrase(2.0, List.filled(5, 0.6))
+  hand.add_phrase(10.0, List.filled(19, 0.6))
+  sensor.play(edit stage, 9.9, time => {
+    along_line(acceleration_of(edit hand, time) + drop.acceleration(time))
+  })
+
+  expect stage.state == :waiting
+  sensor.follow(edit stage, edit hand, 10.4)
+  expect stage.state == state
+
+  sensor.follow(edit stage, edit hand, 23.0)
+  expect stage.state == :finished
+  expect_times(stage.landings[0][..5], times_from(3.2, 5, 0.6))
+  expect_times(stage.landings[0][7..], times_from(12.4, 9, 0.6))
+}
+
+test "an arm that's lowered at an even speed is one beat with no size, and releases nothing" {
+  lowering = Move { start: 2.0, height: -0.28, gain: 0.1, coast: 0.6, loss: 0.1 }
+  var stage = Stage.new(soloist()), sensor = Sensor {}
+  sensor.play(edit stage, 6.0, time => along_line(lowering.acceleration(time)))
+  expect_times(stage.heard, [2.75])
+  expect stage.swings == [none] and stage.releases[0].is_empty()
+}
+
+test "turning the baton by 90° in mid-song stops the band, until a new count-in" {
+  var stage = Stage.new(soloist()), hand = exact(:smooth), sensor = Sensor {}
+  hand.add_phrase(2.0, List.filled(23, 0.6))
+  while seconds(stage.now) < 7.5 {
+    time = seconds(stage.now)
+    sensor.turn = 45.0 * (1.0 - (pi * ((time - 6.0) / 0.5).clamp(0.0, 1.0)).cos())
+    stage.step(sensor.read(along_line(acceleration_of(edit hand, time))))
+  }
+
+  expect stage.state == :waiting
+  sensor.follow(edit stage, edit hand, 17.0)
+  expect_times(stage.landings[0], times_from(3.2, 7, 0.6) + times_from(8.6, 9, 0.6))
+}
+
+test "changing from flicks to smooth swings loses a beat, and stops the band until a new count-in" {
+  var flicking = exact(:flicking), smooth = exact(:smooth)
+  flicking.add_phrase(2.0, List.filled(7, 1.0))
+  smooth.add_phrase(10.0, List.filled(15, 1.0))
+  var stage = Stage.new(soloist()), sensor = Sensor {}
+  sensor.follow(edit stage, edit flicking, 9.5)
+  sensor.follow(edit stage, edit smooth, 26.0)
+  expect_times(stage.heard, times_from(2.0, 8, 1.0) + times_from(11.0, 15, 1.0))
+  expect_times(stage.landings[0], times_from(4.0, 7, 1.0) + times_from(13.0, 9, 1.0))
 }
 
 test "the band is back on the beat soon after a hesitation" {
