@@ -8,8 +8,8 @@ pub module
 must not panic
 
 import cost
+import ./core/acceleration
 import ./core/conductor { Conductor }
-import ./core/detector
 import ./core/dynamics { Dynamics }
 import ./core/figure { Figure }
 import ./core/samples
@@ -25,7 +25,7 @@ pub type Note = score.Note
 pub type Part = score.Part
 pub type Percent = dynamics.Percent
 pub type Pitch = score.Pitch
-pub type Reading = detector.Reading
+pub type Reading = acceleration.Reading
 pub type Strike = figure.Strike
 pub type WindUpMs = score.WindUpMs
 

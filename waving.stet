@@ -4,9 +4,9 @@ pub module
 
 import math { pi }
 import random
-import ./core/detector
+import ./core/acceleration
 
-pub type Reading = detector.Reading
+pub type Reading = acceleration.Reading
 
 // A smooth hand moves like a pendulum, and a bouncing one like a ball. A flicking one rests between
 // quick jabs.

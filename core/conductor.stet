@@ -1,7 +1,8 @@
 // Turns the baton's readings into a plan for the figures, by deciding which beat of the score each
 // beat of the baton is, and when the baton has stopped.
 
-import ./detector { Detector, Reading }
+import ./acceleration { Reading }
+import ./detector { Detector }
 import ./figure { Figure }
 import ./plan { Plan, ScoreBeat }
 import ./samples { Period, Span, max_period, max_span }

@@ -2,21 +2,18 @@
 // feels as a dip as the baton starts down, and then a push as it turns back up. The beat's time is
 // found from the centre of the push, which noise moves far less than it does the highest point.
 
-import ./samples { Span, max_period, per_ms }
+import ./acceleration { Acceleration, Capped, Reading, dot, hardest, one_g, strongest, tremble }
+import ./arithmetic { Filtered, approach, square_root, unit }
+import ./samples { Span, per_ms }
 import ./timing { Timing }
 import ./travel { Travel }
 
-// Acceleration along the sensor's axes in thousandths of g, with gravity left in.
-pub data Reading { x: i16, y: i16, z: i16 }
-
-// Levels are in thousandths of g too.
-pub const one_g = 1000
+// In thousandths of g.
 const dip_level = -100
 const weakest_push = 150
-pub const tremble = 100
 
 // Noise seldom takes a resting baton further than this from 1 g.
-pub const calm = 50
+const calm = 50
 
 // A baton is sinking below a seventh of the last swing's dip, within these limits. A late swing can
 // be under a third as strong as an early one before it, and is sinking all the same.
@@ -25,13 +22,6 @@ const barely_sinking = -42
 
 // Below this, a reading of 1 g is about 78° or more from what has been up.
 const turned_away = -800
-
-// Anything stronger is cut off here, so that a knock can't deafen the detector for long.
-const strongest = 8 * one_g
-
-// A swing's size needs all of a hard flick. This is more than a sensor of 16 g can feel, on all
-// three axes together.
-pub const hardest = 32 * one_g
 
 // A push counts only if it's over this soon after a dip.
 const patience = 1250 * per_ms
@@ -53,20 +43,13 @@ const smoothing_time = 12 * per_ms
 const strength_time = 1000 * per_ms
 const noise_time = 1000 * per_ms
 
-// The filters keep fractions, or they'd stall when readings are close together.
-pub const unit = 1 << 16
-
-pub type Acceleration = Int where -hardest <= it <= hardest
-pub type Level = Int where -strongest <= it <= strongest
-
 type Smoothed = Int where -strongest * unit <= it <= strongest * unit
 type RestTime = Int where 0 <= it <= longest_rest
 type WarmUp = Int where 0 <= it <= warm_up
-type Filtered = Int where -32_768 * unit <= it <= 32_768 * unit
 
 // A push that's in progress. `moment` is the sum of each reading's weight times its age.
 pub type Push {
-  pub readonly peak: Level = 0,
+  pub readonly peak: Capped = 0,
   pub readonly age: Int = 0,
   pub readonly weight: Int = 0,
   moment: Int = 0,
@@ -78,7 +61,7 @@ pub type Push {
   claim 0 <= @moment <= @weight * @age
 
 // Squaring the level lets the strong middle of a push outweigh its noisy edges.
-fn Push.add(edit self, level: Level, span: Span, rested_for: RestTime) {
+fn Push.add(edit self, level: Capped, span: Span, rested_for: RestTime) {
   require @age + span <= patience
 
   @rested_for = max(@rested_for, rested_for)
@@ -102,19 +85,19 @@ fn Push.is_lift(self) -> Bool { @rested_for >= max(least_rest, @age / 3) }
 // Two low-pass stages, which calm the noise.
 type Smoother { stages: [Smoothed; 2] = [0; 2] }
 
-fn Smoother.add(edit self, level: Level, span: Span) {
+fn Smoother.add(edit self, level: Capped, span: Span) {
   @stages[0] = approach(@stages[0], level * unit, span, smoothing_time)
   @stages[1] = approach(@stages[1], @stages[0], span, smoothing_time)
 }
 
-fn Smoother.level(self) -> Level { @stages[1] / unit }
+fn Smoother.level(self) -> Capped { @stages[1] / unit }
 
 // Times the rest that the baton has had since it last went down, and keeps that time through a
 // lift. It doesn't use the estimate of gravity, which is wrong for seconds after a turn.
 type Rest {
   axes: [Smoother; 3] = [Smoother {}; 3],
   // What the baton felt when it was last calm.
-  up: [Level; 3] = [0; 3],
+  up: [Capped; 3] = [0; 3],
   time: RestTime = 0,
 }
 
@@ -136,18 +119,16 @@ fn Rest.add(edit self, reading: Reading, span: Span) {
   }
 }
 
-fn Rest.felt(self) -> [Level; 3] { [@axes[0].level(), @axes[1].level(), @axes[2].level()] }
+fn Rest.felt(self) -> [Capped; 3] { [@axes[0].level(), @axes[1].level(), @axes[2].level()] }
 
 // Whether the smoothed reading's size is under 1 g plus `level`. Squares save taking a root.
-fn Rest.feels_under(self, level: Level) -> Bool {
+fn Rest.feels_under(self, level: Capped) -> Bool {
   dot(@felt(), @felt()) < (one_g + level) * (one_g + level)
 }
 
 // A hand in flight can feel a steady 1 g too. But its push is never along what it felt then, so
 // once the baton rises from a rest, that rest is known to show which way is up.
 fn Rest.is_being_lifted(self) -> Bool { @time >= least_rest and not @feels_under(tremble) }
-
-pub fn dot(a: [Level; 3], b: [Level; 3]) -> Int { a[0] * b[0] + a[1] * b[1] + a[2] * b[2] }
 
 pub type Detector {
   recent: [Reading; 2] = [Reading { x: 0, y: 0, z: 0 }; 2],
@@ -170,8 +151,8 @@ pub type Detector {
   rest: Rest = Rest {},
   travel: Travel,
   // The lightest that the baton has felt since the latest beat.
-  deepest_dip: Level = 0,
-  sinking_level: Level = clearly_sinking,
+  deepest_dip: Capped = 0,
+  sinking_level: Capped = clearly_sinking,
 }
   claim 0 <= @armed_for <= patience - @push.age
 
@@ -288,32 +269,11 @@ fn Detector.upward(edit self, reading: Reading, span: Span) -> Acceleration {
 
 // Returns how far a reading's size is from the 1 g that a resting baton feels at any angle. That
 // doesn't depend on the estimate of gravity, which takes seconds to follow a turn of the wrist.
-fn motion_in(reading: Reading, upward: Level) -> Level {
+fn motion_in(reading: Reading, upward: Capped) -> Capped {
   // A hand feels 1 g too as it pulls straight down at 2 g, or at 1.4 g along a slant of 45°. That's
   // at least 90° from up, and is likelier than a baton that has just been turned so far.
   if upward < turned_away { return upward }
 
   (x, y, z) = (Int(reading.x), Int(reading.y), Int(reading.z))
   min(Int(square_root(x * x + y * y + z * z)) - one_g, strongest)
-}
-
-// Rounds down. Unlike isqrt, this needs no floats, and its work has a known limit.
-pub fn square_root(n: Int) -> u32 {
-  require 0 <= n < 1 << 48
-
-  var root: u32 = 0
-  for bit in reverse 0..24 {
-    guess = root | (u32(1) << bit)
-    if u64(guess) * u64(guess) <= u64(n) { root = guess }
-  }
-
-  root
-}
-
-// One step of a low-pass filter, which lags by `time` whatever the span.
-pub fn approach(from: Filtered, to: Filtered, span: Span, time: Int) -> Filtered {
-  require 0 <= time <= max_period
-  claim min(from, to) <= result <= max(from, to)
-
-  from + (to - from) * span / (time + span)
 }

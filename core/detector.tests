@@ -281,10 +281,6 @@ test "a sensor that reads nothing, as in free fall, gives no beats" {
   expect beats_found(3.0, 240, _ => upright(0)).is_empty()
 }
 
-type Square = Int where 0 <= it < 1 << 48
-
-test "the square root agrees with the library's" (n: Square) { expect square_root(n) == n.isqrt() }
-
 test "a beat between swings that differ in size, or in time, is found within 15 ms" {
   (gaps, heights) = each(
     ([1.0, 1.0, 1.0, 1.0], [0.15, 0.3, 0.15, 0.2]),

@@ -4,7 +4,8 @@
 // that's clearly lopsided.
 
 import cost
-import ./detector { Level, Push }
+import ./acceleration { Capped }
+import ./detector { Push }
 import ./samples { Span, max_period, max_span, min_period, per_ms }
 import ./trail { Trail }
 
@@ -17,7 +18,7 @@ type Ago = Int where 0 <= it <= max_period
 pub type Timing {
   // The smoothed upward acceleration, and its latest two values.
   levels: Trail,
-  recent: [Level; 2] = [0, 0],
+  recent: [Capped; 2] = [0, 0],
   // This stops counting once the beat is too long ago to have begun the current swing.
   since_beat: Ago = max_period,
 }
@@ -25,7 +26,7 @@ pub type Timing {
 pub fn Timing.new() -> Timing { Timing { levels: Trail.new() } }
 
 // Takes the smoothed upward acceleration, and how long it lasts.
-pub fn Timing.add(edit self, level: Level, span: Span) {
+pub fn Timing.add(edit self, level: Capped, span: Span) {
   @levels.add(level, span)
   @recent = [@recent[1], level]
   @since_beat = min(@since_beat + span, max_period)
@@ -33,7 +34,7 @@ pub fn Timing.add(edit self, level: Level, span: Span) {
 
 // Takes a push that has just fallen to a quarter of its peak, and returns how long ago its beat
 // was. `noise` is the sensor's standard deviation.
-pub fn Timing.place_beat(edit self, push: Push, noise: Level, span: Span) -> Ago {
+pub fn Timing.place_beat(edit self, push: Push, noise: Capped, span: Span) -> Ago {
   require push.peak > 0, push.weight > 0
   claim result <= push.age
   claim cost.steps() <= 1000
@@ -64,7 +65,7 @@ pub fn Timing.place_beat(edit self, push: Push, noise: Level, span: Span) -> Ago
 }
 
 // Returns how long ago the latest push rose past `level`, and how long ago it fell back.
-fn Timing.edges(self, centre: Ago, level: Level, span: Span) -> (Int, Int) {
+fn Timing.edges(self, centre: Ago, level: Capped, span: Span) -> (Int, Int) {
   claim -max_span <= result.0 <= max_period + 4 * max_span and 0 <= result.1 <= max_span
 
   (before, now) = (@recent[0], @recent[1])
@@ -74,7 +75,7 @@ fn Timing.edges(self, centre: Ago, level: Level, span: Span) -> (Int, Int) {
 
 // Whether a lean is over about three standard deviations of what noise would give. Noise moves an
 // edge further the gentler its slope is, and the fewer readings there are.
-fn is_clear(lean: Int, peak: Level, width: Int, noise: Level, span: Span) -> Bool {
+fn is_clear(lean: Int, peak: Capped, width: Int, noise: Capped, span: Span) -> Bool {
   require -2 * max_period <= lean <= 2 * max_period
 
   contrast = lean * peak / max(width, 1)

@@ -2,7 +2,7 @@
 // only noticed well after it fell, so a swing can't be added up as it goes.
 
 import cost
-import ./detector { Acceleration, hardest }
+import ./acceleration { Acceleration, hardest }
 import ./samples { Period, Span, max_period, max_span, min_period, sample_rate }
 
 // Time is cut into slices, and a reading is part of at most two.

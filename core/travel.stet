@@ -2,7 +2,8 @@
 // rest, so only what came before can tell them apart. The speed is added up from the latest rest,
 // and corrected at each beat.
 
-import ./detector { Level, Reading, approach, calm, dot, one_g, square_root, tremble, unit }
+import ./acceleration { Capped, Reading, dot, one_g, tremble }
+import ./arithmetic { approach, square_root, unit }
 import ./samples { Span, max_period, per_ms }
 
 // Speeds are in thousandths of g times samples.
@@ -48,12 +49,14 @@ type Weight = Int where 0 <= it <= 2 * one_g * unit
 // Learns what the sensor reads at rest. An error of 3% adds up to a slow hand's speed in a second.
 type Scale { learned: Weight = one_g * unit, time: Time = 0 }
 
+// The sensor is taken to be within 5%, so that whatever has been learned, a true rest is steady.
+const worst_error = 50 * unit
+
 // Noise and gentle motion can put what's learned this far off, so that much of it is left out.
 const slack = 4 * unit
 
 fn Scale.gravity(self) -> Weight {
-  // The sensor is taken to be within 5%, so that whatever has been learned, a true rest is steady.
-  error = (@learned - one_g * unit).clamp(-calm * unit, calm * unit)
+  error = (@learned - one_g * unit).clamp(-worst_error, worst_error)
   one_g * unit + error - error.clamp(-slack, slack)
 }
 
@@ -140,7 +143,7 @@ pub fn Travel.new() -> Travel { Travel {} }
 pub fn Travel.is_falling(self) -> Bool { @course is :falling }
 
 // Takes a reading, the same reading smoothed, and the time until the next.
-pub fn Travel.add(edit self, reading: Reading, smoothed: [Level; 3], span: Span) {
+pub fn Travel.add(edit self, reading: Reading, smoothed: [Capped; 3], span: Span) {
   (x, y, z) = (Int(reading.x), Int(reading.y), Int(reading.z))
   (along, gravity) = (@along_up(x, y, z), @scale.gravity())
 
