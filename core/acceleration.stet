@@ -8,6 +8,12 @@ pub const one_g = 1000
 // A hand that's trying to keep still moves no harder than this.
 pub const tremble = 100
 
+// Noise seldom takes a resting baton further than this from 1 g.
+pub const calm = 50
+
+// A baton that feels this much lighter is surely on its way down.
+pub const clear_dip = -100
+
 // A swing's size needs all of a hard flick. This is more than a sensor of 16 g can feel, on all
 // three axes together.
 pub const hardest = 32 * one_g

@@ -2,18 +2,17 @@
 // feels as a dip as the baton starts down, and then a push as it turns back up. The beat's time is
 // found from the centre of the push, which noise moves far less than it does the highest point.
 
-import ./acceleration { Acceleration, Capped, Reading, dot, hardest, one_g, strongest, tremble }
+import ./acceleration {
+  Acceleration, Capped, Reading, calm, clear_dip, hardest, one_g, strongest, tremble,
+}
 import ./arithmetic { Filtered, approach, square_root, unit }
+import ./rest { RestTime, RestTimer, least_rest }
 import ./samples { Span, per_ms }
+import ./smoother { Smoothed, Smoother, smoothing_delay }
 import ./timing { Timing }
-import ./travel { Travel }
 
 // In thousandths of g.
-const dip_level = -100
 const weakest_push = 150
-
-// Noise seldom takes a resting baton further than this from 1 g.
-const calm = 50
 
 // A baton is sinking below a seventh of the last swing's dip, within these limits. A late swing can
 // be under a third as strong as an early one before it, and is sinking all the same.
@@ -26,25 +25,15 @@ const turned_away = -800
 // A push counts only if it's over this soon after a dip.
 const patience = 1250 * per_ms
 
-// A push that comes straight after a rest is the baton being lifted. This is what's left of a rest
-// of 300 ms, once the smoothing has settled from the hardest motion.
-const least_rest = 205 * per_ms
-
-// Rests are timed no further, so that even a gentle fall soon outweighs one.
-const longest_rest = 400 * per_ms
-
 // The first readings may come from a hard downswing, and then their average points down. By this
 // time gravity has outweighed any hand that moves at up to 3.5 m/s.
 const warm_up = 750 * per_ms
 
 // The filters' time constants.
 const gravity_time = 1500 * per_ms
-const smoothing_time = 12 * per_ms
 const strength_time = 1000 * per_ms
 const noise_time = 1000 * per_ms
 
-type Smoothed = Int where -strongest * unit <= it <= strongest * unit
-type RestTime = Int where 0 <= it <= longest_rest
 type WarmUp = Int where 0 <= it <= warm_up
 
 // A push that's in progress. `moment` is the sum of each reading's weight times its age.
@@ -82,54 +71,6 @@ pub fn Push.centre(self) -> Int {
 // A slow swing passes through 1 g on its way down, but for under a third as long as its push lasts.
 fn Push.is_lift(self) -> Bool { @rested_for >= max(least_rest, @age / 3) }
 
-// Two low-pass stages, which calm the noise.
-type Smoother { stages: [Smoothed; 2] = [0; 2] }
-
-fn Smoother.add(edit self, level: Capped, span: Span) {
-  @stages[0] = approach(@stages[0], level * unit, span, smoothing_time)
-  @stages[1] = approach(@stages[1], @stages[0], span, smoothing_time)
-}
-
-fn Smoother.level(self) -> Capped { @stages[1] / unit }
-
-// Times the rest that the baton has had since it last went down, and keeps that time through a
-// lift. It doesn't use the estimate of gravity, which is wrong for seconds after a turn.
-type Rest {
-  axes: [Smoother; 3] = [Smoother {}; 3],
-  // What the baton felt when it was last calm.
-  up: [Capped; 3] = [0; 3],
-  time: RestTime = 0,
-}
-
-fn Rest.add(edit self, reading: Reading, span: Span) {
-  // Scaling hard motion down to 1.25 g lets the smoothing settle sooner.
-  (x, y, z) = (Int(reading.x), Int(reading.y), Int(reading.z))
-  scale = max(max(max(x.abs(), y.abs()), z.abs()), 1250)
-  for i, axis in [x, y, z] { @axes[i].add(axis * 1250 / scale, span) }
-
-  // A hard pull can feel like 1 g or more, but not in the direction that was up.
-  if @feels_under(dip_level) or 10 * dot(@felt(), @up) < 9 * dot(@up, @up) { @time = 0 }
-
-  // Feeling a little light may be only noise, or else a slow fall, so it wears the rest down.
-  if @feels_under(-calm) {
-    @time = max(@time - span, 0)
-  } else if @feels_under(calm) {
-    @time = min(@time + span, longest_rest)
-    @up = @felt()
-  }
-}
-
-fn Rest.felt(self) -> [Capped; 3] { [@axes[0].level(), @axes[1].level(), @axes[2].level()] }
-
-// Whether the smoothed reading's size is under 1 g plus `level`. Squares save taking a root.
-fn Rest.feels_under(self, level: Capped) -> Bool {
-  dot(@felt(), @felt()) < (one_g + level) * (one_g + level)
-}
-
-// A hand in flight can feel a steady 1 g too. But its push is never along what it felt then, so
-// once the baton rises from a rest, that rest is known to show which way is up.
-fn Rest.is_being_lifted(self) -> Bool { @time >= least_rest and not @feels_under(tremble) }
-
 pub type Detector {
   recent: [Reading; 2] = [Reading { x: 0, y: 0, z: 0 }; 2],
   gravity: [Filtered; 3] = [0; 3],
@@ -138,8 +79,8 @@ pub type Detector {
   // The latest reading's upward acceleration, before any smoothing.
   pub readonly acceleration: Acceleration = 0,
   // Beats are found in the upward acceleration, and rests in the motion in any direction.
-  rise: Smoother = Smoother {},
-  motion: Smoother = Smoother {},
+  rise: Smoother,
+  motion: Smoother,
   // A fading memory of the latest beat's peak. A push far weaker than that is only its ringing.
   strength: Filtered = 0,
   // The time left in which a push would count.
@@ -148,21 +89,27 @@ pub type Detector {
   timing: Timing,
   // The sensor's noise, as a standard deviation.
   noise: Smoothed = 0,
-  rest: Rest = Rest {},
-  travel: Travel,
+  rest: RestTimer,
   // The lightest that the baton has felt since the latest beat.
   deepest_dip: Capped = 0,
   sinking_level: Capped = clearly_sinking,
 }
   claim 0 <= @armed_for <= patience - @push.age
 
-pub fn Detector.new() -> Detector { Detector { timing: Timing.new(), travel: Travel.new() } }
+pub fn Detector.new() -> Detector {
+  Detector {
+    rise: Smoother.new(),
+    motion: Smoother.new(),
+    timing: Timing.new(),
+    rest: RestTimer.new(),
+  }
+}
 
 // Whether the latest readings show no more than a hand's tremble.
-pub fn Detector.is_still(self) -> Bool { @motion.level().abs() <= tremble }
+pub fn Detector.is_still(self) -> Bool { @motion.value().abs() <= tremble }
 
 // Whether the baton feels light, as it does all through a fall that's too gentle to show as motion.
-pub fn Detector.is_sinking(self) -> Bool { @motion.level() < @sinking_level }
+pub fn Detector.is_sinking(self) -> Bool { @motion.value() < @sinking_level }
 
 // Takes a reading, and the time until the next. If a beat has just ended, returns how long ago it
 // fell.
@@ -173,20 +120,17 @@ pub fn Detector.read(edit self, reading: Reading, span: Span) -> Int? {
   felt = @drop_glitch(reading)
   @rest.add(felt, span)
 
-  // A baton that's coming down at an even speed feels as if it's resting, but it isn't.
-  @travel.add(felt, @rest.felt(), span)
-  if @travel.is_falling() { @rest.time = 0 }
-
   // If the baton was turned over before its rest, the end of a lift would feel like a push.
-  if @rest.is_being_lifted() and @rise.level() < turned_away {
-    @gravity = [@rest.up[0] * unit, @rest.up[1] * unit, @rest.up[2] * unit]
+  if @rest.is_being_lifted() and @rise.value() < turned_away {
+    up = @rest.calm_reading
+    @gravity = [up[0] * unit, up[1] * unit, up[2] * unit]
   }
 
   @acceleration = @upward(felt, span)
   upward = @acceleration.clamp(-strongest, strongest)
   @motion.add(motion_in(felt, upward), span)
   @rise.add(upward, span)
-  level = @rise.level()
+  level = @rise.value()
   @timing.add(level, span)
   @deepest_dip = min(@deepest_dip, level)
   @strength = approach(@strength, 0, span, strength_time)
@@ -195,21 +139,23 @@ pub fn Detector.read(edit self, reading: Reading, span: Span) -> Int? {
     push = replace(edit @push, Push {})
     if push.weight > 0 and push.peak >= max(weakest_push, @strength / unit / 4) {
       @armed_for = 0
-      @rest.time = 0
-      if push.is_lift() { return none }
+      if push.is_lift() {
+        @rest.end_lift()
+        return none
+      }
 
-      @travel.end_beat()
+      @rest.end_beat()
       @strength = push.peak * unit
       @sinking_level = (replace(edit @deepest_dip, 0) / 7).clamp(clearly_sinking, barely_sinking)
 
-      // The median delays the signal by one reading, and each smoothing stage by its time constant.
-      return @timing.place_beat(push, @noise / unit, span) + span + 2 * smoothing_time
+      // The median delays the signal by one reading.
+      return @timing.place_beat(push, @noise / unit, span) + span + smoothing_delay
     }
   }
 
   // A slow bounce's dip is very gentle. It counts if the baton also feels light, which a sideways
   // swing never makes it.
-  is_dipping = level < dip_level or max(level, @motion.level()) < -calm
+  is_dipping = level < clear_dip or max(level, @motion.value()) < -calm
   if is_dipping and @warming_for == 0 { @armed_for = patience }
   @warming_for = max(@warming_for - span, 0)
   if @armed_for < span {
