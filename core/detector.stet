@@ -6,13 +6,11 @@ import ./acceleration {
   Acceleration, Capped, Reading, calm, clear_dip, hardest, one_g, strongest, tremble,
 }
 import ./arithmetic { Filtered, approach, square_root, unit }
-import ./rest { RestTime, RestTimer, least_rest }
+import ./push { PushFinder }
+import ./rest { RestTimer }
 import ./samples { Span, per_ms }
 import ./smoother { Smoothed, Smoother, smoothing_delay }
 import ./timing { Timing }
-
-// In thousandths of g.
-const weakest_push = 150
 
 // A baton is sinking below a seventh of the last swing's dip, within these limits. A late swing can
 // be under a third as strong as an early one before it, and is sinking all the same.
@@ -22,70 +20,19 @@ const barely_sinking = -42
 // Below this, a reading of 1 g is about 78° or more from what has been up.
 const turned_away = -800
 
-// A push counts only if it's over this soon after a dip.
-const patience = 1250 * per_ms
-
-// The first readings may come from a hard downswing, and then their average points down. By this
-// time gravity has outweighed any hand that moves at up to 3.5 m/s.
-const warm_up = 750 * per_ms
-
 // The filters' time constants.
 const gravity_time = 1500 * per_ms
-const strength_time = 1000 * per_ms
 const noise_time = 1000 * per_ms
-
-type WarmUp = Int where 0 <= it <= warm_up
-
-// A push that's in progress. `moment` is the sum of each reading's weight times its age.
-pub type Push {
-  pub readonly peak: Capped = 0,
-  pub readonly age: Int = 0,
-  pub readonly weight: Int = 0,
-  moment: Int = 0,
-  // How long the baton had rested as the push began.
-  rested_for: RestTime = 0,
-}
-  claim @peak >= 0 and 0 <= @age <= patience
-  claim 0 <= @weight <= @age * (strongest * strongest / 16)
-  claim 0 <= @moment <= @weight * @age
-
-// Squaring the level lets the strong middle of a push outweigh its noisy edges.
-fn Push.add(edit self, level: Capped, span: Span, rested_for: RestTime) {
-  require @age + span <= patience
-
-  @rested_for = max(@rested_for, rested_for)
-  @peak = max(@peak, level)
-  @age += span
-  @weight += level * level / 16 * span
-  @moment += @weight * span
-}
-
-// Returns how long ago the centre was.
-pub fn Push.centre(self) -> Int {
-  require @weight > 0
-  claim 0 <= result <= patience
-
-  @moment / @weight
-}
-
-// A slow swing passes through 1 g on its way down, but for under a third as long as its push lasts.
-fn Push.is_lift(self) -> Bool { @rested_for >= max(least_rest, @age / 3) }
 
 pub type Detector {
   recent: [Reading; 2] = [Reading { x: 0, y: 0, z: 0 }; 2],
   gravity: [Filtered; 3] = [0; 3],
-  // The time left until that estimate can be trusted.
-  warming_for: WarmUp = warm_up,
   // The latest reading's upward acceleration, before any smoothing.
   pub readonly acceleration: Acceleration = 0,
   // Beats are found in the upward acceleration, and rests in the motion in any direction.
   rise: Smoother,
   motion: Smoother,
-  // A fading memory of the latest beat's peak. A push far weaker than that is only its ringing.
-  strength: Filtered = 0,
-  // The time left in which a push would count.
-  armed_for: Int = 0,
-  push: Push = Push {},
+  pushes: PushFinder,
   timing: Timing,
   // The sensor's noise, as a standard deviation.
   noise: Smoothed = 0,
@@ -94,12 +41,12 @@ pub type Detector {
   deepest_dip: Capped = 0,
   sinking_level: Capped = clearly_sinking,
 }
-  claim 0 <= @armed_for <= patience - @push.age
 
 pub fn Detector.new() -> Detector {
   Detector {
     rise: Smoother.new(),
     motion: Smoother.new(),
+    pushes: PushFinder.new(),
     timing: Timing.new(),
     rest: RestTimer.new(),
   }
@@ -133,41 +80,25 @@ pub fn Detector.read(edit self, reading: Reading, span: Span) -> Int? {
   level = @rise.value()
   @timing.add(level, span)
   @deepest_dip = min(@deepest_dip, level)
-  @strength = approach(@strength, 0, span, strength_time)
 
-  if 4 * level <= @push.peak {
-    push = replace(edit @push, Push {})
-    if push.weight > 0 and push.peak >= max(weakest_push, @strength / unit / 4) {
-      @armed_for = 0
-      if push.is_lift() {
-        @rest.end_lift()
-        return none
-      }
-
-      @rest.end_beat()
-      @strength = push.peak * unit
-      @sinking_level = (replace(edit @deepest_dip, 0) / 7).clamp(clearly_sinking, barely_sinking)
-
-      // The median delays the signal by one reading.
-      return @timing.place_beat(push, @noise / unit, span) + span + smoothing_delay
-    }
-  }
-
-  // A slow bounce's dip is very gentle. It counts if the baton also feels light, which a sideways
-  // swing never makes it.
-  is_dipping = level < clear_dip or max(level, @motion.value()) < -calm
-  if is_dipping and @warming_for == 0 { @armed_for = patience }
-  @warming_for = max(@warming_for - span, 0)
-  if @armed_for < span {
-    @armed_for = 0
-    @push = Push {}
+  push = try @pushes.add(level, @is_dipping(), @rest.time, span)
+  if push.is_lift() {
+    @rest.end_lift()
     return none
   }
 
-  @armed_for -= span
-  if level > 0 { @push.add(level, span, @rest.time) }
+  @rest.end_beat()
+  @pushes.end_beat(push)
+  @sinking_level = (replace(edit @deepest_dip, 0) / 7).clamp(clearly_sinking, barely_sinking)
 
-  none
+  // The median delays the signal by one reading.
+  @timing.place_beat(push, @noise / unit, span) + span + smoothing_delay
+}
+
+// A slow bounce's dip is very gentle. It counts if the baton also feels light, which a sideways
+// swing never makes it.
+fn Detector.is_dipping(self) -> Bool {
+  @rise.value() < clear_dip or max(@rise.value(), @motion.value()) < -calm
 }
 
 // A hand's acceleration hardly bends from one reading to the next, so the bend is nearly all noise.

@@ -5,7 +5,7 @@
 
 import cost
 import ./acceleration { Capped }
-import ./detector { Push }
+import ./push { Push }
 import ./samples { Span, max_period, max_span, min_period, per_ms }
 import ./trail { Trail }
 
