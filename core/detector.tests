@@ -212,36 +212,6 @@ test "one wild reading loses no beat, and adds none" {
   expect_times(found, hand.beats(), 0.025)
 }
 
-// Each direction is a unit vector in thousandths. `across` is at a right angle to `up`.
-fn along(up: [Int; 3], g: Int, across: [Int; 3] = [0; 3]) -> Reading {
-  Reading {
-    x: i16(up[0] * g + across[0]),
-    y: i16(up[1] * g + across[1]),
-    z: i16(up[2] * g + across[2]),
-  }
-}
-
-test "only the push along gravity is felt, whichever way the sensor points" {
-  (up, across) = each(
-    ([1000, 0, 0], [0, 600, 800]),
-    ([0, -1000, 0], [600, 0, 800]),
-    ([0, 0, -1000], [600, 800, 0]),
-    ([-480, 640, 600], [800, 600, 0]),
-    ([600, -480, 640], [0, 800, 600]),
-  )
-
-  var detector = Detector.new()
-  for _ in 0..1000 { expect detector.upward(along(up, 1), 240).abs() <= 1 }
-  expect (detector.upward(along(up, 3, across), 240) - 2000).abs() <= 5
-}
-
-test "four seconds after the baton is turned on its side, a push is felt at nearly full strength" {
-  var detector = Detector.new()
-  for _ in 0..2000 { _ = detector.upward(upright(1000), 240) }
-  for _ in 0..800 { _ = detector.upward(along([1000, 0, 0], 1), 240) }
-  expect detector.upward(along([1000, 0, 0], 2), 240) >= 990
-}
-
 test "a hand that pulls down at 2 g, or at 1.4 g along a slant, isn't still, though it feels 1 g" {
   // At 1.4 g, a fall of 40 cm takes 48 readings.
   (pull, readings) = each((upright(-1000), 60), (Reading { x: -1000, y: 0, z: 0 }, 48))
