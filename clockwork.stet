@@ -233,7 +233,7 @@ pub fn Band.step(edit self, reading: Reading, edit audio: [i16]) -> Frame {
     old @conductor.since_beat() is some(time) and @conductor.since_beat() == time + audio.size
   }
 
-  claim if result.beat_ago is none and old @time_left() > 0 and not @conductor.sees_rest() {
+  claim if result.beat_ago is none and old @time_left() > 0 and not @conductor.looks_still() {
     result.state is not :waiting and @time_left() == max(old @time_left() - audio.size, 0)
   }
 

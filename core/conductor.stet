@@ -87,14 +87,14 @@ pub fn Conductor.watch(edit self, reading: Reading, span: Span, figures: [Figure
   }
 
   found = @detector.read(reading, span)
-  had_rested = found is some(ago) and @stillness.had_stopped(ago)
+  had_gone_still = found is some(ago) and @stillness.had_stopped(ago)
   @stillness.observe(@detector.is_still(), span, @detector.is_sinking())
   @trail.add(@detector.acceleration, span)
 
   delay = try found
   was_hurried = @tracker.is_hurried(delay)
   previous = @tracker.since_beat()
-  verdict = @tracker.hear(delay, had_rested)
+  verdict = @tracker.hear(delay, had_gone_still)
   match verdict {
     :ignored => return none
     :first => {}
@@ -157,7 +157,7 @@ pub spec fn Conductor.had_stopped(self, ago: Int) -> Bool {
   @tracker.stage is :idle or @tracker.follows_stop(ago, @stillness.had_stopped(ago))
 }
 
-pub spec fn Conductor.sees_rest(self) -> Bool { @detector.is_still() }
+pub spec fn Conductor.looks_still(self) -> Bool { @detector.is_still() }
 
 pub spec fn Conductor.starts_over(self, ago: Int) -> Bool {
   @tracker.starts_over(ago, @stillness.had_stopped(ago))

@@ -9,6 +9,21 @@
 //   timing.stet    finds the bottom of the swing within the push.
 //
 // On the side, motion.stet says whether the baton looks still, for the conductor to judge a stop.
+//
+// Three modules ask whether the baton is moving. Each settles its own question, in its own word:
+//
+//   rest.stet       Has it *rested*, so that a push is a lift? This is strict and quick, and a
+//                   flicking hand rests in every beat.
+//   travel.stet     Is it *stationary*, or falling at an even speed, which feels the same? This
+//                   adds up readings and so drifts, and is trusted only to rule a rest out.
+//   stillness.stet  Has it been *still* for so long that the child has stopped? This is lenient,
+//                   since a hand trembles, and goes by how long she was still in the beat before.
+//
+// Three fields say which way is up, since none is right all the time:
+//
+//   Gravity.average         holds through a swing, but is wrong for seconds after a turn.
+//   RestTimer.calm_reading  follows a turn at once, but is upset by a swing that passes 1 g.
+//   Travel.axis             ignores such a swing, but moves only once the baton has settled.
 
 import ./acceleration { Acceleration, Reading, calm, clear_dip, strongest }
 import ./denoiser { Denoiser }

@@ -1,8 +1,7 @@
 // Has the baton rested since it last went down? If so, its next push is a lift, and not a beat.
 //
-// This has to be answered for the very first push, with no earlier beat to go by, so a rest is
-// strictly defined and short. A hand may well rest like this in every beat, so it says nothing
-// about a stop, which is for stillness.stet.
+// This has to be answered for the very first push, with no earlier beat to go by, and straight
+// after a turn, when the estimate of gravity is wrong. So it uses neither.
 
 import ./acceleration { Capped, Reading, calm, clear_dip, dot, one_g, tremble }
 import ./samples { Span, per_ms }
@@ -20,9 +19,7 @@ pub type RestTime = Int where 0 <= it <= full_rest
 pub type RestTimer {
   axes: [Smoother; 3],
   travel: Travel,
-  // What the baton felt when it was last calm. This shows which way is up straight after a turn,
-  // when the estimate of gravity is still wrong. But it's also set by a hand in flight that feels
-  // 1 g, so it can't take that estimate's place.
+  // What the baton felt when it was last calm. That's up, unless it was a hand in flight.
   pub readonly calm_reading: [Capped; 3] = [0; 3],
   // This is kept through a lift's push, so that the push can be judged as it ends.
   pub readonly time: RestTime = 0,

@@ -48,12 +48,12 @@ pub fn Tracker.advance(edit self, span: Span) {
   if @age + span > 2 * @period { self = Tracker {} } else { @age += span }
 }
 
-// Takes in a beat that happened `delay` ago. `had_rested` says that the baton had rested too long
-// by then.
-pub fn Tracker.hear(edit self, delay: Delay, had_rested: Bool = false) -> Verdict {
+// Takes in a beat that happened `delay` ago. `had_gone_still` says that the baton had been still
+// for too long by then.
+pub fn Tracker.hear(edit self, delay: Delay, had_gone_still: Bool = false) -> Verdict {
   // Which beats count, and what each of them is.
-  claim (result is :first) == (old self).starts_over(delay, had_rested)
-  claim (result is :ignored) == (old self).ignores(delay, had_rested)
+  claim (result is :first) == (old self).starts_over(delay, had_gone_still)
+  claim (result is :ignored) == (old self).ignores(delay, had_gone_still)
   claim if result is :locked { old @stage is :counting }
   claim if result is :followed { old @stage is :following }
   claim if result is :ignored {
@@ -107,7 +107,7 @@ pub fn Tracker.hear(edit self, delay: Delay, had_rested: Bool = false) -> Verdic
   if @stage is not :idle and min(gap, heard_gap) < min_period { return :ignored }
 
   // The first beat after a stop may be only an arm that dropped, so it takes a second to go on.
-  ends_stop = @stage is :following and (had_rested or 2 * gap > 3 * @period)
+  ends_stop = @stage is :following and (had_gone_still or 2 * gap > 3 * @period)
   if @stage is :idle or ends_stop or max(gap, heard_gap) > max_period {
     self = Tracker { stage: :counting, age: delay }
     return :first
@@ -163,20 +163,20 @@ pub spec fn Tracker.is_steady(self) -> Bool { @latest is :on_time and @doubt == 
 
 // These say what a beat that happened `delay` ago is, with the numbers that NOTES.md gives.
 
-pub spec fn Tracker.starts_over(self, delay: Int, had_rested: Bool) -> Bool {
+pub spec fn Tracker.starts_over(self, delay: Int, had_gone_still: Bool) -> Bool {
   @stage is :idle
     or @since_beat() - delay > 2400 * per_ms
     or @age - delay > 2400 * per_ms
-    or (@follows_stop(delay, had_rested) and not @is_too_soon(delay))
+    or (@follows_stop(delay, had_gone_still) and not @is_too_soon(delay))
 }
 
-pub spec fn Tracker.ignores(self, delay: Int, had_rested: Bool) -> Bool {
-  not @starts_over(delay, had_rested) and (@is_too_soon(delay) or @is_wobble(delay))
+pub spec fn Tracker.ignores(self, delay: Int, had_gone_still: Bool) -> Bool {
+  not @starts_over(delay, had_gone_still) and (@is_too_soon(delay) or @is_wobble(delay))
 }
 
 // What counts is when the beat fell, and not when it was noticed.
-pub spec fn Tracker.follows_stop(self, delay: Int, had_rested: Bool) -> Bool {
-  @stage is :following and (had_rested or 100 * (@age - delay) > 150 * @period)
+pub spec fn Tracker.follows_stop(self, delay: Int, had_gone_still: Bool) -> Bool {
+  @stage is :following and (had_gone_still or 100 * (@age - delay) > 150 * @period)
 }
 
 spec fn Tracker.is_too_soon(self, delay: Int) -> Bool {

@@ -99,21 +99,21 @@ test "a beat is smoothed up to a quarter of a period off, and leaves the tempo b
   expect tracker.beat_after(ms) == :followed and tracker.period == period_ms * per_ms
 }
 
-test "a beat after a rest begins a count-in, however soon, and later ones are judged as usual" {
+test "a beat after a long stillness begins a count-in, however soon, and later ones are as usual" {
   var tracker = following(1000)
   tracker.wait(each(200, 500, 1000, 1800))
-  expect tracker.hear(0, had_rested: true) == :first
+  expect tracker.hear(0, had_gone_still: true) == :first
 
   period_ms = each(500, 1000, 1600)
   expect tracker.beat_after(period_ms) == :locked and tracker.period == period_ms * per_ms
   expect tracker.beat_after(period_ms / 2) == :ignored
 }
 
-test "a rest between the two beats of a count-in isn't a stop" {
+test "a long stillness between the two beats of a count-in isn't a stop" {
   var tracker = Tracker.new()
   expect tracker.hear(0) == :first
   tracker.wait(1000)
-  expect tracker.hear(0, had_rested: true) == :locked
+  expect tracker.hear(0, had_gone_still: true) == :locked
 }
 
 test "a doubled tempo isn't mistaken for wobbles for long" {

@@ -1,5 +1,5 @@
-// Follows the baton's upward speed. A baton that moves at an even speed feels just like one at
-// rest, so only what came before can tell them apart. The speed is added up from the latest rest,
+// Is the baton falling at an even speed? That feels just like being stationary, so only what came
+// before can tell them apart. The upward speed is added up from when the baton was last stationary,
 // and corrected at each beat.
 
 import ./acceleration { Capped, Reading, dot, one_g, tremble }
@@ -20,14 +20,15 @@ const least_fall = 16 * cm_per_s
 const least_gentle_fall = 40 * cm_per_s
 const real_dip = 200
 
-// A slower baton may be taken to be resting. That error is too small to make a fall, or hide one.
+// A slower baton may be taken to be stationary. That error is too small to make a fall, or hide
+// one.
 const least_motion = 7 * cm_per_s
 
 // The slowest hand gains more than this as it turns at a beat.
 const least_turn = 55 * cm_per_s
 
 // The baton is steady while it feels this close to 1 g, and it's judged once it has settled. That's
-// sooner than the detector would call it rested.
+// sooner than rest.stet would call it rested.
 const steady = 80
 const settling_time = 150 * per_ms
 
@@ -40,7 +41,7 @@ const fading_time = 600 * per_ms
 
 type Speed = Int where -top_speed <= it <= top_speed
 type Time = Int where 0 <= it <= max_period
-type Axis = Int where -32_768 <= it <= 32_767
+type Coordinate = Int where -32_768 <= it <= 32_767
 type Component = Int where -10 * unit <= it <= 10 * unit
 
 // The size of a reading that's near 1 g, times `unit`.
@@ -72,11 +73,11 @@ fn Scale.learn(edit self, weight: Weight, span: Span) {
   @time = min(@time + span, max_period)
 }
 
-// The baton is `changing` until it has settled. It's `drifting` if it neither rests, nor clearly
-// rises or falls.
-type Course = changing | resting | drifting | rising | falling
+// The baton is `changing` until it has settled. It's `drifting` if it isn't stationary, but doesn't
+// clearly rise or fall.
+type Course = changing | stationary | drifting | rising | falling
 
-// The motion since the latest rest or beat.
+// The motion since the baton was last stationary, or since the latest beat.
 type Leg {
   speed: Speed = 0,
   lowest: Speed = 0,
@@ -121,12 +122,13 @@ fn Leg.course(self, before: Course, is_balanced: Bool) -> Course {
     if -@speed > motion + doubt { return :drifting }
   }
 
-  if is_balanced { :resting } else { :drifting }
+  if is_balanced { :stationary } else { :drifting }
 }
 
 pub type Travel {
-  // Which way was up when the baton was last settled, as a vector of length `unit`.
-  up: [Component; 3] = [0; 3],
+  // The line along which the speed is added up. It's the way that was up when the baton was last
+  // settled, as a vector of length `unit`.
+  axis: [Component; 3] = [0; 3],
   scale: Scale = Scale {},
   steady_for: Time = 0,
   // What it has felt lately, on average, while it has been steady.
@@ -176,18 +178,23 @@ pub fn Travel.add(edit self, reading: Reading, smoothed: [Capped; 3], span: Span
 
   // The speed means nothing after a turn of over 25°, and no arm goes on moving for ever.
   is_lost = 10 * upward <= 9 * size or min(@steady_for, @leg.time) == max_period
-  for i, axis in smoothed { @up[i] = axis * unit / size }
-  @settle(if is_lost { :resting } else { @leg.course(@course, @scale.is_balanced(@weight)) }, span)
+  for i, part in smoothed { @axis[i] = part * unit / size }
+  @settle(
+    if is_lost { :stationary } else { @leg.course(@course, @scale.is_balanced(@weight)) },
+    span,
+  )
 }
 
 // Returns the part of a reading that's along up, times `unit`.
-fn Travel.along_up(self, x: Axis, y: Axis, z: Axis) -> Int { x * @up[0] + y * @up[1] + z * @up[2] }
+fn Travel.along_up(self, x: Coordinate, y: Coordinate, z: Coordinate) -> Int {
+  x * @axis[0] + y * @axis[1] + z * @axis[2]
+}
 
 fn Travel.settle(edit self, course: Course, span: Span) {
-  if course is :resting {
-    // Once at rest, the speed only fades, so that a gentle start still adds up.
+  if course is :stationary {
+    // Once it's stationary, the speed only fades, so that a gentle start still adds up.
     faded = approach(@leg.speed, 0, span, fading_time)
-    @leg = Leg { speed: if @course is :resting { faded } else { 0 } }
+    @leg = Leg { speed: if @course is :stationary { faded } else { 0 } }
     @scale.learn(@weight, span)
     if @steady_for > longest_coast { @is_new = false }
   } else if course is :rising {
