@@ -14,7 +14,7 @@ import ./core/dynamics { Dynamics }
 import ./core/figure { Figure }
 import ./core/samples
 import ./core/score
-import ./core/synth { Level }
+import ./core/synth { Amplitude }
 
 pub type Force = dynamics.Force
 pub type FullSwingMm = dynamics.FullSwingMm
@@ -82,7 +82,7 @@ pub type Band {
   conductor: Conductor,
   dynamics: Dynamics,
   figures: List<Figure>,
-  mix: [Level; max_span],
+  mix: [Amplitude; max_span],
 }
 
 // Makes a band with one figure for each part. This is the only call that allocates.
@@ -103,7 +103,7 @@ pub fn Band.new(take parts: List<Part>) -> Band fails OutOfOrder {
   // It depends on nothing but its parts, and each figure on nothing but its own.
   claim if succeeds {
     identical(result.conductor, Conductor.new())
-      and result.mix == [Level(0); max_span]
+      and result.mix == [Amplitude(0); max_span]
       and every i, part in old parts { identical(result.figures[i], Figure.new(part)) }
   }
 

@@ -40,7 +40,7 @@ pub fn Conductor.new() -> Conductor {
 pub fn Conductor.plan(self) -> Plan? {
   claim (result is none) == (not @knows_tempo() or @stillness.has_stopped or @is_overdue())
 
-  if @tracker.stage is :following and not @has_stopped() { @timing() } else { none }
+  if @tracker.stage is :following and not @has_stopped() { @tracked_plan() } else { none }
 }
 
 // A baton that has gone still is noticed soonest. One that moves without beating has stopped too,
@@ -49,7 +49,8 @@ fn Conductor.has_stopped(self) -> Bool {
   @stillness.has_stopped or 2 * @tracker.age > 3 * @tracker.period
 }
 
-fn Conductor.timing(self) -> Plan {
+// The plan that goes with the tracker's latest beat, whether or not the band should follow it.
+fn Conductor.tracked_plan(self) -> Plan {
   Plan { beat: @beat, age: @tracker.age, period: @tracker.period }
 }
 
@@ -81,9 +82,9 @@ pub fn Conductor.watch(edit self, reading: Reading, span: Span, figures: [Figure
   }
 
   // Only a beat moves the plan, and it takes the score as far as the figures can go.
-  claim if result is none { @timing() == (old self).timing() }
+  claim if result is none { @tracked_plan() == (old self).tracked_plan() }
   claim if result is some(beat) and @knows_tempo() {
-    (old self).leads_to(@timing(), beat.ago, figures)
+    (old self).leads_to(@tracked_plan(), beat.ago, figures)
   }
 
   found = @detector.read(reading, span)
@@ -98,11 +99,12 @@ pub fn Conductor.watch(edit self, reading: Reading, span: Span, figures: [Figure
   match verdict {
     :ignored => return none
     :first => {}
-    :locked => @beat = last_playable_beat(@timing(), figures, lateness: 0)
+    :locked => @beat = last_playable_beat(@tracked_plan(), figures, lateness: 0)
     // If a figure would be nearer to the next beat than to its own, the others wait for it. That
     // happens at a tempo that's too fast for its arms.
     :followed => {
-      @beat = min(@beat + 1, last_playable_beat(@timing(), figures, lateness: @tracker.period / 2))
+      furthest = last_playable_beat(@tracked_plan(), figures, lateness: @tracker.period / 2)
+      @beat = min(@beat + 1, furthest)
     }
   }
 
@@ -192,7 +194,7 @@ pub spec fn Conductor.time_left(self) -> Int {
 pub spec fn Conductor.plan_before(self, span: Int) -> Plan {
   require 0 <= span <= max_span
 
-  Plan { ..@timing(), age: @tracker.age - span }
+  Plan { ..@tracked_plan(), age: @tracker.age - span }
 }
 
 // Whether `plan` is the right one after a beat that happened `ago`.
@@ -269,7 +271,7 @@ pub proof fn ignores_forces(
 
   unfold Conductor.watch
   next = conductor.watched(reading, span, a)
-  plan = Plan { ..next.timing(), beat: conductor.beat }
+  plan = Plan { ..next.tracked_plan(), beat: conductor.beat }
   same_last_beat(plan, a, b, 0)
   same_last_beat(plan, a, b, plan.period / 2)
 }

@@ -6,7 +6,7 @@
 //   gravity.stet   finds its upward part, which is then smoothed.
 //   push.stet      finds a push that follows a dip.
 //   rest.stet      rules out a push that follows a rest, since that's a lift.
-//   timing.stet    finds the bottom of the swing within the push.
+//   placer.stet    finds the bottom of the swing within the push.
 //
 // On the side, motion.stet says whether the baton looks still, for the conductor to judge a stop.
 //
@@ -29,11 +29,11 @@ import ./acceleration { Acceleration, Reading, calm, clear_dip, strongest }
 import ./denoiser { Denoiser }
 import ./gravity { Gravity, turned_away }
 import ./motion { Motion }
+import ./placer { BeatPlacer }
 import ./push { PushFinder }
 import ./rest { RestTimer }
 import ./samples { Span, per_ms }
 import ./smoother { Smoother, smoothing_delay }
-import ./timing { Timing }
 
 pub type Detector {
   denoiser: Denoiser,
@@ -43,7 +43,7 @@ pub type Detector {
   upward: Smoother,
   pushes: PushFinder,
   rest: RestTimer,
-  timing: Timing,
+  placer: BeatPlacer,
   motion: Motion,
 }
 
@@ -54,7 +54,7 @@ pub fn Detector.new() -> Detector {
     upward: Smoother.new(),
     pushes: PushFinder.new(),
     rest: RestTimer.new(),
-    timing: Timing.new(),
+    placer: BeatPlacer.new(),
     motion: Motion.new(),
   }
 }
@@ -79,7 +79,7 @@ pub fn Detector.read(edit self, reading: Reading, span: Span) -> Int? {
   @motion.end_beat()
 
   // The denoiser lags by one reading.
-  @timing.place_beat(push, @denoiser.noise(), span) + span + smoothing_delay
+  @placer.place(push, @denoiser.noise(), span) + span + smoothing_delay
 }
 
 // Brings each measure of the baton up to date.
@@ -95,7 +95,7 @@ fn Detector.measure(edit self, reading: Reading, span: Span) {
   capped = @acceleration.clamp(-strongest, strongest)
   @upward.add(capped, span)
   @motion.add(reading, capped, @upward.value(), span)
-  @timing.add(@upward.value(), span)
+  @placer.add(@upward.value(), span)
 }
 
 // A slow bounce's dip is very gentle. It counts if the baton also feels light, which a sideways

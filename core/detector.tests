@@ -98,18 +98,18 @@ test "lifting the baton isn't a beat, and nor is turning it over" {
 }
 
 // A steady acceleration, in thousandths of g, for a tenth of a second.
-data Pulse { start: F64, level: Int }
+data Pulse { start: F64, upward: Int }
 
 // A dip, and then a push whose centre is at `time`.
 fn swing(time: F64, push: Int, dip: Int = -400) -> List<Pulse> {
-  [Pulse { start: time - 0.15, level: dip }, Pulse { start: time - 0.05, level: push }]
+  [Pulse { start: time - 0.15, upward: dip }, Pulse { start: time - 0.05, upward: push }]
 }
 
 // Returns each beat's time, to the nearest 20 ms.
 fn beats_in(pulses: [Pulse]) -> List<F64> {
   found = beats_found(6.0, 48, time => {
     pulse = pulses.first_where(pulse => pulse.start <= time < pulse.start + 0.1)
-    upright(i16(1000 + (pulse?.level else 0)))
+    upright(i16(1000 + (pulse?.upward else 0)))
   })
 
   found.map(time => (time * 50.0).round() / 50.0)
@@ -134,9 +134,9 @@ test "after a rest, a push is a beat only after a dip of 0.1 g, or a long one of
   expect beats_in(swing(1.0, 1000, dip: -95)).is_empty()
   expect beats_in(swing(1.0, 1000, dip: -110)) == [1.0]
 
-  (level, beats) = each((-45, 0), (-55, 1))
-  float = List.filled_by(8, i => Pulse { start: 1.55 + 0.05 * F64(i), level })
-  expect beats_in([Pulse { start: 1.95, level: 1000 }] + float).size == beats
+  (upward, beats) = each((-45, 0), (-55, 1))
+  float = List.filled_by(8, i => Pulse { start: 1.55 + 0.05 * F64(i), upward })
+  expect beats_in([Pulse { start: 1.95, upward: 1000 }] + float).size == beats
 }
 
 test "a dip counts only after the first 0.75 s" {
@@ -146,14 +146,14 @@ test "a dip counts only after the first 0.75 s" {
 
 // A push at `start`. From `since` until then, the baton feels a little too heavy to be at rest.
 fn unrested(start: F64, since: F64) -> List<Pulse> {
-  [Pulse { start, level: 1000 }]
+  [Pulse { start, upward: 1000 }]
     + List
-      .filled_by(30, i => Pulse { start: since + 0.05 * F64(i), level: 55 })
+      .filled_by(30, i => Pulse { start: since + 0.05 * F64(i), upward: 55 })
       .filter(pulse => pulse.start < start)
 }
 
 test "each dip allows one beat, which has to be over within 1.25 s" {
-  dip = [Pulse { start: 0.9, level: -400 }]
+  dip = [Pulse { start: 0.9, upward: -400 }]
   expect beats_in(dip + unrested(2.05, 1.0)) == [2.1]
   expect beats_in(dip + unrested(2.2, 1.0)).is_empty()
   expect beats_in(swing(1.0, 1000) + unrested(1.45, 1.05)) == [1.0]
@@ -161,14 +161,14 @@ test "each dip allows one beat, which has to be over within 1.25 s" {
 
 test "a push after a rest is a lift, and one after a short pause is a beat" {
   // The dip ends a rise, so the baton stops.
-  raised = [Pulse { start: 0.8, level: 400 }, Pulse { start: 0.9, level: -400 }]
-  expect beats_in(raised + [Pulse { start: 1.15, level: 1000 }]) == [1.2]
-  expect beats_in(raised + [Pulse { start: 1.3, level: 1000 }]).is_empty()
+  raised = [Pulse { start: 0.8, upward: 400 }, Pulse { start: 0.9, upward: -400 }]
+  expect beats_in(raised + [Pulse { start: 1.15, upward: 1000 }]) == [1.2]
+  expect beats_in(raised + [Pulse { start: 1.3, upward: 1000 }]).is_empty()
 }
 
 test "a dip that nothing stops is a fall and not a rest, unless it's very weak" {
-  (level, beats) = each((-400, 1), (-220, 1), (-140, 0))
-  expect beats_in([Pulse { start: 0.9, level }, Pulse { start: 1.8, level: 1000 }]).size == beats
+  (upward, beats) = each((-400, 1), (-220, 1), (-140, 0))
+  expect beats_in([Pulse { start: 0.9, upward }, Pulse { start: 1.8, upward: 1000 }]).size == beats
 }
 
 test "a slow, gentle swing isn't taken to have rested on its way down" {
@@ -176,13 +176,13 @@ test "a slow, gentle swing isn't taken to have rested on its way down" {
 }
 
 test "a wild reading can't stand in for a swing's push, or for its dip" {
-  (level, wild) = each((i16(600), i16(32_767)), (2000, -32_768))
-  is_dip_first = level < 1000
+  (upward, wild) = each((i16(600), i16(32_767)), (2000, -32_768))
+  is_dip_first = upward < 1000
   found = beats_found(3.0, 960, time => {
     if time == (if is_dip_first { 1.5 } else { 0.8 }) {
       upright(wild)
     } else {
-      upright(if 0.9 < time < 1.1 { level } else { 1000 })
+      upright(if 0.9 < time < 1.1 { upward } else { 1000 })
     }
   })
 

@@ -6,7 +6,7 @@ import ./dynamics { Force, Percent, scaled }
 import ./plan { Plan }
 import ./samples { Span, max_span }
 import ./score { Loudness, Note, Part, WindUpMs, is_in_order, max_wind_up }
-import ./synth { Level, Synth, longest, voice_count }
+import ./synth { Amplitude, Synth, longest, voice_count }
 
 pub const arm_count = 2
 
@@ -105,7 +105,7 @@ pub fn Figure.arms(self) -> [Lift; arm_count] {
 
   var arms = [Lift(0); arm_count]
   for index in @played()..@released() {
-    height = lift(@strokes.lands_in(index) * 1000 / @strokes.wind_up(index))
+    height = cam_height(@strokes.lands_in(index) * 1000 / @strokes.wind_up(index))
     arms[index % arm_count] = scaled(height, @strokes.force(index))
   }
 
@@ -114,7 +114,7 @@ pub fn Figure.arms(self) -> [Lift; arm_count] {
 
 // Takes the thousandths of a stroke that are left. A cam eases the arm up for three quarters of the
 // stroke, and then lets it fall.
-fn lift(left: Int) -> Lift {
+fn cam_height(left: Int) -> Lift {
   require 0 <= left <= 1000
 
   // The arm starts and ends on its instrument, and is clear of it for nearly all the time between.
@@ -150,7 +150,7 @@ pub fn Figure.step(edit self, plan: Plan?, span: Span, level: Percent = 100) {
 }
 
 // Adds the sound of the latest span to `mix`.
-pub fn Figure.render(edit self, edit mix: [Level]) {
+pub fn Figure.render(edit self, edit mix: [Amplitude]) {
   require mix.size <= max_span
   claim @part == old @part and @strokes == old @strokes and @strikes == old @strikes
   claim @synth.is_older_than(old @synth, mix.size)
@@ -312,7 +312,7 @@ pub spec fn Figure.holds_arms_at(self, heights: [Lift; arm_count]) -> Bool {
     arm = index % arm_count
     if index < @released() {
       left = @strokes.countdowns[arm] * 1000 / @strokes.wind_ups[arm]
-      heights[arm] == scaled(lift(left), @strokes.forces[arm])
+      heights[arm] == scaled(cam_height(left), @strokes.forces[arm])
     } else {
       heights[arm] == 0
     }

@@ -48,18 +48,18 @@ test "with no plan, released strokes land and no others start" {
 }
 
 test "the sound starts where the stroke lands" {
-  var figure = figure_with(10, [0]), mix = [Level(0); 960]
+  var figure = figure_with(10, [0]), mix = [Amplitude(0); 960]
   figure.step(Plan { beat: 0, age: -700, period: 24_000 }, 960)
   figure.render(edit mix)
 
   // The wave starts from zero, so its first sample is silent too.
-  expect mix.find_where(level => level != 0) == 701
+  expect mix.find_where(sample => sample != 0) == 701
 }
 
 test "an arm rises to its full height and falls back, without a jump" {
-  expect lift(1000) == 0 and lift(250) == full_lift and lift(0) == 0
-  for left in 0..250 { expect 0 <= lift(left + 1) - lift(left) <= 8 }
-  for left in 250..1000 { expect 0 <= lift(left) - lift(left + 1) <= 4 }
+  expect cam_height(1000) == 0 and cam_height(250) == full_lift and cam_height(0) == 0
+  for left in 0..250 { expect 0 <= cam_height(left + 1) - cam_height(left) <= 8 }
+  for left in 250..1000 { expect 0 <= cam_height(left) - cam_height(left + 1) <= 4 }
 }
 
 test "the arms take turns, and each is at the top a quarter of a wind-up before its note" {

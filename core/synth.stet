@@ -16,10 +16,10 @@ pub const longest = 2000 * per_ms
 // A sum of samples. It saturates, but only far above what a speaker can play.
 const loudest = 1 << 30
 
-pub type Level = i32 where -loudest <= it <= loudest
+pub type Amplitude = i32 where -loudest <= it <= loudest
 
-// `ratio` is its frequency as a percentage of the note's, or 0 for noise. `peak` is its level at
-// the start of a note of full loudness.
+// `ratio` is its frequency as a percentage of the note's, or 0 for noise. `peak` is its amplitude
+// at the start of a note of full loudness.
 data Partial { ratio: Int, peak: Int, length: Int }
   where 0 <= ratio <= 1000 and 0 <= peak <= 8192 and per_ms <= length <= longest
 
@@ -85,7 +85,7 @@ pub fn Synth.start(edit self, note: Note, offset: Int, force: Force = 100) {
 }
 
 // Adds the next span of sound to `mix`.
-pub fn Synth.render(edit self, edit mix: [Level]) {
+pub fn Synth.render(edit self, edit mix: [Amplitude]) {
   require mix.size <= max_span
   claim @started == old @started
   claim @is_older_than(old self, mix.size)
@@ -98,7 +98,7 @@ pub fn Synth.render(edit self, edit mix: [Level]) {
   }
 }
 
-simd fn add_partial(edit mix: [Level], voice: Voice, partial: Partial) {
+simd fn add_partial(edit mix: [Amplitude], voice: Voice, partial: Partial) {
   require mix.size <= max_span
   claim cost.steps() <= max_span + 10
 
@@ -141,13 +141,13 @@ inline fn noise(age: u32) -> Wave {
 
 // `left` runs from 2^30 down to 0 as a partial fades. The envelope is its fourth power, which falls
 // much as a real decay does, but ends at exactly zero.
-inline fn mixed(level: Level, wave: Wave, left: u32, peak: i32) -> Level {
+inline fn mixed(sum: Amplitude, wave: Wave, left: u32, peak: i32) -> Amplitude {
   require 0 <= peak <= 8192
 
   linear = i32(min(left >> 15, 32_768))
   squared = (linear * linear) >> 15
   envelope = (squared * squared) >> 15
-  (level + ((((wave * envelope) >> 15) * peak) >> 15)).clamp(-loudest, loudest)
+  (sum + ((((wave * envelope) >> 15) * peak) >> 15)).clamp(-loudest, loudest)
 }
 
 // How much of one of the latest notes has been rendered, by its position in `started`.

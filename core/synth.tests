@@ -1,13 +1,13 @@
 import ./samples { Span }
 import ./score { Loudness, Pitch }
 
-fn rendered(edit synth: Synth, size: Size, span: Span) -> List<Level> {
-  var out = List<Level>.filled(size, 0)
+fn rendered(edit synth: Synth, size: Size, span: Span) -> List<Amplitude> {
+  var out = List<Amplitude>.filled(size, 0)
   for at in 0..size by span { synth.render(edit out[at..min(at + span, size)]) }
   out
 }
 
-fn sound_of(instrument: Instrument, note: Note, size: Size) -> List<Level> {
+fn sound_of(instrument: Instrument, note: Note, size: Size) -> List<Amplitude> {
   var synth = Synth.new(instrument)
   synth.start(note, 0)
   rendered(edit synth, size, 240)
@@ -45,8 +45,8 @@ test "a note matches the plain version closely, however it's cut up" (
 ) {
   var synth = Synth.new(instrument)
   synth.start(note, offset)
-  for at, level in rendered(edit synth, 2000, span) {
-    expect (F64(level) - plain_sample(instrument, note, at - offset)).abs() < 8.0
+  for at, sample in rendered(edit synth, 2000, span) {
+    expect (F64(sample) - plain_sample(instrument, note, at - offset)).abs() < 8.0
   }
 }
 
@@ -57,7 +57,7 @@ test "a note matches the plain version to its end, and is then silent" {
     expect (F64(sound[at]) - plain_sample(instrument, note, at)).abs() < 8.0
   }
 
-  expect sound[2000 * per_ms..].all(level => level == 0)
+  expect sound[2000 * per_ms..].all(sample => sample == 0)
 }
 
 test "the A above middle C rings at 440 Hz" {
@@ -85,7 +85,9 @@ test "notes ring together, and a ninth replaces the oldest" {
   for note in notes { synth.start(note, 0) }
 
   alone = notes[1..].map(note => sound_of(:bell, note, 500))
-  for at, level in rendered(edit synth, 500, 240) { expect level == alone.sum(sound => sound[at]) }
+  for at, sample in rendered(edit synth, 500, 240) {
+    expect sample == alone.sum(sound => sound[at])
+  }
 }
 
 test "no instrument is louder than a quarter of full scale" {

@@ -16,7 +16,7 @@ pub type Stage = idle | counting | following
 pub type Verdict = ignored | first | locked | followed
 
 // A beat is early or late if it's more than a quarter of a period off.
-type Timing = on_time | early | late
+type Punctuality = on_time | early | late
 
 pub type Tracker {
   pub readonly stage: Stage = :idle,
@@ -25,11 +25,11 @@ pub type Tracker {
   pub readonly period: Period = max_period,
   // How much earlier the filter puts that beat than it was heard.
   correction: BeatAge = 0,
-  // The beats left until an ignored beat is forgotten.
-  doubt: Int = 0,
-  // The latest beat's timing. One that gave the tempo is on time by it.
-  latest: Timing = :on_time,
-} where 0 <= doubt <= 2
+  // The beats left until a wobble is forgotten.
+  wobble_memory: Int = 0,
+  // How the latest beat fell. One that gave the tempo is on time by it.
+  latest: Punctuality = :on_time,
+} where 0 <= wobble_memory <= 2
   // The filter's estimate of a beat is never more than 150 ms from when it was heard.
   claim @since_beat() >= 0 and @correction.abs() <= 150 * per_ms
   claim @stage is :following or (@period == max_period and @correction == 0)
@@ -57,15 +57,15 @@ pub fn Tracker.hear(edit self, delay: Delay, had_gone_still: Bool = false) -> Ve
   claim if result is :locked { old @stage is :counting }
   claim if result is :followed { old @stage is :following }
   claim if result is :ignored {
-    self == Tracker { ..old self, doubt: @doubt }
+    self == Tracker { ..old self, wobble_memory: @wobble_memory }
   } else {
     @since_beat() == delay and @stage == if result is :first { :counting } else { :following }
   }
 
   // A wobble is remembered for the rest of its beat, and for all of the next.
-  claim @doubt == match result {
-    :ignored => if (old self).is_too_soon(delay) { old @doubt } else { 2 }
-    :followed => max(old @doubt - 1, 0)
+  claim @wobble_memory == match result {
+    :ignored => if (old self).is_too_soon(delay) { old @wobble_memory } else { 2 }
+    :followed => max(old @wobble_memory - 1, 0)
     :first | :locked => 0
   }
 
@@ -75,7 +75,7 @@ pub fn Tracker.hear(edit self, delay: Delay, had_gone_still: Bool = false) -> Ve
   spec miss = measured - old @period
   spec is_jitter = 4 * miss.abs() <= old @period
   spec is_second = if miss < 0 {
-    old @latest is :early or old @doubt > 0
+    old @latest is :early or old @wobble_memory > 0
   } else {
     old @latest is :late
   }
@@ -119,18 +119,18 @@ pub fn Tracker.hear(edit self, delay: Delay, had_gone_still: Bool = false) -> Ve
   }
 
   // One beat that's far too early is a wobble, but a second soon after means a much faster tempo.
-  if 5 * gap < 3 * @period and @doubt == 0 {
-    @doubt = 2
+  if 5 * gap < 3 * @period and @wobble_memory == 0 {
+    @wobble_memory = 2
     return :ignored
   }
 
   error = gap - @period
-  timing = timing_of(error, @period)
-  if timing is :on_time {
+  punctuality = punctuality_of(error, @period)
+  if punctuality is :on_time {
     @correction = error / 4
     @period += error * 3 / 8
     @latest = :on_time
-  } else if timing == @latest or (timing is :early and @doubt > 0) {
+  } else if punctuality == @latest or (punctuality is :early and @wobble_memory > 0) {
     // A second beat that's off the same way means a new tempo, and counting starts afresh.
     @correction = 0
     @period = gap
@@ -138,15 +138,15 @@ pub fn Tracker.hear(edit self, delay: Delay, had_gone_still: Bool = false) -> Ve
   } else {
     // One alone says nothing about the tempo, but the hand may go on from it.
     @correction = 0
-    @latest = timing
+    @latest = punctuality
   }
 
   @age = delay + @correction
-  if @doubt > 0 { @doubt -= 1 }
+  if @wobble_memory > 0 { @wobble_memory -= 1 }
   :followed
 }
 
-fn timing_of(error: Int, period: Period) -> Timing {
+fn punctuality_of(error: Int, period: Period) -> Punctuality {
   if error < -period / 4 { :early } else if error > period / 4 { :late } else { :on_time }
 }
 
@@ -159,7 +159,7 @@ pub fn Tracker.is_hurried(self, delay: Delay) -> Bool {
 }
 
 // Whether the latest beat was on time, with no wobble before or after it.
-pub spec fn Tracker.is_steady(self) -> Bool { @latest is :on_time and @doubt == 0 }
+pub spec fn Tracker.is_steady(self) -> Bool { @latest is :on_time and @wobble_memory == 0 }
 
 // These say what a beat that happened `delay` ago is, with the numbers that NOTES.md gives.
 
@@ -184,5 +184,5 @@ spec fn Tracker.is_too_soon(self, delay: Int) -> Bool {
 }
 
 spec fn Tracker.is_wobble(self, delay: Int) -> Bool {
-  @stage is :following and 100 * (@age - delay) < 60 * @period and @doubt == 0
+  @stage is :following and 100 * (@age - delay) < 60 * @period and @wobble_memory == 0
 }

@@ -1,5 +1,9 @@
-// Remembers the baton's last few seconds, to measure how high it rose between two beats. A beat is
-// only noticed well after it fell, so a swing can't be added up as it goes.
+// Remembers the last few seconds of the baton's upward acceleration. A beat is only noticed well
+// after it fell, so nothing that depends on its time can be added up as it goes.
+//
+// The conductor keeps a trail to measure how high the baton rose between two beats. placer.stet
+// keeps another, of the smoothed acceleration, to time a beat by its push's edges and by the
+// baton's speed.
 
 import cost
 import ./acceleration { Acceleration, hardest }
@@ -134,12 +138,12 @@ pub fn Trail.speed_at_end(self, start: Int, end: Int) -> Int {
   moment / length
 }
 
-// Returns how long ago the acceleration rose past `level`, to stay above it until `until` ago.
-pub fn Trail.time_above(self, level: Acceleration, until: Int) -> Int {
+// Returns how long ago the acceleration rose past `threshold`, to stay above it until `until` ago.
+pub fn Trail.time_above(self, threshold: Acceleration, until: Int) -> Int {
   require 0 <= until <= max_period
   claim 0 <= result <= max_period + 4 * slice
 
-  edge = level * slice
+  edge = threshold * slice
   var back = max(until - @filled, 0) / slice
   while back < most_slices and @boost_at(back + 1) > edge { back += 1 }
 

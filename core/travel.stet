@@ -18,6 +18,8 @@ const least_fall = 16 * cm_per_s
 // The start of a gentle lift can pass for a rest, and then its end looks like a fall. So without a
 // real dip, a fall has to be faster.
 const least_gentle_fall = 40 * cm_per_s
+
+// In thousandths of g.
 const real_dip = 200
 
 // A slower baton may be taken to be stationary. That error is too small to make a fall, or hide
@@ -27,8 +29,8 @@ const least_motion = 7 * cm_per_s
 // The slowest hand gains more than this as it turns at a beat.
 const least_turn = 55 * cm_per_s
 
-// The baton is steady while it feels this close to 1 g, and it's judged once it has settled. That's
-// sooner than rest.stet would call it rested.
+// The baton is steady while it feels within 0.08 g of 1 g, and it's judged once it has settled.
+// That's sooner than rest.stet would call it rested.
 const steady = 80
 const settling_time = 150 * per_ms
 
@@ -40,6 +42,10 @@ const averaging_time = 100 * per_ms
 const fading_time = 600 * per_ms
 
 type Speed = Int where -top_speed <= it <= top_speed
+
+// This is far more than any reading can add, and only keeps the sums from overflowing.
+type SpeedChange = Int where -(1 << 50) <= it <= 1 << 50
+
 type Time = Int where 0 <= it <= max_period
 type Coordinate = Int where -32_768 <= it <= 32_767
 type Component = Int where -10 * unit <= it <= 10 * unit
@@ -61,10 +67,15 @@ fn Scale.gravity(self) -> Weight {
   one_g * unit + error - error.clamp(-slack, slack)
 }
 
-// Whether a baton that feels this on average is neither gaining speed nor losing it. A sensor
-// that's still unknown is allowed to be further off.
+// A baton is balanced within 0.025 g of what's learned. Until the sensor has been watched for
+// `learning_time`, it's allowed 0.04 g.
+const balance = 25 * unit
+const early_balance = 40 * unit
+const learning_time = 200 * per_ms
+
+// Whether a baton that feels this on average is neither gaining speed nor losing it.
 fn Scale.is_balanced(self, weight: Weight) -> Bool {
-  (weight - @learned).abs() <= (if @time < 200 * per_ms { 40 } else { 25 }) * unit
+  (weight - @learned).abs() <= if @time < learning_time { early_balance } else { balance }
 }
 
 // This is the mean of all the rests so far, until they add up to a few seconds.
@@ -86,7 +97,7 @@ type Leg {
   // How far off the speed may be, which grows with hard motion.
   margin: Speed = 0,
   // How much of a fall could be only the baton turning, as it does on a pivoting arm.
-  doubt: Speed = 0,
+  turn_error: Speed = 0,
   // Whether it has dipped since its latest push, and whether it has pushed since it last settled.
   has_dipped: Bool = false,
   has_pushed: Bool = false,
@@ -94,32 +105,39 @@ type Leg {
   is_from_bottom: Bool = false,
 }
 
-// Takes the change in speed, and how far it may be too low.
-fn Leg.add(edit self, boost: Int, doubt: Int, span: Span) {
-  require -(1 << 50) <= boost <= 1 << 50, 0 <= doubt <= 1 << 50
+// Takes the change in speed, and how much too low a turn of the baton may have made it.
+fn Leg.add(edit self, boost: SpeedChange, turn_error: SpeedChange, span: Span) {
+  require turn_error >= 0
 
   @speed = (@speed + boost).clamp(-top_speed, top_speed)
   @lowest = min(@lowest, @speed)
   @mean = approach(@mean, @speed, span, @time)
   @time = min(@time + span, max_period)
-  @doubt = min(@doubt + doubt, top_speed)
+  @turn_error = min(@turn_error + turn_error, top_speed)
+  @margin = max(@margin, margin_for(@speed, span))
+}
 
-  // This is a quarter of the speed, or more if readings are far enough apart to miss a push's peak.
-  @margin = max(@margin, @speed.abs() * (max(span, 5 * per_ms) + 15 * per_ms) / (80 * per_ms))
+// A speed may be off by a quarter if readings come at least every `fine_span`. Those that are
+// further apart can miss a push's peak, so each `coarse_step` beyond that adds another quarter.
+const fine_span = 5 * per_ms
+const coarse_step = 20 * per_ms
+
+fn margin_for(speed: Speed, span: Span) -> Int {
+  speed.abs() * (coarse_step + max(span - fine_span, 0)) / (4 * coarse_step)
 }
 
 // Noise keeps adding up, so it takes less to keep a course than to begin it.
 fn Leg.course(self, before: Course, is_balanced: Bool) -> Course {
   // A dip with no push can't be a swing or a lift from the elbow, so it's trusted at any slant.
-  doubt = if @has_dipped and not @has_pushed { 0 } else { @doubt }
-  fall = max(if @has_dipped { least_fall } else { least_gentle_fall }, @margin) + doubt
+  turn_error = if @has_dipped and not @has_pushed { 0 } else { @turn_error }
+  fall = max(if @has_dipped { least_fall } else { least_gentle_fall }, @margin) + turn_error
   if -@speed > (if before is :falling { fall * 2 / 3 } else { fall }) { return :falling }
 
   // An arm that has just slowed sharply is likelier to have stopped than to be moving still.
   if not @has_dipped {
     motion = max(least_motion, @margin)
     if @speed > (if before is :rising { least_motion } else { motion }) { return :rising }
-    if -@speed > motion + doubt { return :drifting }
+    if -@speed > motion + turn_error { return :drifting }
   }
 
   if is_balanced { :stationary } else { :drifting }
@@ -198,7 +216,7 @@ fn Travel.settle(edit self, course: Course, span: Span) {
     @scale.learn(@weight, span)
     if @steady_for > longest_coast { @is_new = false }
   } else if course is :rising {
-    @leg.doubt = 0
+    @leg.turn_error = 0
     @leg.has_pushed = false
 
     // A hand that was already waving came down as fast as it's now going up.
@@ -225,6 +243,13 @@ pub fn Travel.end_beat(edit self) {
 
   // However wrong the sum was, a beat leaves the baton on its way up, or at rest.
   speed = (@leg.speed - error).clamp(0, top_speed)
-  @leg = Leg { speed, margin, doubt: @leg.doubt / 2, has_pushed: true, is_from_bottom: is_bottom }
+  @leg = Leg {
+    speed,
+    margin,
+    turn_error: @leg.turn_error / 2,
+    has_pushed: true,
+    is_from_bottom: is_bottom,
+  }
+
   @is_new = false
 }

@@ -1,7 +1,7 @@
 // Runs a band as a user would, and records what it did. Times are in seconds.
 
 import ../clockwork { Band, FullSwingMm, Note, Part, Reading, State, WindUpMs }
-import ../core/synth { Level, Synth }
+import ../core/synth { Amplitude, Synth }
 import ../waving { Hand }
 import ./times { seconds }
 
@@ -100,7 +100,7 @@ fn Stage.plain_level(self) -> Int {
 // Every step also checks the rules that hold whatever the baton does.
 pub fn Stage.step(edit self, reading: Reading, size: Size = span) {
   // The buffer isn't silent to begin with, since the band has to overwrite all of it.
-  var audio = [i16(1); 960], echo = [Level(0); 960]
+  var audio = [i16(1); 960], echo = [Amplitude(0); 960]
   frame = @band.step(reading, edit audio[..size])
   @state = frame.state
   @expected = frame.next_beat_in.map(time => seconds(@now + time))
@@ -148,7 +148,7 @@ pub fn Stage.step(edit self, reading: Reading, size: Size = span) {
   }
 
   // What's heard is just the strikes that were reported, each on its part's instrument.
-  expect audio[..size] == echo[..size].map(level => i16(level.clamp(-32_768, 32_767)))
+  expect audio[..size] == echo[..size].map(sum => i16(sum.clamp(-32_768, 32_767)))
   @sound.extend(audio[..size])
   @now += size
 }

@@ -15,26 +15,26 @@ const least_lean = 7 * per_ms
 // A time before the latest reading.
 type Ago = Int where 0 <= it <= max_period
 
-pub type Timing {
+pub type BeatPlacer {
   // The smoothed upward acceleration, and its latest two values.
-  levels: Trail,
+  trail: Trail,
   recent: [Capped; 2] = [0, 0],
   // This stops counting once the beat is too long ago to have begun the current swing.
   since_beat: Ago = max_period,
 }
 
-pub fn Timing.new() -> Timing { Timing { levels: Trail.new() } }
+pub fn BeatPlacer.new() -> BeatPlacer { BeatPlacer { trail: Trail.new() } }
 
 // Takes the smoothed upward acceleration, and how long it lasts.
-pub fn Timing.add(edit self, level: Capped, span: Span) {
-  @levels.add(level, span)
-  @recent = [@recent[1], level]
+pub fn BeatPlacer.add(edit self, upward: Capped, span: Span) {
+  @trail.add(upward, span)
+  @recent = [@recent[1], upward]
   @since_beat = min(@since_beat + span, max_period)
 }
 
 // Takes a push that has just fallen to a quarter of its peak, and returns how long ago its beat
 // was. `noise` is the sensor's standard deviation.
-pub fn Timing.place_beat(edit self, push: Push, noise: Capped, span: Span) -> Ago {
+pub fn BeatPlacer.place(edit self, push: Push, noise: Capped, span: Span) -> Ago {
   require push.peak > 0, push.weight > 0
   claim result <= push.age
   claim cost.steps() <= 1000
@@ -50,7 +50,7 @@ pub fn Timing.place_beat(edit self, push: Push, noise: Capped, span: Span) -> Ag
   // sensor that reads a little off upsets the speed, so it's trusted only near the lean.
   var shift = lean, evidence = lean
   if centre + min_period <= @since_beat < max_period {
-    turn = @levels.speed_at_end(@since_beat + span / 2, centre + span / 2) / push.peak
+    turn = @trail.speed_at_end(@since_beat + span / 2, centre + span / 2) / push.peak
     shift = turn.clamp(min(lean * 3 / 2, 0), max(lean * 3 / 2, 0))
 
     // Two signs that agree count for more than one.
@@ -64,13 +64,13 @@ pub fn Timing.place_beat(edit self, push: Push, noise: Capped, span: Span) -> Ag
   @since_beat
 }
 
-// Returns how long ago the latest push rose past `level`, and how long ago it fell back.
-fn Timing.edges(self, centre: Ago, level: Capped, span: Span) -> (Int, Int) {
+// Returns how long ago the latest push rose past `threshold`, and how long ago it fell back.
+fn BeatPlacer.edges(self, centre: Ago, threshold: Capped, span: Span) -> (Int, Int) {
   claim -max_span <= result.0 <= max_period + 4 * max_span and 0 <= result.1 <= max_span
 
   (before, now) = (@recent[0], @recent[1])
-  end = if before > level >= now { span * (level - now) / (before - now) } else { 0 }
-  (@levels.time_above(level, centre) - span / 2, end)
+  end = if before > threshold >= now { span * (threshold - now) / (before - now) } else { 0 }
+  (@trail.time_above(threshold, centre) - span / 2, end)
 }
 
 // Whether a lean is over about three standard deviations of what noise would give. Noise moves an
