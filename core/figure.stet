@@ -132,7 +132,7 @@ fn cam_height(left: Int) -> Lift {
 }
 
 // Moves on by one span. With no plan, the figure only finishes the strokes that are under way.
-pub fn Figure.step(edit self, plan: Plan?, span: Span, level: Percent = 100) {
+pub fn Figure.step(edit self, plan: Plan?, span: Span, level: Percent) {
   claim @continues(old self, span)
   claim @obeys(old self, plan, span)
   claim @plays_at(old self, level)

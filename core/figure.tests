@@ -15,7 +15,11 @@ fn figure_with(wind_up_ms: WindUpMs, ticks: [u32]) -> Figure {
 fn landings(edit figure: Figure, span: Span, stop: Int = 96_000) -> List<Int> {
   var times = List<Int>(), now = 0
   while now < 96_000 {
-    figure.step(if now < stop { Plan { beat: -1, age: now, period: 24_000 } } else { none }, span)
+    figure.step(
+      if now < stop { Plan { beat: -1, age: now, period: 24_000 } } else { none },
+      span,
+      level: 100,
+    )
     for slot in figure.strikes {
       if slot is some(strike) { times.push(now + strike.offset) }
     }
@@ -49,7 +53,7 @@ test "with no plan, released strokes land and no others start" {
 
 test "the sound starts where the stroke lands" {
   var figure = figure_with(10, [0]), mix = [Amplitude(0); 960]
-  figure.step(Plan { beat: 0, age: -700, period: 24_000 }, 960)
+  figure.step(Plan { beat: 0, age: -700, period: 24_000 }, 960, level: 100)
   figure.render(edit mix)
 
   // The wave starts from zero, so its first sample is silent too.
@@ -66,7 +70,7 @@ test "the arms take turns, and each is at the top a quarter of a wind-up before 
   var figure = figure_with(100, [0, 240]), arms_at = Map<Int, [Lift; 2]>()
   for now in 0..48_000 by 240 {
     arms_at[now] = figure.arms()
-    figure.step(Plan { beat: -1, age: now, period: 24_000 }, 240)
+    figure.step(Plan { beat: -1, age: now, period: 24_000 }, 240, level: 100)
   }
 
   expect arms_at.get(22_800) == [full_lift, 0] and arms_at.get(34_800) == [0, full_lift]
@@ -82,7 +86,7 @@ fn strokes_with(edit figure: Figure, changes: [(Int, WindUpMs)]) -> List<(Int, I
       if time == now { figure.set_wind_up(ms) }
     }
 
-    figure.step(Plan { beat: -1, age: now, period: 24_000 }, 240)
+    figure.step(Plan { beat: -1, age: now, period: 24_000 }, 240, level: 100)
     releases.grow_to(figure.released(), now)
     for slot in figure.strikes {
       if slot is some(strike) { strokes.push((releases[strike.index], now + strike.offset)) }
@@ -107,7 +111,7 @@ test "a shorter wind-up doesn't let a note overtake a late one" {
 
 test "the time that a note needs allows for a slower stroke ahead of it" {
   var figure = figure_with(1500, [0, 4800])
-  figure.step(Plan { beat: -1, age: 0, period: 24_000 }, 240)
+  figure.step(Plan { beat: -1, age: 0, period: 24_000 }, 240, level: 100)
   (ms, needed) = each((100, 71_760), (1495, 71_760), (1500, 72_000), (2000, 96_000))
   figure.set_wind_up(ms)
   expect figure.time_needed() == needed
@@ -119,8 +123,8 @@ test "an arm that's under way goes on as it would have, whatever wind-up is give
   for now in 0..24_240 by 240 {
     if now == 9600 { figure.set_wind_up(ms) }
     expect figure.arms() == plain.arms()
-    figure.step(Plan { beat: -1, age: now, period: 24_000 }, 240)
-    plain.step(Plan { beat: -1, age: now, period: 24_000 }, 240)
+    figure.step(Plan { beat: -1, age: now, period: 24_000 }, 240, level: 100)
+    plain.step(Plan { beat: -1, age: now, period: 24_000 }, 240, level: 100)
   }
 
   expect figure.is_finished()

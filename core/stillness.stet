@@ -33,7 +33,7 @@ pub fn Stillness.new() -> Stillness { Stillness {} }
 // Whether the baton had already been still too long, `delay` ago.
 pub fn Stillness.had_stopped(self, delay: Int) -> Bool { @has_stopped and @stopped_for >= delay }
 
-pub fn Stillness.observe(edit self, is_still: Bool, span: Span, is_sinking: Bool = false) {
+pub fn Stillness.observe(edit self, is_still: Bool, span: Span, is_sinking: Bool) {
   if @has_stopped { @stopped_for = min(@stopped_for + span, max_period) }
   if not is_still {
     @current = 0
@@ -51,7 +51,7 @@ pub fn Stillness.observe(edit self, is_still: Bool, span: Span, is_sinking: Bool
 // Twice the longest spell leaves room to slow down. The total counts too, since noise can break one
 // spell into many short ones. A hurried beat's spells were cut short, and the hand may make up for
 // them in the next, so they don't lower the limit.
-pub fn Stillness.start_beat(edit self, was_hurried: Bool = false) {
+pub fn Stillness.start_beat(edit self, was_hurried: Bool) {
   usual = min(max(2 * @longest, @total), max_period)
   self = Stillness { allowed: if was_hurried { max(usual, @allowed) } else { usual } }
 }

@@ -1,8 +1,8 @@
 fn Stillness.keep_still(edit self, ms: Int) {
-  for _ in 0..ms { @observe(true, per_ms) }
+  for _ in 0..ms { @observe(true, per_ms, is_sinking: false) }
 }
 
-fn Stillness.move(edit self) { @observe(false, per_ms) }
+fn Stillness.move(edit self) { @observe(false, per_ms, is_sinking: false) }
 
 test "a still spell is a stop once it's 150 ms more than twice the longest in the beat before" {
   var stillness = Stillness.new()
@@ -12,7 +12,7 @@ test "a still spell is a stop once it's 150 ms more than twice the longest in th
     stillness.move()
   }
 
-  stillness.start_beat()
+  stillness.start_beat(was_hurried: false)
   stillness.keep_still(limit)
   expect not stillness.has_stopped
   stillness.keep_still(1)
@@ -26,7 +26,7 @@ test "if the spells in the beat before add up to over twice the longest, their t
     stillness.move()
   }
 
-  stillness.start_beat()
+  stillness.start_beat(was_hurried: false)
   stillness.keep_still(950)
   expect not stillness.has_stopped
   stillness.keep_still(1)
@@ -73,7 +73,7 @@ test "a stop lasts until the next beat, even if the baton moves" {
   stillness.keep_still(200)
   stillness.move()
   expect stillness.has_stopped
-  stillness.start_beat()
+  stillness.start_beat(was_hurried: false)
   expect not stillness.has_stopped
 }
 
@@ -88,12 +88,12 @@ test "a hurried beat's short spell doesn't lower the limit, until the beat after
   var stillness = Stillness.new()
   (is_later, limit) = each((false, 750), (true, 350))
   stillness.keep_still(300)
-  stillness.start_beat()
+  stillness.start_beat(was_hurried: false)
   stillness.keep_still(100)
   stillness.start_beat(was_hurried: true)
   if is_later {
     stillness.keep_still(100)
-    stillness.start_beat()
+    stillness.start_beat(was_hurried: false)
   }
 
   stillness.keep_still(limit)
@@ -105,9 +105,9 @@ test "a hurried beat's short spell doesn't lower the limit, until the beat after
 test "a long pause is forgotten after one beat without a still spell" {
   var stillness = Stillness.new()
   stillness.keep_still(10_000)
-  stillness.start_beat()
+  stillness.start_beat(was_hurried: false)
   stillness.move()
-  stillness.start_beat()
+  stillness.start_beat(was_hurried: false)
   stillness.keep_still(151)
   expect stillness.has_stopped
 }
@@ -126,12 +126,12 @@ test "a hand that's still as long in every beat hasn't stopped, wherever noise b
   for index, blips in beats {
     for ms in 0..still_ms {
       is_broken = blips.any(place => 0 <= ms - place * still_ms / 1000 < 20)
-      stillness.observe(not is_broken, per_ms)
+      stillness.observe(not is_broken, per_ms, is_sinking: false)
     }
 
     // The first spell is the count-in's, when there's nothing to stop.
     expect index == 0 or not stillness.has_stopped
     stillness.move()
-    stillness.start_beat()
+    stillness.start_beat(was_hurried: false)
   }
 }

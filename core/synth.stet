@@ -74,7 +74,7 @@ pub fn Synth.new(instrument: Instrument) -> Synth {
 }
 
 // Starts a note `offset` samples into the next span that's rendered.
-pub fn Synth.start(edit self, note: Note, offset: Int, force: Force = 100) {
+pub fn Synth.start(edit self, note: Note, offset: Int, force: Force) {
   require 0 <= offset < max_span
   claim @started == old @started + [note]
   claim @voices[old @next] == Voice { note, force, age: -offset }

@@ -9,7 +9,7 @@ fn rendered(edit synth: Synth, size: Size, span: Span) -> List<Amplitude> {
 
 fn sound_of(instrument: Instrument, note: Note, size: Size) -> List<Amplitude> {
   var synth = Synth.new(instrument)
-  synth.start(note, 0)
+  synth.start(note, 0, force: 100)
   rendered(edit synth, size, 240)
 }
 
@@ -44,7 +44,7 @@ test "a note matches the plain version closely, however it's cut up" (
   span: Span,
 ) {
   var synth = Synth.new(instrument)
-  synth.start(note, offset)
+  synth.start(note, offset, force: 100)
   for at, sample in rendered(edit synth, 2000, span) {
     expect (F64(sample) - plain_sample(instrument, note, at - offset)).abs() < 8.0
   }
@@ -82,7 +82,7 @@ test "noise is spread evenly over the whole range, and one sample doesn't predic
 test "notes ring together, and a ninth replaces the oldest" {
   var synth = Synth.new(:bell)
   notes = List.filled_by(9, i => Note { tick: 0, pitch: 60 + i })
-  for note in notes { synth.start(note, 0) }
+  for note in notes { synth.start(note, 0, force: 100) }
 
   alone = notes[1..].map(note => sound_of(:bell, note, 500))
   for at, sample in rendered(edit synth, 500, 240) {

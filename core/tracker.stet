@@ -50,7 +50,7 @@ pub fn Tracker.advance(edit self, span: Span) {
 
 // Takes in a beat that happened `delay` ago. `had_gone_still` says that the baton had been still
 // for too long by then.
-pub fn Tracker.hear(edit self, delay: Delay, had_gone_still: Bool = false) -> Verdict {
+pub fn Tracker.hear(edit self, delay: Delay, had_gone_still: Bool) -> Verdict {
   // Which beats count, and what each of them is.
   claim (result is :first) == (old self).starts_over(delay, had_gone_still)
   claim (result is :ignored) == (old self).ignores(delay, had_gone_still)

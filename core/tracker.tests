@@ -9,21 +9,21 @@ fn Tracker.wait(edit self, ms: Int) {
 
 fn Tracker.beat_after(edit self, ms: Int) -> Verdict {
   @wait(ms)
-  @hear(0)
+  @hear(0, had_gone_still: false)
 }
 
 fn following(period_ms: Int) -> Tracker {
   var tracker = Tracker.new()
-  _ = tracker.hear(0)
+  _ = tracker.hear(0, had_gone_still: false)
   _ = tracker.beat_after(period_ms)
   tracker
 }
 
 test "two beats give the tempo, however late each was noticed" {
   var tracker = Tracker.new()
-  expect tracker.hear(100 * per_ms) == :first
+  expect tracker.hear(100 * per_ms, had_gone_still: false) == :first
   tracker.wait(430)
-  expect tracker.hear(30 * per_ms) == :locked
+  expect tracker.hear(30 * per_ms, had_gone_still: false) == :locked
   expect tracker.time_to_next_beat() == 470 * per_ms
 }
 
@@ -111,7 +111,7 @@ test "a beat after a long stillness begins a count-in, however soon, and later o
 
 test "a long stillness between the two beats of a count-in isn't a stop" {
   var tracker = Tracker.new()
-  expect tracker.hear(0) == :first
+  expect tracker.hear(0, had_gone_still: false) == :first
   tracker.wait(1000)
   expect tracker.hear(0, had_gone_still: true) == :locked
 }
@@ -130,7 +130,7 @@ test "a tripled tempo is caught by its third beat" {
 
 test "beats that are too close or too far apart give no tempo" {
   var tracker = Tracker.new()
-  expect tracker.hear(0) == :first
+  expect tracker.hear(0, had_gone_still: false) == :first
   expect tracker.beat_after(199) == :ignored
   expect tracker.beat_after(2202) == :first
   expect tracker.beat_after(2400) == :locked
@@ -161,7 +161,7 @@ test "a beat is followed if it fell within one and a half periods, and is notice
   )
 
   tracker.wait(noticed)
-  expect tracker.hear((noticed - fell) * per_ms) == verdict
+  expect tracker.hear((noticed - fell) * per_ms, had_gone_still: false) == verdict
 }
 
 test "an unsteady hand is predicted better than by repeating its last gap" {

@@ -56,7 +56,7 @@ pub fn Trail.add(edit self, upward: Acceleration, span: Span) {
 
 // Returns the size of the swing between beats that were `start` and `end` ago, in millimetres.
 // `last_gap` is how long the swing before it took, if there was one.
-pub fn Trail.swing_mm(self, start: Int, end: Int, last_gap: Period? = none) -> Size {
+pub fn Trail.swing_mm(self, start: Int, end: Int, last_gap: Period?) -> Size {
   require 0 <= end <= max_period, min_period <= start - end <= max_period
   claim cost.steps() <= 2000
 

@@ -33,7 +33,7 @@ fn size_of(moves: [Segment], span: Span = 240, delay_ms: Int = 100) -> Int {
     now += span
   }
 
-  trail.swing_mm(now - start, now - end)
+  trail.swing_mm(now - start, now - end, last_gap: none)
 }
 
 test "a swing is measured to 3%, however slow it is, or late, or cut up into readings" {

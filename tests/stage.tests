@@ -139,7 +139,7 @@ pub fn Stage.step(edit self, reading: Reading, size: Size = span) {
       expect loudness == (strike.note.loudness * strike.force).ceil_div(100)
       expect 0 < loudness <= strike.note.loudness
       @loudnesses[index].push(loudness)
-      @echoes[index].start(Note { ..strike.note, loudness }, strike.offset)
+      @echoes[index].start(Note { ..strike.note, loudness }, strike.offset, force: 100)
     }
 
     expect pose.played == @landings[index].size
