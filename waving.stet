@@ -36,9 +36,11 @@ pub fn Hand.new(manner: Manner = Manner {}, seed: u64 = 1) -> Hand {
 // `heights` has one for each gap, in place of the manner's. The hand falls to the first beat from
 // the first of them, and rises from the last beat to the last.
 pub fn Hand.add_phrase(edit self, start: F64, gaps: [F64], heights: [F64] = []) {
-  require gaps.size > 0, gaps.all(gap => gap > 0.0)
+  require gaps.size > 0, every gap in gaps { gap > 0.0 }
   require heights.is_empty() or heights.size == gaps.size
-  require @swings.all(swing => swing.beat + swing.rise <= start - gaps[0] / 2.0)
+
+  // The swings are in order, so only the last could overlap the new phrase.
+  require @swings.last() is not some(last) or last.beat + last.rise <= start - gaps[0] / 2.0
 
   var beat = start, fall = gaps[0] / 2.0, from = heights.first() else @manner.height
   for i, gap in gaps {
