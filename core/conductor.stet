@@ -87,6 +87,9 @@ pub fn Conductor.watch(edit self, reading: Reading, span: Span, figures: [Figure
     (old self).leads_to(@tracked_plan(), beat.ago, figures)
   }
 
+  // `watched` calls this, so without it the claims that use that would assume that it returns.
+  claim never panics
+
   found = @detector.read(reading, span)
   had_gone_still = found is some(ago) and @stillness.had_stopped(ago)
   @stillness.observe(@detector.is_still(), span, @detector.is_sinking())

@@ -25,7 +25,7 @@
 //   RestTimer.calm_reading  follows a turn at once, but is upset by a swing that passes 1 g.
 //   Travel.axis             ignores such a swing, but moves only once the baton has settled.
 
-import ./acceleration { Acceleration, Reading, calm, clear_dip, strongest }
+import ./acceleration { Acceleration, Reading, strongest }
 import ./denoiser { Denoiser }
 import ./gravity { Gravity, turned_away }
 import ./motion { Motion }
@@ -68,7 +68,7 @@ pub fn Detector.read(edit self, reading: Reading, span: Span) -> Int? {
   claim if result is some(delay) { 0 <= delay <= 1300 * per_ms }
 
   @measure(@denoiser.clean(reading, span), span)
-  push = try @pushes.add(@upward.value(), @is_dipping(), @rest.time, span)
+  push = try @pushes.add(@upward.value(), @motion.is_light(), @rest.time, span)
   if push.is_lift() {
     @rest.end_lift()
     return none
@@ -96,10 +96,4 @@ fn Detector.measure(edit self, reading: Reading, span: Span) {
   @upward.add(capped, span)
   @motion.add(reading, capped, @upward.value(), span)
   @placer.add(@upward.value(), span)
-}
-
-// A slow bounce's dip is very gentle. It counts if the baton also feels light, which a sideways
-// swing never makes it.
-fn Detector.is_dipping(self) -> Bool {
-  @upward.value() < clear_dip or (@upward.value() < -calm and @motion.is_light())
 }

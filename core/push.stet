@@ -1,7 +1,7 @@
 // Picks the pushes out of the baton's upward acceleration. A push counts if it comes soon after a
 // dip, and is too strong to be noise, or the ringing of the beat before.
 
-import ./acceleration { Capped, strongest }
+import ./acceleration { Capped, calm, clear_dip, strongest }
 import ./arithmetic { Filtered, approach, unit }
 import ./rest { RestTime, least_rest }
 import ./samples { Span, per_ms }
@@ -71,12 +71,12 @@ pub type PushFinder {
 
 pub fn PushFinder.new() -> PushFinder { PushFinder {} }
 
-// Takes the smoothed upward acceleration, and how long the baton has rested. Returns a push that
-// counts, as it falls to a quarter of its peak.
+// Takes the smoothed upward acceleration, whether the baton feels light, and how long it has
+// rested. Returns a push that counts, as it falls to a quarter of its peak.
 pub fn PushFinder.add(
   edit self,
   upward: Capped,
-  is_dipping: Bool,
+  is_light: Bool,
   rest: RestTime,
   span: Span,
 ) -> Push? {
@@ -91,7 +91,7 @@ pub fn PushFinder.add(
     }
   }
 
-  if is_dipping and @warming_for == 0 { @armed_for = patience }
+  if is_dip(upward, is_light) and @warming_for == 0 { @armed_for = patience }
   @warming_for = max(@warming_for - span, 0)
   if @armed_for < span {
     @armed_for = 0
@@ -102,6 +102,12 @@ pub fn PushFinder.add(
   }
 
   none
+}
+
+// A slow bounce's dip is very gentle. It counts if the baton also feels light, which a sideways
+// swing never makes it.
+fn is_dip(upward: Capped, is_light: Bool) -> Bool {
+  upward < clear_dip or (upward < -calm and is_light)
 }
 
 // Call this with a push that turned out to be a beat.
