@@ -19,10 +19,17 @@ pub fn approach(from: Filtered, to: Filtered, span: Span, time: Int) -> Filtered
 pub fn square_root(n: Int) -> u32 {
   require 0 <= n < 1 << 48
 
+  // Roots are much of a reading's work, and most are of a reading's size, which needs 16 bits.
+  if n < 1 << 32 { root_in_bits(u64(n), 16) } else { root_in_bits(u64(n), 24) }
+}
+
+inline fn root_in_bits(n: u64, bits: Int) -> u32 {
+  require 0 <= bits <= 24
+
   var root: u32 = 0
-  for bit in reverse 0..24 {
+  for bit in reverse 0..bits {
     guess = root | (u32(1) << bit)
-    if u64(guess) * u64(guess) <= u64(n) { root = guess }
+    if u64(guess) * u64(guess) <= n { root = guess }
   }
 
   root
