@@ -4,7 +4,7 @@
 None.
 
 ## Rules that must always hold
-Rules 4 to 6 and 8 depend on hearing the hand. README.md gives the limits of that.
+Rules 4 to 6 and 8 depend on hearing the hand. README.md gives the limits of that under *Limits*, with the known cases in which they fail.
 
 1. Each figure plays its notes in the order of the score. None is played twice, and none is skipped when I start again after a stop.
 2. When I stop the baton, the figures finish the strokes that they released before the band could tell, and then wait.
@@ -22,7 +22,7 @@ Rules 4 to 6 and 8 depend on hearing the hand. README.md gives the limits of tha
 
 ### Hearing a beat
 - Only a down-and-up swing is meant to be a beat. Its time is the centre of its push. If the push is more lopsided than the sensor's noise could explain, as it is between a big swing and a small one, the beat is moved toward the moment that the baton turned.
-- A new band spends 0.75 s learning which way is up, and misses a beat whose downswing is over by then. That's long enough for a hand that's already waving at up to 3.5 m/s.
+- A new band spends 0.75 s learning which way is up, and misses a beat whose downswing is over by then.
 - One wild reading between ordinary ones is dropped.
 - A push is ignored as ringing if it's under a quarter as strong as the last beat, whose memory fades to about a third each second.
 - A push is a lift, and not a beat, if the baton has rested since it last went down, whether or not the band is waiting. The baton has *rested* once it has felt within 0.05 g of 1 g for about 0.2 s, or for a third as long as the push if that's longer. Time spent feeling lighter counts against that, and a baton that's falling isn't resting.
@@ -41,10 +41,9 @@ Rules 4 to 6 and 8 depend on hearing the hand. README.md gives the limits of tha
 - The baton also has to be held up for over 120 ms of that spell, since a hand that floats between slow bounces can look still. It's held up while it feels at least 0.94 g, or up to 0.958 g after a gentle swing. A quarter of any other time in the spell counts against the 120 ms.
 - A count-in leads straight to the first unplayed note, so a rest for the whole band is left out at the start of the score, or if the baton stopped in it.
 - Slow figures release earlier, so at a stop they may have played further than quick ones. On resuming, they rest until the others catch up.
-- A dropped arm is half of a count-in. If the child starts again within 2.4 s of the drop, the band starts on her first beat, at the wrong tempo, and takes a few more to find hers.
 - A note that's held back behind a slower stroke is allowed for as any other delay is, in a count-in and when the band repeats a beat. A shorter wind-up doesn't win back the beats that were added to a count-in.
 
 ### Sizes and sound
-- If a swing's rise and fall differ, its size leans from their mean toward whichever took less time. An ignored beat gives no size, and doesn't split a swing.
+- If a swing's rise and fall differ, its size leans toward whichever took less time. An ignored beat gives no size, and doesn't split a swing.
 - Any steady acceleration over a swing and the one before it is taken to be false, and all but 0.06 g of it is left out of the size. The first size after a count-in has no swing before it, and isn't corrected.
 - Each figure rings eight notes at once, and a ninth cuts off the oldest. More than four loud notes together may clip.

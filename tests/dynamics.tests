@@ -235,7 +235,7 @@ test "however the hand and the full swing change, only the notes' loudness and t
   expect stage.swings == plain.swings and not stage.releases[2].is_empty()
 }
 
-test "the example of loud and soft in README.md plays the loudnesses that it says" {
+test "when the swings shrink from 35 to 10 cm, notes fall from full to the softest level" {
   var stage = Stage.new([Part { ..even_part(300, 480, 6), softest_level: 40 }]), hand = Hand.new()
   stage.set_full_swing(300)
   hand.add_phrase(1.0, List.filled(7, 0.5), List.filled(3, 0.35) + List.filled(4, 0.1))

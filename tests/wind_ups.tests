@@ -250,7 +250,7 @@ test "the beats that are repeated for the longest wind-up are only won back by a
   expect_times(stage.landings[1][8..], stage.landings[0][8..])
 }
 
-test "the example of a wind-up in README.md releases at the times that it says" {
+test "a wind-up that grows from 100 to 300 ms moves the releases, and not the notes" {
   var stage = Stage.new(soloist(4)), hand = Hand.new()
   hand.add_phrase(1.0, List.filled(5, 0.5))
   stage.follow(edit hand, 2.6)
